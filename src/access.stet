@@ -1,0 +1,24 @@
+// Who may do what. Everyone with a token is on one team, and may read everything.
+import server/auth
+import server/config
+import server/http
+
+pub const maintainer_role = 1
+
+// A maintainer may do all that an engineer may, and also looks after the builds.
+pub type Team { engineers: config.Tokens, maintainers: config.Tokens }
+
+pub fn team_from_settings() -> Team {
+  Team {
+    engineers: config.tokens_from_env("ENGINEER_TOKENS"),
+    maintainers: config.tokens_from_env("MAINTAINER_TOKENS"),
+  }
+}
+
+pub fn Team.sign_in(self, request: http.SignInRequest) -> auth.SignIn<Text> {
+  if auth.verify_token(request.bearer(), @maintainers) is some(proof) {
+    return auth.by_proof(proof, maintainer_role)
+  }
+
+  auth.by_token(request.bearer(), @engineers)
+}

@@ -1,0 +1,61 @@
+// The routes for the archive's builds.
+import error
+import json { Json }
+import server/attachments
+import server/http { Created, Request, Staff }
+import server/rules
+import server/verbs { Verbs }
+import ./names { Change, Platform }
+import ./state { database, Build }
+
+pub const max_build_bytes = 16 << 30
+
+pub fn add_routes(edit router: http.Router<Text>) {
+  router.with(
+    http.Options { max_body: max_build_bytes, stream_body: true, time_limit: 2h },
+    group => { group.write_stream("PUT /builds/:platform/:change", upload) },
+  )
+}
+
+data BuildView is Json { change: Change, size: Int, sha256: Text, uploaded_at: Moment }
+
+fn view(change: Change, build: Build) -> BuildView {
+  BuildView {
+    change,
+    size: build.file.blob.size,
+    sha256: build.file.sha256,
+    uploaded_at: build.uploaded_at,
+  }
+}
+
+fn upload(
+  caller: Staff<Text>,
+  edit out: http.Stream,
+  request: Request,
+  platform: Platform,
+  change: Change,
+) {
+  attachments.receive(
+    request,
+    rules.staff(caller),
+    database.upload_folder(),
+    max_build_bytes,
+    edit out,
+    database,
+    (_, _) => "archive",  // The files belong to the team, whoever uploads them.
+    (state, tx, file) => {
+      error.check(file.blob.size > 0, "a build can't be empty", code: "empty_build")
+      if state.builds.get((platform, change)) is some(stored) {
+        if stored.file.sha256 != file.sha256 {
+          fail error.conflict("a different build is stored for this change", code: "build_exists")
+        }
+
+        return http.json_of(200, view(change, stored))
+      }
+
+      build = Build { file, uploaded_at: tx.now }
+      state.builds.insert((platform, change), build)
+      Created(view(change, build)).respond()
+    },
+  )
+}

@@ -1,0 +1,56 @@
+// An archive of compiler builds, for finding the change that began a bug.
+//
+// What must never happen, and what stops it:
+// - Someone other than a maintainer adds or removes a build, or a build's bytes change.
+//   `State.rules` refuses that, whichever route tries.
+
+import cores
+import settings
+import system
+import server/attachments
+import server/config
+import server/http
+import server/saved_state
+import ./access
+import ./builds
+import ./state { database }
+
+const max_builds = 1_000_000
+
+fn add_routes(edit router: http.Router<Text>) {
+  builds.add_routes(edit router)
+  router.health("/healthz", () => true)
+}
+
+fn main() {
+  system.private_file_modes()  // so that this machine's other users can't read what it saves
+  host = settings.host("HOST") else "127.0.0.1"
+  port = settings.port("PORT") else 8080
+  team = access.team_from_settings()
+  http_config = http.Config {
+    max_body: 65_536,
+    staff_role: access.maintainer_role,
+    logged_params: ["platform", "change"],
+  }
+
+  // Check the settings first, since opening the data may upgrade it, and that can't be undone.
+  http_config.validate(host)
+  files = attachments.Options {
+    max_bytes_per_owner: system.no_limit,
+    max_files_per_owner: max_builds,
+  }
+
+  with saved_state.Store = database.open(saved_state.Options { files }) {
+    cores.each(config.core_count(port), _ => {
+      http.serve(
+        host,
+        port,
+        http_config,
+        request => team.sign_in(request),
+        http.coded_errors,
+        add_routes,
+        store: database.upkeep(),
+      )
+    })
+  }
+}

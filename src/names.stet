@@ -1,0 +1,15 @@
+// How builds are named: by a platform and the number of a change.
+
+// The limit keeps a change's number exact in every JSON reader.
+pub type Change = Int where 0 <= it <= 999_999_999_999_999
+
+// There's one spelling of each name, and it's safe in a path and in a file's name.
+pub type Platform = Text
+  where is_platform(it), "must be 1 to 64 lower-case letters, digits, hyphens or underscores"
+
+fn is_platform(name: Str) -> Bool {
+  1 <= name.size <= 64 and name.bytes.all(byte => byte is 'a'..='z' | '0'..='9' | '-' | '_')
+}
+
+expect is_platform("linux-x86_64") and is_platform("a".repeat(64))
+expect not is_platform(each("", "Linux", "..", "a/b", "a b", "a".repeat(65)))

@@ -1,0 +1,27 @@
+// Helpers for tests that run the real server on a simulated network, disk and clock.
+import server/scenarios { Reply, TestClient, as_user }
+import ./main
+
+fn token(name: Str) -> Text { "{name}-0123456789abcdef" }
+
+// Ann and Bo are engineers, and "ci" is a maintainer.
+pub fn with_server(scene: fn()) {
+  settings = [
+    "ENGINEER_TOKENS=ann:{token("ann")},bo:{token("bo")}",
+    "MAINTAINER_TOKENS=ci:{token("ci")}",
+  ]
+
+  scenarios.run(main.main, settings: settings, scene)
+}
+
+pub fn client(name: Str) -> TestClient {
+  as_user(name).with_header("authorization", "Bearer {token(name)}")
+}
+
+pub fn put_build(platform: Str, change: Int, contents: Str) -> Reply {
+  client("ci").call_with_bytes("PUT", "/builds/{platform}/{change}", contents)
+}
+
+pub fn is_refused(reply: Reply, status: Int, code: Str) -> Bool {
+  reply.status() == status and reply.text_at("error") == code
+}
