@@ -2,7 +2,7 @@
 import error
 import json { Json }
 import server/attachments
-import server/http { Created, Request, Staff }
+import server/http { Created, Request, SignedIn, Staff }
 import server/rules
 import server/verbs { Verbs }
 import ./names { Change, Platform }
@@ -11,6 +11,8 @@ import ./state { database, Build }
 pub const max_build_bytes = 16 << 30
 
 pub fn add_routes(edit router: http.Router<Text>) {
+  router.read("GET /builds/:platform", list)
+  router.stream("GET /builds/:platform/:change", download)
   router.with(
     http.Options { max_body: max_build_bytes, stream_body: true, time_limit: 2h },
     group => { group.write_stream("PUT /builds/:platform/:change", upload) },
@@ -26,6 +28,45 @@ fn view(change: Change, build: Build) -> BuildView {
     sha256: build.file.sha256,
     uploaded_at: build.uploaded_at,
   }
+}
+
+type PageSize = Int where 1 <= it <= 1000
+data Wanted is http.Query { from: Change = 0, limit: PageSize = 100 }
+
+// `next` is the `from` of the next page.
+data BuildPage { builds: List<BuildView>, next: Change? }
+BuildPage is Json { writes_null = true }
+
+fn list(_: SignedIn<Text>, request: Request, platform: Platform, wanted: Wanted) -> BuildPage {
+  database.read(request, state => {
+    var builds = List<BuildView>()
+    for row in state.builds.all().under(platform).from((platform, wanted.from)) {
+      (_, change) = row.key()
+      if builds.size == wanted.limit { return BuildPage { builds, next: change } }
+      builds.push(view(change, row.value()))
+    }
+
+    BuildPage { builds, next: none }
+  })
+}
+
+fn download(
+  _: SignedIn<Text>,
+  edit out: http.Stream,
+  request: Request,
+  platform: Platform,
+  change: Change,
+) {
+  build = error.found(database.state().builds.get((platform, change)))
+  name = "{platform}-{change}"
+  attachments.send(
+    request,
+    database.upload_folder(),
+    build.file,
+    "application/octet-stream",
+    name,
+    edit out,
+  )
 }
 
 fn upload(

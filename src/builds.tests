@@ -1,5 +1,5 @@
 import server/scenarios { anonymous, power_loss, start }
-import ./scenes { client, is_refused, put_build, with_server }
+import ./scenes { changes_at, stock, stored, client, is_refused, put_build, with_server }
 
 with scenarios
 
@@ -32,5 +32,28 @@ test "a build needs contents, a platform and a change" {
     expect put_build("Linux", 1, "abc").status() == 404
     expect put_build("linux", -1, "abc").status() == 404
     expect put_build("linux", 1_000_000_000_000_000, "abc").status() == 404
+  })
+}
+
+test "an engineer downloads exactly what was uploaded" {
+  with_server(() => {
+    contents: List<u8> = [0x7f, 0, 0xff, 0xfe, 10]
+    expect client("ci").call_with_bytes("PUT", "/builds/linux/7", contents).status() == 201
+    expect client("ann").get("/builds/linux/7").bytes() == contents
+    expect client("ann").get("/builds/mac/7").status() == 404
+    expect anonymous().get("/builds/linux/7").status() == 401
+  })
+}
+
+test "a platform's builds are listed in order, a page at a time" {
+  with_server(() => {
+    stock("linux", [100, 9, 10])
+    stock("linux-arm", [5, 200])
+    expect stored("linux") == [9, 10, 100] and stored("mac") == []
+
+    first = client("ann").get("/builds/linux?limit=2")
+    expect changes_at(first, "builds") == [9, 10] and first.int_at("next") == 100
+    last = client("ann").get("/builds/linux?limit=1&from=100")
+    expect changes_at(last, "builds") == [100] and last.json_at("next") == "null"
   })
 }

@@ -25,3 +25,19 @@ pub fn put_build(platform: Str, change: Int, contents: Str) -> Reply {
 pub fn is_refused(reply: Reply, status: Int, code: Str) -> Bool {
   reply.status() == status and reply.text_at("error") == code
 }
+
+// Uploads a build of ten bytes for each change.
+pub fn stock(platform: Str, changes: [Int]) {
+  for change in changes {
+    expect put_build(platform, change, change.zero_pad(10)).status() == 201
+  }
+}
+
+// Returns the `change` of each item of a list in a reply.
+pub fn changes_at(reply: Reply, path: Str) -> List<Int> {
+  List.filled_by(reply.int_at("{path}.size"), i => reply.int_at("{path}.{i}.change"))
+}
+
+pub fn stored(platform: Str) -> List<Int> {
+  changes_at(client("ann").get("/builds/{platform}?limit=1000"), "builds")
+}
