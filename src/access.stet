@@ -2,6 +2,8 @@
 import server/auth
 import server/config
 import server/http
+import server/saved_state { Tx }
+import ./hunt { Hunt }
 
 pub const maintainer_role = 1
 
@@ -22,3 +24,10 @@ pub fn Team.sign_in(self, request: http.SignInRequest) -> auth.SignIn<Text> {
 
   auth.by_token(request.bearer(), @engineers)
 }
+
+pub fn is_maintainer(tx: Tx) -> Bool { tx.role >= maintainer_role }
+
+pub fn owns(tx: Tx, hunt: Hunt) -> Bool { hunt.engineer == tx.user_id }
+
+// A forgotten hunt keeps its builds from being thinned, so a maintainer may close anyone's.
+pub fn may_close(tx: Tx, hunt: Hunt) -> Bool { owns(tx, hunt) or is_maintainer(tx) }

@@ -5,7 +5,7 @@ import server/attachments
 import server/http { Created, Request, SignedIn, Staff }
 import server/rules
 import server/verbs { Verbs }
-import ./names { Change, Platform }
+import ./names { Change, PageSize, Platform }
 import ./state { database, Build }
 
 pub const max_build_bytes = 16 << 30
@@ -30,7 +30,6 @@ fn view(change: Change, build: Build) -> BuildView {
   }
 }
 
-type PageSize = Int where 1 <= it <= 1000
 data Wanted is http.Query { from: Change = 0, limit: PageSize = 100 }
 
 // `next` is the `from` of the next page.

@@ -3,6 +3,7 @@
 // What must never happen, and what stops it:
 // - Someone other than a maintainer adds or removes a build, or a build's bytes change.
 //   `State.rules` refuses that, whichever route tries.
+// - Someone changes another's hunt, or a closed one. `State.rules` refuses that too.
 
 import cores
 import settings
@@ -13,12 +14,14 @@ import server/http
 import server/saved_state
 import ./access
 import ./builds
+import ./hunts
 import ./state { database }
 
 const max_builds = 1_000_000
 
 fn add_routes(edit router: http.Router<Text>) {
   builds.add_routes(edit router)
+  hunts.add_routes(edit router)
   router.health("/healthz", () => true)
 }
 
@@ -30,7 +33,7 @@ fn main() {
   http_config = http.Config {
     max_body: 65_536,
     staff_role: access.maintainer_role,
-    logged_params: ["platform", "change"],
+    logged_params: ["id", "platform", "change"],
   }
 
   // Check the settings first, since opening the data may upgrade it, and that can't be undone.

@@ -1,7 +1,9 @@
-// How builds are named: by a platform and the number of a change.
+// The small types that the routes and the stored data share.
 
 // The limit keeps a change's number exact in every JSON reader.
 pub type Change = Int where 0 <= it <= 999_999_999_999_999
+
+pub type PageSize = Int where 1 <= it <= 1000
 
 // There's one spelling of each name, and it's safe in a path and in a file's name.
 pub type Platform = Text

@@ -1,4 +1,5 @@
 // Helpers for tests that run the real server on a simulated network, disk and clock.
+import json
 import server/scenarios { Reply, TestClient, as_user }
 import ./main
 
@@ -40,4 +41,15 @@ pub fn changes_at(reply: Reply, path: Str) -> List<Int> {
 
 pub fn stored(platform: Str) -> List<Int> {
   changes_at(client("ann").get("/builds/{platform}?limit=1000"), "builds")
+}
+
+pub fn open_hunt(name: Str, platform: Str, good: Int, bad: Int) -> Reply {
+  body = json.object().put("platform", platform).put("good", good).put("bad", bad).finish()
+  client(name).post("/hunts", body)
+}
+
+pub fn close_hunt(name: Str, id: Str) -> Reply { client(name).post("/hunts/{id}/close", "") }
+
+pub fn remaining(hunt: Reply) -> (Int, Int) {
+  (hunt.int_at("remaining.good"), hunt.int_at("remaining.bad"))
 }

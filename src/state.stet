@@ -3,27 +3,66 @@ import server/attachments
 import server/saved_state { Tx }
 import server/store
 import ./access
+import ./hunt { Hunt }
 import ./names { Change, Platform }
 
 pub data Build { file: attachments.File, uploaded_at: Moment }
+pub data BuildIndexes { change: store.Index<Change> }
 
-pub type State { pub builds: store.Table<(Platform, Change), Build> = store.Table() }
+pub BuildIndexes is store.Indexes<(Platform, Change), Build> {
+  fn add_keys(edit self, key: (Platform, Change), _build: Build) { @change.add(key.1) }
+}
+
+pub data HuntIndexes { engineer: store.Index<Text>, open_by_engineer: store.Index<Text> }
+
+pub HuntIndexes is store.Indexes<Text, Hunt> {
+  fn add_keys(edit self, _id: Text, hunt: Hunt) {
+    @engineer.add(hunt.engineer)
+    if hunt.is_open { @open_by_engineer.add(hunt.engineer) }
+  }
+}
+
+pub type State {
+  pub builds: store.Table<(Platform, Change), Build, store.InMemory, BuildIndexes> = store.Table(),
+  pub hunts: store.Table<Text, Hunt, store.InMemory, HuntIndexes> = store.Table(),
+}
+
 pub State is store.Tables
 
 pub const database = saved_state.Database<State>.new()
+
+// The latest change that has a build for any platform.
+pub fn State.newest_change(self) -> Change? {
+  @builds.all_by(it => it.change).reversed().limit(1).keys().first()?.1
+}
 
 pub State is saved_state.Stored {
   keeps_files = true
 
   fn rules(before: State, after: State, edit tx: Tx) {
     // A new table won't compile until it's listed here.
-    State { builds } = after
-    is_maintainer = tx.role >= access.maintainer_role
+    State { builds, hunts } = after
 
-    by_maintainer = builds.all_changes(before.builds, (_, _, _) => is_maintainer)
+    by_maintainer = builds.all_changes(before.builds, (_, _, _) => access.is_maintainer(tx))
     tx.guard_rule("only maintainers add or remove builds", by_maintainer)
 
     never_replaced = builds.all_changes(before.builds, (_, was, now) => was is none or now is none)
     tx.guard_rule("a stored build is never replaced", never_replaced)
+
+    closed_is_final = hunts.all_old_rows(before.hunts, hunt => hunt.is_open)
+    tx.guard_rule("a closed hunt never changes", closed_is_final)
+
+    by_engineer = hunts.all_changes(before.hunts, (_, was, now) => may_change_hunt(tx, was, now))
+    tx.guard_rule("only its engineer changes a hunt, though a maintainer may close it", by_engineer)
   }
+}
+
+fn may_change_hunt(tx: Tx, was: Hunt?, now: Hunt?) -> Bool {
+  new_hunt = now else return false
+  old_hunt = was else return access.owns(tx, new_hunt)
+  if access.owns(tx, old_hunt) and access.owns(tx, new_hunt) { return true }
+
+  var closed = copy old_hunt
+  closed.close()
+  access.is_maintainer(tx) and new_hunt == closed
 }
