@@ -1,4 +1,5 @@
 // Who may do what. Everyone with a token is on one team, and may read everything.
+import error
 import server/auth
 import server/config
 import server/http
@@ -29,5 +30,13 @@ pub fn is_maintainer(tx: Tx) -> Bool { tx.role >= maintainer_role }
 
 pub fn owns(tx: Tx, hunt: Hunt) -> Bool { hunt.engineer == tx.user_id }
 
+pub fn permit_report(tx: Tx, hunt: Hunt) {
+  if not owns(tx, hunt) {
+    fail error.forbidden("this isn't your hunt", code: "not_yours")
+  }
+}
+
 // A forgotten hunt keeps its builds from being thinned, so a maintainer may close anyone's.
-pub fn may_close(tx: Tx, hunt: Hunt) -> Bool { owns(tx, hunt) or is_maintainer(tx) }
+pub fn permit_close(tx: Tx, hunt: Hunt) {
+  if not is_maintainer(tx) { permit_report(tx, hunt) }
+}

@@ -6,7 +6,7 @@ import server/http { Created, Request, SignedIn, Staff }
 import server/rules
 import server/verbs { Verbs }
 import ./names { Change, PageSize, Platform }
-import ./state { database, Build }
+import ./state { database, Build, State }
 
 pub const max_build_bytes = 16 << 30
 
@@ -19,14 +19,21 @@ pub fn add_routes(edit router: http.Router<Text>) {
   )
 }
 
-data BuildView is Json { change: Change, size: Int, sha256: Text, uploaded_at: Moment }
+data BuildView is Json {
+  change: Change,
+  size: Int,
+  sha256: Text,
+  uploaded_at: Moment,
+  unusable: Bool,
+}
 
-fn view(change: Change, build: Build) -> BuildView {
+fn view(state: State, platform: Platform, change: Change, build: Build) -> BuildView {
   BuildView {
     change,
     size: build.file.blob.size,
     sha256: build.file.sha256,
     uploaded_at: build.uploaded_at,
+    unusable: state.is_unusable(platform, change),
   }
 }
 
@@ -42,7 +49,7 @@ fn list(_: SignedIn<Text>, request: Request, platform: Platform, wanted: Wanted)
     for row in state.builds.all().under(platform).from((platform, wanted.from)) {
       (_, change) = row.key()
       if builds.size == wanted.limit { return BuildPage { builds, next: change } }
-      builds.push(view(change, row.value()))
+      builds.push(view(state, platform, change, row.value()))
     }
 
     BuildPage { builds, next: none }
@@ -90,12 +97,12 @@ fn upload(
           fail error.conflict("a different build is stored for this change", code: "build_exists")
         }
 
-        return http.json_of(200, view(change, stored))
+        return http.json_of(200, view(state, platform, change, stored))
       }
 
       build = Build { file, uploaded_at: tx.now }
       state.builds.insert((platform, change), build)
-      Created(view(change, build)).respond()
+      Created(view(state, platform, change, build)).respond()
     },
   )
 }

@@ -7,6 +7,7 @@ import ./access
 import ./hunt { Hunt, Range, Title }
 import ./hunt_views { HuntView, Summary }
 import ./names { Change, PageSize, Platform }
+import ./reports
 import ./state { database, State }
 
 const max_open_hunts_each = 100
@@ -27,10 +28,11 @@ fn open(caller: SignedIn<Text>, request: Request, new: NewHunt) -> Response {
   database.write(request, caller, (state, tx) => {
     check_quota(state, tx.user_id)
     check_archive_covers(state, new.platform, range)
+    for end in [range.good, range.bad] { reports.check_usable(state, new.platform, end) }
     id = tx.new_id()
     hunt = Hunt(tx.user_id, new.platform, new.title, range)
     state.hunts.insert(id, hunt)
-    Created(hunt_views.view(id, hunt)).respond()
+    Created(hunt_views.view(state, id, hunt)).respond()
   })
 }
 
@@ -80,21 +82,18 @@ fn list(_: SignedIn<Text>, request: Request, wanted: Wanted) -> HuntPage {
 }
 
 fn show(_: SignedIn<Text>, request: Request, id: Str) -> HuntView {
-  database.read(request, state => hunt_views.view(id, error.found(state.hunts.get(id))))
+  database.read(request, state => hunt_views.view(state, id, error.found(state.hunts.get(id))))
 }
 
 fn close(caller: SignedIn<Text>, request: Request, id: Str) -> Response {
   database.write(request, caller, (state, tx) => {
     var hunt = error.found(state.hunts.get(id))
-    if not access.may_close(tx, hunt) {
-      fail error.forbidden("this isn't your hunt", code: "not_yours")
-    }
-
+    access.permit_close(tx, hunt)
     if hunt.is_open {
       hunt.close()
       state.hunts.put(id, hunt)
     }
 
-    http.json_of(200, hunt_views.view(id, hunt))
+    http.json_of(200, hunt_views.view(state, id, hunt))
   })
 }

@@ -4,6 +4,7 @@
 // - Someone other than a maintainer adds or removes a build, or a build's bytes change.
 //   `State.rules` refuses that, whichever route tries.
 // - Someone changes another's hunt, or a closed one. `State.rules` refuses that too.
+// - A build that was found unusable is called good or bad. `State.rules` refuses that too.
 
 import cores
 import settings
@@ -15,6 +16,7 @@ import server/saved_state
 import ./access
 import ./builds
 import ./hunts
+import ./reports
 import ./state { database }
 
 const max_builds = 1_000_000
@@ -22,6 +24,7 @@ const max_builds = 1_000_000
 fn add_routes(edit router: http.Router<Text>) {
   builds.add_routes(edit router)
   hunts.add_routes(edit router)
+  reports.add_routes(edit router)
   router.health("/healthz", () => true)
 }
 

@@ -53,3 +53,11 @@ pub fn close_hunt(name: Str, id: Str) -> Reply { client(name).post("/hunts/{id}/
 pub fn remaining(hunt: Reply) -> (Int, Int) {
   (hunt.int_at("remaining.good"), hunt.int_at("remaining.bad"))
 }
+
+pub fn judge(name: Str, id: Str, change: Int, verdict: Str) -> Reply {
+  client(name).put("/hunts/{id}/reports/{change}", json.object().put("verdict", verdict).finish())
+}
+
+pub fn take_back(name: Str, id: Str, change: Int) -> Reply {
+  client(name).delete("/hunts/{id}/reports/{change}")
+}

@@ -22,9 +22,15 @@ pub HuntIndexes is store.Indexes<Text, Hunt> {
   }
 }
 
+// An engineer found a build unusable.
+pub data Finding { engineer: Text }
+
 pub type State {
   pub builds: store.Table<(Platform, Change), Build, store.InMemory, BuildIndexes> = store.Table(),
   pub hunts: store.Table<Text, Hunt, store.InMemory, HuntIndexes> = store.Table(),
+  // By platform, change and hunt. A finding outlasts both its hunt's closing and its build's
+  // removal.
+  pub findings: store.Table<(Platform, Change, Text), Finding> = store.Table(),
 }
 
 pub State is store.Tables
@@ -36,12 +42,16 @@ pub fn State.newest_change(self) -> Change? {
   @builds.all_by(it => it.change).reversed().limit(1).keys().first()?.1
 }
 
+pub fn State.is_unusable(self, platform: Platform, change: Change) -> Bool {
+  @findings.count_under((platform, change)) > 0
+}
+
 pub State is saved_state.Stored {
   keeps_files = true
 
   fn rules(before: State, after: State, edit tx: Tx) {
     // A new table won't compile until it's listed here.
-    State { builds, hunts } = after
+    State { builds, hunts, findings } = after
 
     by_maintainer = builds.all_changes(before.builds, (_, _, _) => access.is_maintainer(tx))
     tx.guard_rule("only maintainers add or remove builds", by_maintainer)
@@ -54,7 +64,32 @@ pub State is saved_state.Stored {
 
     by_engineer = hunts.all_changes(before.hunts, (_, was, now) => may_change_hunt(tx, was, now))
     tx.guard_rule("only its engineer changes a hunt, though a maintainer may close it", by_engineer)
+
+    only_usable = hunts.all_changes(before.hunts, (_, was, now) => {
+      now is not some(hunt) or judges_only_usable(after, was, hunt)
+    })
+
+    tx.guard_rule("an unusable build is never called good or bad", only_usable)
+
+    own_findings = findings.all_changes(before.findings, (_, was, now) => {
+      (was is not some(finding) or finding.engineer == tx.user_id or access.is_maintainer(tx))
+        and (now is not some(added) or added.engineer == tx.user_id)
+    })
+
+    tx.guard_rule("only its engineer or a maintainer takes back a finding", own_findings)
   }
+}
+
+// Verdicts that the hunt already had aren't tested, since they stand whatever others find later.
+fn judges_only_usable(state: State, was: Hunt?, hunt: Hunt) -> Bool {
+  ends = [hunt.opened_with.good, hunt.opened_with.bad]
+  if was is none and ends.any(change => state.is_unusable(hunt.platform, change)) { return false }
+
+  hunt.reports.all((change, verdict) => {
+    verdict is :unusable
+      or (was is some(earlier) and earlier.reports.get(change) == verdict)
+      or not state.is_unusable(hunt.platform, change)
+  })
 }
 
 fn may_change_hunt(tx: Tx, was: Hunt?, now: Hunt?) -> Bool {
