@@ -4,6 +4,7 @@ import json { Json }
 import ./hunt { Hunt, Range, Verdict }
 import ./names { Change, Platform }
 import ./state { State }
+import ./suggestion
 
 pub data Summary is Json {
   id: Text,
@@ -27,18 +28,22 @@ pub fn summary(id: Str, hunt: Hunt) -> Summary {
 
 data Report { change: Change, verdict: Verdict }
 
+data Suggestion { change: Change, download: Text }
+
 pub data HuntView {
   summary: format.Flat<Summary>,
   opened_with: Range,
   reports: List<Report>,
   // The ends of the remaining range that someone found unusable after this hunt had judged them.
   doubtful: List<Change>,
+  suggestion: Suggestion?,
 }
 
 pub HuntView is Json { writes_null = true }
 
 pub fn view(state: State, id: Str, hunt: Hunt) -> HuntView {
   ends = [hunt.remaining.good, hunt.remaining.bad]
+  next = next_build(state, hunt)
   HuntView {
     summary: format.Flat(summary(id, hunt)),
     opened_with: hunt.opened_with,
@@ -46,5 +51,15 @@ pub fn view(state: State, id: Str, hunt: Hunt) -> HuntView {
       .map((change, verdict) => Report { change, verdict })
       .sorted_by(it => it.change),
     doubtful: ends.filter(change => state.is_unusable(hunt.platform, change)),
+    suggestion: next.map(change => Suggestion {
+      change,
+      download: "/builds/{hunt.platform}/{change}",
+    }),
   }
+}
+
+// This is worked out each time, since an upload or another hunt's report can change it.
+fn next_build(state: State, hunt: Hunt) -> Change? {
+  if not hunt.is_open { return none }
+  suggestion.best(hunt, state.usable_builds(hunt.platform, hunt.remaining.good, hunt.remaining.bad))
 }

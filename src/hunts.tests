@@ -1,5 +1,5 @@
 import server/scenarios { anonymous }
-import ./scenes { client, close_hunt, is_refused, open_hunt, remaining, stock, with_server }
+import ./scenes { client, close_hunt, is_refused, judge, open_hunt, remaining, stock, with_server }
 
 with scenarios
 
@@ -69,5 +69,24 @@ test "an engineer with too many open hunts has to close one" {
     expect open_hunt("bo", "linux", 10, 20).status() == 201
     expect close_hunt("ann", ids[0]).status() == 200
     expect open_hunt("ann", "linux", 10, 20).status() == 201
+  })
+}
+
+test "a hunt suggests a build for its platform that nobody has found unusable" {
+  with_server(() => {
+    stock("linux", [0, 20, 45, 70, 100])
+    stock("mac", [50])
+    opened = open_hunt("ann", "linux", 0, 100)
+    id = opened.text_at("id")
+    expect client("ann").get(opened.text_at("suggestion.download")).body == "0000000045"
+
+    expect judge("bo", open_hunt("bo", "linux", 20, 70).text_at("id"), 45, "unusable").status()
+      == 200
+    expect client("ann").get("/hunts/{id}").int_at("suggestion.change") == 70
+    expect judge("ann", id, 70, "good").json_at("suggestion") == "null"
+
+    stock("linux", [80])
+    expect client("ann").get("/hunts/{id}").int_at("suggestion.change") == 80
+    expect close_hunt("ann", id).json_at("suggestion") == "null"
   })
 }

@@ -46,6 +46,16 @@ pub fn State.is_unusable(self, platform: Platform, change: Change) -> Bool {
   @findings.count_under((platform, change)) > 0
 }
 
+// The changes from `first` through `last` that have a build which nobody has found unusable.
+pub fn State.usable_builds(self, platform: Platform, first: Change, last: Change) -> List<Change> {
+  @builds.all()
+    .from((platform, first))
+    .through((platform, last))
+    .keys()
+    .map(key => key.1)
+    .filter(change => not @is_unusable(platform, change))
+}
+
 pub State is saved_state.Stored {
   keeps_files = true
 
