@@ -1,8 +1,9 @@
 // What clients are told about a hunt.
 import format
 import json { Json }
+import ./answer { Suspects }
 import ./hunt { Hunt, Range, Verdict }
-import ./names { Change, Platform }
+import ./names { Change, Platform, max_page_size }
 import ./state { State }
 import ./suggestion
 
@@ -37,6 +38,7 @@ pub data HuntView {
   // The ends of the remaining range that someone found unusable after this hunt had judged them.
   doubtful: List<Change>,
   suggestion: Suggestion?,
+  answer: Suspects?,  // There's an answer whenever there's no suggestion.
 }
 
 pub HuntView is Json { writes_null = true }
@@ -55,6 +57,7 @@ pub fn view(state: State, id: Str, hunt: Hunt) -> HuntView {
       change,
       download: "/builds/{hunt.platform}/{change}",
     }),
+    answer: if next is none { answer.suspects(state, hunt, 0, max_page_size) } else { none },
   }
 }
 

@@ -4,9 +4,10 @@ import json { Json }
 import server/http { Created, Request, Response, SignedIn }
 import server/verbs { Verbs }
 import ./access
+import ./answer { Suspects }
 import ./hunt { Hunt, Range, Title }
 import ./hunt_views { HuntView, Summary }
-import ./names { Change, PageSize, Platform }
+import ./names { Change, PageSize, Platform, max_page_size }
 import ./reports
 import ./state { database, State }
 
@@ -17,6 +18,7 @@ pub fn add_routes(edit router: http.Router<Text>) {
   router.write("POST /hunts", open)
   router.read("GET /hunts", list)
   router.read("GET /hunts/:id", show)
+  router.read("GET /hunts/:id/suspects", list_suspects)
   router.write("POST /hunts/:id/close", close)
 }
 
@@ -83,6 +85,14 @@ fn list(_: SignedIn<Text>, request: Request, wanted: Wanted) -> HuntPage {
 
 fn show(_: SignedIn<Text>, request: Request, id: Str) -> HuntView {
   database.read(request, state => hunt_views.view(state, id, error.found(state.hunts.get(id))))
+}
+
+data WantedSuspects is http.Query { from: Change = 0, limit: PageSize = max_page_size }
+
+fn list_suspects(_: SignedIn<Text>, request: Request, id: Str, wanted: WantedSuspects) -> Suspects {
+  database.read(request, state => {
+    answer.suspects(state, error.found(state.hunts.get(id)), wanted.from, wanted.limit)
+  })
 }
 
 fn close(caller: SignedIn<Text>, request: Request, id: Str) -> Response {

@@ -3,7 +3,8 @@
 // The limit keeps a change's number exact in every JSON reader.
 pub type Change = Int where 0 <= it <= 999_999_999_999_999
 
-pub type PageSize = Int where 1 <= it <= 1000
+pub const max_page_size = 1000
+pub type PageSize = Int where 1 <= it <= max_page_size
 
 // There's one spelling of each name, and it's safe in a path and in a file's name.
 pub type Platform = Text

@@ -1,0 +1,44 @@
+// A hunt's answer: every change that could be responsible, whether or not it has a build.
+import json { Json }
+import ./hunt { Hunt, Range }
+import ./names { Change, PageSize, Platform }
+import ./state { State }
+
+pub type BuildStatus = stored | unusable | missing
+
+// `other_platforms` have a usable build of the change, so a hunt there may get further.
+pub data Suspect { change: Change, build: BuildStatus, other_platforms: List<Platform> }
+
+// A range may hold any number of changes, so they come in pages. `count` covers all of the pages,
+// and `next` is the `from` of the next one.
+pub data Suspects { count: Int, changes: List<Suspect>, next: Change? }
+pub Suspects is Json { writes_null = true }
+
+pub fn suspects(state: State, hunt: Hunt, from: Change, limit: PageSize) -> Suspects {
+  range = hunt.remaining
+  first = max(from, range.good + 1)
+  end = min(first + limit, range.bad + 1)
+  var changes = List<Suspect>()
+  for change in first..end { changes.push(describe(state, hunt, change)) }
+
+  Suspects {
+    count: range.bad - range.good,
+    changes,
+    next: if end <= range.bad { end } else { none },
+  }
+}
+
+fn describe(state: State, hunt: Hunt, change: Change) -> Suspect {
+  platforms = state.builds.all_with_key(it => it.change, change).keys().map(key => key.0)
+  build: BuildStatus = if not platforms.has(hunt.platform) {
+    :missing
+  } else if state.is_unusable(hunt.platform, change) or hunt.reports.get(change) == :unusable {
+    :unusable
+  } else {
+    :stored
+  }
+
+  others =
+    platforms.filter(other => other != hunt.platform and not state.is_unusable(other, change))
+  Suspect { change, build, other_platforms: others }
+}
