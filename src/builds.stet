@@ -1,10 +1,12 @@
 // The routes for the archive's builds.
 import error
 import json { Json }
+import settings
 import server/attachments
-import server/http { Created, Request, SignedIn, Staff }
+import server/http { Created, Request, Response, SignedIn, Staff }
 import server/rules
 import server/verbs { Verbs }
+import ./archive { Capacity }
 import ./names { Change, PageSize, Platform }
 import ./state { database, Build, State }
 
@@ -13,6 +15,8 @@ pub const max_build_bytes = 16 << 30
 pub fn add_routes(edit router: http.Router<Text>) {
   router.read("GET /builds/:platform", list)
   router.stream("GET /builds/:platform/:change", download)
+  router.write("DELETE /builds/:platform/:change", delete)
+  router.read("GET /archive", show_usage)
   router.with(
     http.Options { max_body: max_build_bytes, stream_body: true, time_limit: 2h },
     group => { group.write_stream("PUT /builds/:platform/:change", upload) },
@@ -75,6 +79,9 @@ fn download(
   )
 }
 
+data BuildName { platform: Platform, change: Change }
+data Uploaded is Json { build: BuildView, removed: List<BuildName> }
+
 fn upload(
   caller: Staff<Text>,
   edit out: http.Stream,
@@ -82,11 +89,12 @@ fn upload(
   platform: Platform,
   change: Change,
 ) {
+  capacity = settings.Given<Capacity>.get()
   attachments.receive(
     request,
     rules.staff(caller),
     database.upload_folder(),
-    max_build_bytes,
+    min(max_build_bytes, capacity.bytes),
     edit out,
     database,
     (_, _) => "archive",  // The files belong to the team, whoever uploads them.
@@ -97,12 +105,33 @@ fn upload(
           fail error.conflict("a different build is stored for this change", code: "build_exists")
         }
 
-        return http.json_of(200, view(state, platform, change, stored))
+        return http.json_of(200, Uploaded {
+          build: view(state, platform, change, stored),
+          removed: [],
+        })
       }
 
       build = Build { file, uploaded_at: tx.now }
-      state.builds.insert((platform, change), build)
-      Created(view(state, platform, change, build)).respond()
+      removed = archive.add(edit state, (platform, change), build, capacity)
+      Created(Uploaded {
+        build: view(state, platform, change, build),
+        removed: removed.map(key => BuildName { platform: key.0, change: key.1 }),
+      }).respond()
     },
   )
+}
+
+fn delete(caller: Staff<Text>, request: Request, platform: Platform, change: Change) -> Response {
+  database.write(request, caller, (state, _) => {
+    archive.remove(edit state, platform, change)
+    http.empty(204)
+  })
+}
+
+data Usage is Json { builds: Int, bytes_used: Int, capacity: Int }
+
+fn show_usage(_: SignedIn<Text>) -> Usage {
+  state = database.state()
+  capacity = settings.Given<Capacity>.get().bytes
+  Usage { builds: state.builds.size(), bytes_used: state.bytes_used(), capacity }
 }

@@ -6,8 +6,8 @@ with scenarios
 test "an upload survives a power loss, can be repeated, and is never replaced" {
   with_server(() => {
     first = put_build("linux", 7, "abc")
-    expect first.status() == 201 and first.int_at("size") == 3
-    expect first.text_at("sha256")
+    expect first.status() == 201 and first.int_at("build.size") == 3
+    expect first.text_at("build.sha256")
       == "ba7816bf8f01cfea414140de5dae2223b00361a396177a9cb410ff61f20015ad"
 
     power_loss()

@@ -3,6 +3,7 @@
 // What must never happen, and what stops it:
 // - Someone other than a maintainer adds or removes a build, or a build's bytes change.
 //   `State.rules` refuses that, whichever route tries.
+// - A build in an open hunt's range is removed. `State.rules` refuses that too.
 // - Someone changes another's hunt, or a closed one. `State.rules` refuses that too.
 // - A build that was found unusable is called good or bad. `State.rules` refuses that too.
 
@@ -14,6 +15,7 @@ import server/config
 import server/http
 import server/saved_state
 import ./access
+import ./archive { Capacity }
 import ./builds
 import ./hunts
 import ./reports
@@ -28,11 +30,20 @@ fn add_routes(edit router: http.Router<Text>) {
   router.health("/healthz", () => true)
 }
 
+// There's no default, since builds are deleted to stay within it.
+fn capacity_from_settings() -> Capacity {
+  bytes = settings.size("CAPACITY", :binary, min: 1, max: system.no_limit, unit: 1)
+    else fail settings.invalid("CAPACITY", "is required: the space for builds, such as 500GiB")
+
+  Capacity { bytes }
+}
+
 fn main() {
   system.private_file_modes()  // so that this machine's other users can't read what it saves
   host = settings.host("HOST") else "127.0.0.1"
   port = settings.port("PORT") else 8080
   team = access.team_from_settings()
+  capacity = capacity_from_settings()
   http_config = http.Config {
     max_body: 65_536,
     staff_role: access.maintainer_role,
@@ -46,7 +57,8 @@ fn main() {
     max_files_per_owner: max_builds,
   }
 
-  with saved_state.Store = database.open(saved_state.Options { files }) {
+  with saved_state.Store = database.open(saved_state.Options { files }),
+      settings.Given = settings.give(capacity) {
     cores.each(config.core_count(port), _ => {
       http.serve(
         host,

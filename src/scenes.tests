@@ -6,14 +6,17 @@ import ./main
 fn token(name: Str) -> Text { "{name}-0123456789abcdef" }
 
 // Ann and Bo are engineers, and "ci" is a maintainer.
-pub fn with_server(scene: fn()) {
+pub fn with_capacity(bytes: Int, scene: fn()) {
   settings = [
+    "CAPACITY={bytes}",
     "ENGINEER_TOKENS=ann:{token("ann")},bo:{token("bo")}",
     "MAINTAINER_TOKENS=ci:{token("ci")}",
   ]
 
   scenarios.run(main.main, settings: settings, scene)
 }
+
+pub fn with_server(scene: fn()) { with_capacity(1_000_000, scene) }
 
 pub fn client(name: Str) -> TestClient {
   as_user(name).with_header("authorization", "Bearer {token(name)}")

@@ -3,14 +3,19 @@ import server/attachments
 import server/saved_state { Tx }
 import server/store
 import ./access
-import ./hunt { Hunt }
+import ./hunt { Hunt, Range }
 import ./names { Change, Platform }
 
 pub data Build { file: attachments.File, uploaded_at: Moment }
-pub data BuildIndexes { change: store.Index<Change> }
+pub data BuildIndexes { change: store.Index<Change>, bytes: store.Index<Text> }
+
+const whole_archive = "all"  // the one key of the `bytes` index
 
 pub BuildIndexes is store.Indexes<(Platform, Change), Build> {
-  fn add_keys(edit self, key: (Platform, Change), _build: Build) { @change.add(key.1) }
+  fn add_keys(edit self, key: (Platform, Change), build: Build) {
+    @change.add(key.1)
+    @bytes.add_amount(whole_archive, build.file.blob.size)
+  }
 }
 
 pub data HuntIndexes { engineer: store.Index<Text>, open_by_engineer: store.Index<Text> }
@@ -36,6 +41,20 @@ pub type State {
 pub State is store.Tables
 
 pub const database = saved_state.Database<State>.new()
+
+pub fn State.bytes_used(self) -> Size { @builds.sum_by(it => it.bytes, whole_archive) }
+
+// The remaining ranges of the open hunts, whose builds mustn't be removed.
+pub type Protection { ranges: List<(Platform, Range)> }
+
+pub fn State.protection(self) -> Protection {
+  open_hunts = @hunts.all_by(it => it.open_by_engineer).values()
+  Protection { ranges: open_hunts.map(hunt => (hunt.platform, hunt.remaining)) }
+}
+
+pub fn Protection.covers(self, platform: Platform, change: Change) -> Bool {
+  @ranges.any(((hunted, range)) => range.includes(change) and hunted == platform)
+}
 
 // The latest change that has a build for any platform.
 pub fn State.newest_change(self) -> Change? {
@@ -69,6 +88,11 @@ pub State is saved_state.Stored {
     never_replaced = builds.all_changes(before.builds, (_, was, now) => was is none or now is none)
     tx.guard_rule("a stored build is never replaced", never_replaced)
 
+    tx.guard_rule(
+      "a build in an open hunt's range is never removed",
+      keeps_hunted_builds(before, after),
+    )
+
     closed_is_final = hunts.all_old_rows(before.hunts, hunt => hunt.is_open)
     tx.guard_rule("a closed hunt never changes", closed_is_final)
 
@@ -88,6 +112,16 @@ pub State is saved_state.Stored {
 
     tx.guard_rule("only its engineer or a maintainer takes back a finding", own_findings)
   }
+}
+
+fn keeps_hunted_builds(before: State, after: State) -> Bool {
+  // Most changes remove nothing, and needn't read the hunts.
+  if after.builds.all_old_rows(before.builds, _ => false) { return true }
+
+  protection = before.protection()
+  after.builds.all_changes(before.builds, ((platform, change), _, now) => {
+    now is not none or not protection.covers(platform, change)
+  })
 }
 
 // Verdicts that the hunt already had aren't tested, since they stand whatever others find later.

@@ -1,0 +1,53 @@
+// Adding and removing builds, within the archive's capacity.
+import error
+import ./names { Change, Platform }
+import ./state { Build, State }
+import ./thinning { Holding }
+
+// The most that the builds may add up to.
+pub data Capacity { bytes: Size }
+
+// Stores a new build, and returns the keys of those that were removed to make room for it. If there
+// can't be room, it fails, and the store discards the whole change.
+pub fn add(
+  edit state: State,
+  key: (Platform, Change),
+  take build: Build,
+  capacity: Capacity,
+) -> List<(Platform, Change)> {
+  state.builds.insert(key, build)
+  excess = state.bytes_used() - capacity.bytes
+  if excess <= 0 { return [] }
+
+  holdings = list_holdings(state, key)
+  places = thinning.plan(holdings, excess)
+    else fail error.new(507, "too few builds may be removed to make room", code: "archive_full")
+
+  removed = places.map(at => (holdings[at].platform, holdings[at].change))
+  for thinned in removed { state.builds.remove(thinned) }
+  removed
+}
+
+// The new build narrows its neighbors' gaps, but is protected, so that an accepted upload is kept.
+fn list_holdings(state: State, new_key: (Platform, Change)) -> List<Holding> {
+  protection = state.protection()
+  state.builds.all().map(row => {
+    (platform, change) = row.key()
+    Holding {
+      platform,
+      change,
+      size: row.value().file.blob.size,
+      is_usable: not state.is_unusable(platform, change),
+      is_protected: (platform, change) == new_key or protection.covers(platform, change),
+    }
+  })
+}
+
+pub fn remove(edit state: State, platform: Platform, change: Change) {
+  if not state.builds.has((platform, change)) { fail error.not_found() }
+  if state.protection().covers(platform, change) {
+    fail error.conflict("an open hunt needs this build", code: "build_in_use")
+  }
+
+  state.builds.remove((platform, change))
+}

@@ -1,0 +1,106 @@
+import server/scenarios { becomes_true, count_files_containing, send_sigterm, start }
+import ./scenes {
+  changes_at, client, close_hunt, is_refused, judge, open_hunt, put_build, remaining, stock, stored,
+  take_back, with_capacity,
+}
+
+with scenarios
+
+test "a full archive thins itself to take an upload, and frees the file" {
+  with_capacity(50, () => {
+    stock("linux", [0, 40, 50, 60, 100])
+    expect client("ann").get("/archive").body == `{"builds":5,"bytes_used":50,"capacity":50}`
+    expect count_files_containing("0000000050") == 1
+
+    expect changes_at(put_build("linux", 120, "ten bytes!"), "removed") == [50]
+    expect stored("linux") == [0, 40, 60, 100, 120]
+    expect client("ann").get("/builds/linux/50").status() == 404
+    expect becomes_true(1m, () => count_files_containing("0000000050") == 0)
+  })
+}
+
+test "the upload itself is kept, even if it would be the least missed" {
+  with_capacity(40, () => {
+    stock("linux", [0, 2, 50, 100, 1])
+    expect stored("linux") == [0, 1, 50, 100]
+  })
+}
+
+test "an open hunt protects its remaining range, on its own platform" {
+  with_capacity(80, () => {
+    stock("linux", [0, 10, 11, 12, 100])
+    stock("mac", [0, 11, 150])
+    id = open_hunt("ann", "linux", 10, 100).text_at("id")
+    stock("linux", [200])
+    expect stored("linux") == [0, 10, 11, 12, 100, 200] and stored("mac") == [0, 150]
+
+    expect judge("ann", id, 11, "good").status() == 200
+    stock("linux", [300])
+    expect stored("linux") == [0, 11, 12, 100, 200, 300]
+
+    expect close_hunt("ann", id).status() == 200
+    stock("linux", [400])
+    expect stored("linux") == [0, 12, 100, 200, 300, 400]
+  })
+}
+
+test "an upload that can't fit is refused, and nothing is removed for it" {
+  with_capacity(50, () => {
+    stock("linux", [0, 10, 20, 30, 40])
+    expect open_hunt("ann", "linux", 20, 40).status() == 201
+    expect is_refused(put_build("linux", 50, "eleven long"), 507, "archive_full")
+    expect put_build("linux", 50, "a".repeat(51)).status() == 413
+    expect put_build("linux", 40, "0000000040").status() == 200
+    expect stored("linux") == [0, 10, 20, 30, 40]
+  })
+}
+
+test "an unusable build goes first once no hunt needs it, and is remembered" {
+  with_capacity(50, () => {
+    stock("linux", [0, 1, 2, 50, 100])
+    id = open_hunt("ann", "linux", 2, 100).text_at("id")
+    expect judge("ann", id, 50, "unusable").status() == 200
+    expect is_refused(client("ci").delete("/builds/linux/50"), 409, "build_in_use")
+    expect close_hunt("ann", id).status() == 200
+
+    expect changes_at(put_build("linux", 200, "ten bytes!"), "removed") == [50]
+    expect is_refused(open_hunt("bo", "linux", 50, 100), 409, "unusable_build")
+  })
+}
+
+test "a range that widens again takes in changes whose builds are gone" {
+  with_capacity(50, () => {
+    stock("linux", [0, 1, 2, 3, 4])
+    id = open_hunt("ann", "linux", 0, 4).text_at("id")
+    for change in [1, 2, 3] { expect judge("ann", id, change, "good").status() == 200 }
+    stock("linux", [10, 20])
+    expect stored("linux") == [0, 3, 4, 10, 20]
+
+    expect remaining(take_back("ann", id, 3)) == (2, 4)
+    expect remaining(judge("ann", id, 2, "unusable")) == (1, 4)
+    expect changes_at(judge("ann", id, 3, "bad"), "answer.changes") == [2, 3]
+  })
+}
+
+test "a lower capacity takes effect at the next upload" {
+  with_capacity(50, () => {
+    stock("linux", [0, 10, 20, 30, 40])
+    send_sigterm()
+    start(["CAPACITY=30"])
+    expect stored("linux").size == 5
+    stock("linux", [50])
+    expect stored("linux") == [0, 20, 50]
+  })
+}
+
+test "a maintainer can delete a build that no hunt needs, and upload another in its place" {
+  with_capacity(50, () => {
+    stock("linux", [0, 10, 20])
+    expect open_hunt("ann", "linux", 10, 20).status() == 201
+    expect is_refused(client("ci").delete("/builds/linux/10"), 409, "build_in_use")
+    expect client("ann").delete("/builds/linux/0").status() == 403
+    expect client("ci").delete("/builds/linux/0").status() == 204
+    expect client("ci").delete("/builds/linux/0").status() == 404
+    expect put_build("linux", 0, "mended").status() == 201
+  })
+}
