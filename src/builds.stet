@@ -10,17 +10,23 @@ import ./archive { Capacity }
 import ./names { Change, PageSize, Platform }
 import ./state { database, Build, State }
 
-pub const max_build_bytes = 16 << 30
+const max_build_bytes = 16 << 30
+
+// One upload may thin most of the archive, as it does after the capacity has been lowered.
+const upload_limits = http.Options {
+  max_body: max_build_bytes,
+  stream_body: true,
+  time_limit: 2h,
+  cpu: 60s,
+  memory: 2 << 30,
+}
 
 pub fn add_routes(edit router: http.Router<Text>) {
   router.read("GET /builds/:platform", list)
   router.stream("GET /builds/:platform/:change", download)
   router.write("DELETE /builds/:platform/:change", delete)
   router.read("GET /archive", show_usage)
-  router.with(
-    http.Options { max_body: max_build_bytes, stream_body: true, time_limit: 2h },
-    group => { group.write_stream("PUT /builds/:platform/:change", upload) },
-  )
+  router.with(upload_limits, group => group.write_stream("PUT /builds/:platform/:change", upload))
 }
 
 data BuildView is Json {

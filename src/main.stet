@@ -57,8 +57,9 @@ fn main() {
     max_files_per_owner: max_builds,
   }
 
-  with saved_state.Store = database.open(saved_state.Options { files }),
-      settings.Given = settings.give(capacity) {
+  // An upload and all that is thinned for it have to be saved together, however many rows that is.
+  options = saved_state.Options { files, max_change_bytes: system.no_limit }
+  with saved_state.Store = database.open(options), settings.Given = settings.give(capacity) {
     cores.each(config.core_count(port), _ => {
       http.serve(
         host,

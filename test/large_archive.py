@@ -1,0 +1,115 @@
+#!/usr/bin/env python3
+"""Runs the built server with many builds and one large one, on real sockets and files.
+
+BUILDS and LARGE_MIB raise the sizes, for a run by hand.
+"""
+import hashlib
+import http.client
+import json
+import os
+import subprocess
+import time
+from concurrent.futures import ThreadPoolExecutor
+
+BUILDS = int(os.environ.get("BUILDS", 5000))
+LARGE_MIB = int(os.environ.get("LARGE_MIB", 128))
+TOKENS = {"ann": "ann-0123456789abcdef", "ci": "ci-0123456789abcdef"}
+MEBIBYTE = os.urandom(1 << 20)
+LARGE_SIZE = LARGE_MIB << 20
+SMALL_SIZE = 10
+UPLOADERS = 16
+
+
+def start():
+    settings = {
+        "CAPACITY": str(LARGE_SIZE + BUILDS // 2 * SMALL_SIZE),
+        "ENGINEER_TOKENS": "ann:" + TOKENS["ann"],
+        "MAINTAINER_TOKENS": "ci:" + TOKENS["ci"],
+    }
+    with open("server.log", "a") as log:
+        server = subprocess.Popen(
+            [os.environ["PROGRAM"]], env=os.environ | settings, stdout=subprocess.PIPE, stderr=log
+        )
+    assert server.stdout.readline(), "the server didn't start"
+    return server
+
+
+def connect():
+    return http.client.HTTPConnection("127.0.0.1", int(os.environ["PORT"]), timeout=120)
+
+
+def send(connection, who, method, path, body=None):
+    headers = {"authorization": "Bearer " + TOKENS[who]}
+    if isinstance(body, dict):
+        body = json.dumps(body)
+        headers["content-type"] = "application/json"
+    connection.request(method, path, body, headers)
+    response = connection.getresponse()
+    assert response.status in (200, 201), (path, response.status, response.read())
+    return response
+
+
+def call(who, method, path, body=None):
+    began = time.monotonic()
+    reply = json.load(send(connect(), who, method, path, body))
+    print(f"{time.monotonic() - began:7.3f}s {method} {path}")
+    return reply
+
+
+def upload_small_builds(first):
+    connection = connect()
+    for change in range(first, BUILDS, UPLOADERS):
+        send(connection, "ci", "PUT", f"/builds/linux/{change}", b"%010d" % change).read()
+
+
+def hunt_for(culprit):
+    """Returns a finished hunt that began with the whole archive."""
+    hunt = call("ann", "POST", "/hunts", {"platform": "linux", "good": 0, "bad": BUILDS - 1})
+    while suggestion := hunt["suggestion"]:
+        build = send(connect(), "ann", "GET", suggestion["download"]).read()
+        verdict = "good" if int(build) < culprit else "bad"
+        path = f"/hunts/{hunt['id']}/reports/{suggestion['change']}"
+        hunt = call("ann", "PUT", path, {"verdict": verdict})
+    assert len(hunt["reports"]) <= BUILDS.bit_length()
+    return hunt
+
+
+server = start()
+try:
+    with ThreadPoolExecutor(UPLOADERS) as pool:
+        list(pool.map(upload_small_builds, range(UPLOADERS)))
+
+    culprit = BUILDS // 3
+    hunt = hunt_for(culprit)
+    assert [suspect["change"] for suspect in hunt["answer"]["changes"]] == [culprit]
+    call("ann", "POST", "/hunts", {"platform": "linux", "good": 100, "bad": 200})
+
+    # This one upload takes the place of half of the others.
+    uploaded = call("ci", "PUT", f"/builds/linux/{BUILDS}", (MEBIBYTE for _ in range(LARGE_MIB)))
+    removed = {build["change"] for build in uploaded["removed"]}
+    assert len(removed) == BUILDS - BUILDS // 2
+    assert removed.isdisjoint([0, culprit - 1, culprit, *range(100, 201)])
+
+    sent, received = hashlib.sha256(), hashlib.sha256()
+    for _ in range(LARGE_MIB):
+        sent.update(MEBIBYTE)
+    download = send(connect(), "ann", "GET", f"/builds/linux/{BUILDS}")
+    while chunk := download.read(1 << 20):
+        received.update(chunk)
+    assert received.hexdigest() == sent.hexdigest() == uploaded["build"]["sha256"]
+
+    # These have to fit in a full archive. They're far apart, so that a small build goes for each.
+    for change in [2 * BUILDS, 3 * BUILDS, 4 * BUILDS]:
+        assert len(call("ci", "PUT", f"/builds/linux/{change}", b"%010d" % change)["removed"]) == 1
+
+    server.kill()
+    server.wait()
+    server = start()
+    usage = call("ann", "GET", "/archive")
+    assert usage["bytes_used"] == usage["capacity"]
+    assert call("ann", "GET", f"/hunts/{hunt['id']}") == hunt
+
+    server.terminate()
+    assert server.wait(30) == 0, "the server didn't stop cleanly"
+finally:
+    server.kill()
