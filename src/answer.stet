@@ -15,6 +15,16 @@ pub data Suspects { count: Int, changes: List<Suspect>, next: Change? }
 pub Suspects is Json { writes_null = true }
 
 pub fn suspects(state: State, hunt: Hunt, from: Change, limit: PageSize) -> Suspects {
+  // A page has exactly the changes from `from` up to `next` that could be responsible.
+  claim every suspect in result.changes { hunt.could_blame(suspect.change) }
+  claim every change: Int {
+    if hunt.could_blame(change) and from <= change < (result.next else change + 1) {
+      any suspect in result.changes { suspect.change == change }
+    }
+  }
+
+  claim if result.next is some(next) { next > from }
+
   range = hunt.remaining
   first = max(from, range.good + 1)
   end = min(first + limit, range.bad + 1)

@@ -15,6 +15,15 @@ pub fn add(
   take build: Build,
   capacity: Capacity,
 ) -> List<(Platform, Change)> {
+  claim every platform: Platform, change: Change {
+    if (old state).is_hunted(platform, change)
+        and (old state).builds.row((platform, change)) is not none {
+      state.builds.row((platform, change)) is not none
+    }
+  }
+
+  claim if succeeds { state.builds.row(key) is not none }
+
   state.builds.insert(key, build)
   excess = state.bytes_used() - capacity.bytes
   if excess <= 0 { return [] }
@@ -24,12 +33,31 @@ pub fn add(
     else fail error.new(507, "too few builds may be removed to make room", code: "archive_full")
 
   removed = places.map(at => (holdings[at].platform, holdings[at].change))
-  for thinned in removed { state.builds.remove(thinned) }
+  prove every thinned in removed {
+    thinned != key and not (old state).is_hunted(thinned.0, thinned.1)
+  }
+
+  remove_all(edit state, removed)
   removed
+}
+
+fn remove_all(edit state: State, keys: [(Platform, Change)]) {
+  claim every key: (Platform, Change) {
+    keys.has(key) or identical(state.builds.row(key), (old state).builds.row(key))
+  }
+
+  for key in keys { state.builds.remove(key) }
 }
 
 // The new build narrows its neighbors' gaps, but is protected, so that an accepted upload is kept.
 fn list_holdings(state: State, new_key: (Platform, Change)) -> List<Holding> {
+  claim every holding in result {
+    if state.is_hunted(holding.platform, holding.change)
+        or (holding.platform, holding.change) == new_key {
+      holding.is_protected
+    }
+  }
+
   protection = state.protection()
   state.builds.all().map(row => {
     (platform, change) = row.key()
@@ -44,6 +72,8 @@ fn list_holdings(state: State, new_key: (Platform, Change)) -> List<Holding> {
 }
 
 pub fn remove(edit state: State, platform: Platform, change: Change) {
+  claim if (old state).is_hunted(platform, change) { fails }
+
   if not state.builds.has((platform, change)) { fail error.not_found() }
   if state.protection().covers(platform, change) {
     fail error.conflict("an open hunt needs this build", code: "build_in_use")

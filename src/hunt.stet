@@ -12,9 +12,6 @@ pub Verdict is Json
 // The bug is absent at `good` and present at `bad`.
 pub data Range { good: Change, bad: Change } where good < bad
 
-// Whether the change could have begun the bug.
-pub fn Range.suspects(self, change: Int) -> Bool { @good < change <= @bad }
-
 // Whether a verdict on this change would narrow the range.
 pub fn Range.surrounds(self, change: Int) -> Bool { @good < change < @bad }
 
@@ -32,8 +29,30 @@ pub type Hunt {
   pub readonly remaining: Range,
   pub readonly is_open: Bool,
 }
+  // The remaining range agrees with every verdict.
+  claim @opened_with.good <= @remaining.good and @remaining.bad <= @opened_with.bad
+  claim every change, verdict in @reports {
+    @opened_with.good < change < @opened_with.bad
+      and (verdict is not :good or change <= @remaining.good)
+      and (verdict is not :bad or change >= @remaining.bad)
+  }
+
+  // Each end was judged good or bad, so it's never one that this hunt found unusable.
+  claim @remaining.good == @opened_with.good or @reports.get(@remaining.good) == :good
+  claim @remaining.bad == @opened_with.bad or @reports.get(@remaining.bad) == :bad
 
 pub Hunt is store.Row
+
+// Whether everything that the engineer has said would be true if `culprit` had begun the bug.
+pub spec fn Hunt.could_blame(self, culprit: Int) -> Bool {
+  @opened_with.good < culprit <= @opened_with.bad and every change, verdict in @reports {
+    verdict is :unusable or (verdict is :bad) == (change >= culprit)
+  }
+}
+
+pub proof fn range_is_the_suspects(hunt: Hunt, culprit: Int) {
+  claim hunt.could_blame(culprit) == (hunt.remaining.good < culprit <= hunt.remaining.bad)
+}
 
 pub type Refusal = closed | outside_range | contradiction | too_many_reports
 
@@ -51,6 +70,21 @@ pub fn Hunt.new(engineer: Str, platform: Platform, title: Title, range: Range) -
 
 // Records a verdict, in place of any earlier one on that change.
 pub fn Hunt.report(edit self, change: Change, verdict: Verdict) {
+  claim if fails { identical(self, old self) }
+  claim if succeeds { old @is_open and @reports.get(change) == verdict }
+  claim every other: Change {
+    other == change or @reports.get(other) == (old @reports).get(other)
+  }
+
+  claim @opened_with == old @opened_with
+
+  // A verdict on a change inside the range is always taken, while there's room for it.
+  claim if old @is_open
+      and (old @remaining).surrounds(change)
+      and (old @reports).size < max_reports {
+    succeeds
+  }
+
   if not @is_open { fail Refusal.closed }
   if not @opened_with.surrounds(change) { fail Refusal.outside_range }
   if @reports.size >= max_reports and not @reports.has(change) { fail Refusal.too_many_reports }
@@ -63,6 +97,14 @@ pub fn Hunt.report(edit self, change: Change, verdict: Verdict) {
 
 // Takes back the verdict on a change, which may widen the range again.
 pub fn Hunt.withdraw(edit self, change: Change) {
+  claim succeeds == old @is_open
+  claim if succeeds { not @reports.has(change) } else { identical(self, old self) }
+  claim every other: Change {
+    other == change or @reports.get(other) == (old @reports).get(other)
+  }
+
+  claim @opened_with == old @opened_with
+
   if not @is_open { fail Refusal.closed }
 
   var reports = copy @reports
@@ -75,8 +117,33 @@ pub fn Hunt.close(edit self) { @is_open = false }
 
 // Returns the range from the last good change to the first bad one.
 fn narrowed(start: Range, reports: Map<Change, Verdict>) -> Range {
+  claim if succeeds { start.good <= result.good and result.bad <= start.bad }
+  claim if succeeds {
+    result.good == start.good or reports.get(result.good) == :good
+  }
+
+  claim if succeeds { result.bad == start.bad or reports.get(result.bad) == :bad }
+  claim if succeeds {
+    every change, verdict in reports {
+      (verdict is not :good or change <= result.good)
+        and (verdict is not :bad or change >= result.bad)
+    }
+  }
+
+  // It fails only if something good comes no earlier than something bad.
+  claim if fails {
+    any late, first in reports { first is :good and late >= start.bad }
+      or any early, second in reports { second is :bad and early <= start.good }
+      or any late, first in reports {
+        first is :good and any early, second in reports { second is :bad and late >= early }
+      }
+  }
+
   var good = start.good, bad = start.bad
   for change, verdict in reports {
+    invariant good == start.good or reports.get(good) == :good
+    invariant bad == start.bad or reports.get(bad) == :bad
+
     match verdict {
       :good => good = max(good, change)
       :bad => bad = min(bad, change)

@@ -44,10 +44,24 @@ pub const database = saved_state.Database<State>.new()
 
 pub fn State.bytes_used(self) -> Size { @builds.sum_by(it => it.bytes, whole_archive) }
 
+// Whether the change is inside the remaining range of an open hunt on that platform.
+pub spec fn State.is_hunted(self, platform: Platform, change: Change) -> Bool {
+  any id: Text {
+    @hunts.row(id) is some(hunt)
+      and hunt.is_open
+      and hunt.platform == platform
+      and hunt.remaining.good <= change <= hunt.remaining.bad
+  }
+}
+
 // The remaining ranges of the open hunts, whose builds mustn't be removed.
 pub type Protection { ranges: List<(Platform, Range)> }
 
 pub fn State.protection(self) -> Protection {
+  claim every platform: Platform, change: Change {
+    if @is_hunted(platform, change) { result.covers(platform, change) }
+  }
+
   open_hunts = @hunts.all_by(it => it.open_by_engineer).values()
   Protection { ranges: open_hunts.map(hunt => (hunt.platform, hunt.remaining)) }
 }

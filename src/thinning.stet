@@ -21,6 +21,10 @@ Candidate is Ordered
 //
 // Each step takes the build that leaves the narrowest gap, given those already taken.
 pub fn plan(holdings: [Holding], bytes: Size) -> List<Size>? {
+  claim if result is some(places) {
+    every at in places { at < holdings.size and not holdings[at].is_protected }
+  }
+
   var neighbors = find_neighbors(holdings), queue = Heap<Candidate>()
   for at, holding in holdings {
     gap = gap_without(holdings, neighbors, at) else continue
