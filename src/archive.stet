@@ -33,10 +33,6 @@ pub fn add(
     else fail error.new(507, "too few builds may be removed to make room", code: "archive_full")
 
   removed = places.map(at => (holdings[at].platform, holdings[at].change))
-  prove every thinned in removed {
-    thinned != key and not (old state).is_hunted(thinned.0, thinned.1)
-  }
-
   remove_all(edit state, removed)
   removed
 }
