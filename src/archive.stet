@@ -69,6 +69,10 @@ fn list_holdings(state: State, new_key: (Platform, Change)) -> List<Holding> {
 
 pub fn remove(edit state: State, platform: Platform, change: Change) {
   claim if (old state).is_hunted(platform, change) { fails }
+  claim every key: (Platform, Change) {
+    (succeeds and key == (platform, change))
+      or identical(state.builds.row(key), (old state).builds.row(key))
+  }
 
   if not state.builds.has((platform, change)) { fail error.not_found() }
   if state.protection().covers(platform, change) {
