@@ -1,3 +1,86 @@
 # Old compilers for finding regressions
 
-An HTTP archive of compiler builds, written in Stet. SPEC.md says what it's for.
+An HTTP archive of compiler builds, written in Stet. An engineer opens a hunt with a good and a bad
+build, and tries the builds that it suggests until it can say which changes could have begun the
+bug. When the archive is full, it removes the builds that will be missed least, and never one that
+an open hunt needs. NOTES.md has the detailed rules.
+
+## Running it
+
+    stet build
+    export CAPACITY=10GiB
+    export MAINTAINER_TOKENS=ci:[REDACTED] ENGINEER_TOKENS=ann:[REDACTED]
+    tmp/main
+
+| Setting | What it is |
+|-|-|
+| `CAPACITY` | The most that the builds may add up to. Leave room on the disk beyond it, since an upload arrives before anything is removed for it |
+| `ENGINEER_TOKENS` | Comma-separated `name:token` pairs for those who download builds and hunt |
+| `MAINTAINER_TOKENS` | The same for those who may also add and remove builds, such as your CI |
+| `DATA`, `HOST`, `PORT` | Optional: `data`, `127.0.0.1` and `8080`. `HOSTS` lists any names that it's called by |
+
+In another shell, upload some builds and hunt through them:
+
+    ci() { curl -s -H 'Authorization: Bearer [REDACTED]' "$@"; }
+    ann() { curl -s -H 'Authorization: Bearer [REDACTED]' "$@"; }
+    at=127.0.0.1:8080
+
+    for n in 100 102 104 107; do echo "compiler $n" | ci -T - $at/builds/linux/$n; done
+    id=$(ann $at/hunts --json '{"platform":"linux","good":100,"bad":107}' | cut -d'"' -f4)
+    ann $at/hunts/$id                # suggests 104
+    ann $at/builds/linux/104         # downloads it
+    ann -X PUT $at/hunts/$id/reports/104 --json '{"verdict":"bad"}'       # suggests 102
+    ann -X PUT $at/hunts/$id/reports/102 --json '{"verdict":"unusable"}'  # answers 101 to 104
+    ann -X POST $at/hunts/$id/close  # lets its builds be thinned
+
+## Routes
+
+| Route | Who | What it does |
+|-|-|-|
+| `PUT /builds/:platform/:change` | maintainer | Stores the body as a build, and lists those `removed` for it |
+| `DELETE /builds/:platform/:change` | maintainer | Removes a build that no open hunt needs |
+| `DELETE /builds/:platform/:change/unusable` | maintainer | Says that a build is usable after all |
+| `GET /builds/:platform/:change` | team | Downloads a build |
+| `GET /builds/:platform` | team | Lists builds, with their sizes and SHA-256 hashes |
+| `GET /archive` | team | Shows the space in use |
+| `POST /hunts` | team | Opens a hunt: `platform`, `good`, `bad` and an optional `title` |
+| `GET /hunts` | team | Lists hunts, newest first. Filter by `open` and `engineer` |
+| `GET /hunts/:id` | team | Shows the `remaining` range, and either a `suggestion` or the `answer` |
+| `GET /hunts/:id/suspects` | team | Lists the changes that could be responsible so far |
+| `PUT /hunts/:id/reports/:change` | its engineer | Gives or corrects a `verdict`: `good`, `bad` or `unusable` |
+| `DELETE /hunts/:id/reports/:change` | its engineer | Takes a verdict back |
+| `POST /hunts/:id/close` | its engineer, maintainer | Ends the hunt |
+| `GET /healthz` | anyone | Says whether it's ready |
+
+Lists take a `limit` of up to 1,000, and a `from`, which is the previous page's `next`. An `answer`
+is the first page of `/suspects`. A refusal is `{"error": CODE, "message": …}`. Send an
+`Idempotency-Key` header to retry `POST /hunts` safely.
+
+## What's proved
+
+The proofs take the store's word for how its tables behave.
+
+- A hunt's remaining range is exactly the changes that fit its good and bad verdicts, and neither
+  end is a build that this hunt reported unusable.
+- A page of the answer has every such change in its span, whether or not it has a build, and none
+  that the verdicts rule out. The count, and what's said about each change's builds, are only
+  tested.
+- The functions that thin and delete builds never remove one inside an open hunt's remaining range,
+  and thinning never removes the upload that it makes room for.
+- Of the usable builds that were found, one inside the range is suggested whenever the hunt has any
+  left to try. Until it reports one unusable, no other would leave fewer suspects at worst. Finding
+  the usable builds is only tested.
+
+## What's checked as each change is saved
+
+- No build in an open hunt's range is removed, and no build is replaced, whichever route tries.
+- Only maintainers add or remove builds.
+- Nobody newly calls a build good or bad while it's known to be unusable.
+- Only its engineer changes a hunt's verdicts, and a closed hunt never changes.
+
+## What's only tested
+
+- That thinning picks the narrowest gaps and stays within the capacity, against two slow models.
+- That suggestions move away from runs of unusable builds.
+- Sign-in, the routes' replies, simultaneous requests, crashes and disk faults.
+- The built server with thousands of builds and a large upload, in test/large_archive.py.

@@ -6,6 +6,8 @@
 // - A build in an open hunt's range is removed. `State.rules` refuses that too.
 // - Someone changes another's hunt, or a closed one. `State.rules` refuses that too.
 // - A build that was found unusable is called good or bad. `State.rules` refuses that too.
+// - An answer leaves out a change that could be responsible. The claims on `Hunt` and on
+//   `answer.suspects` rule that out.
 
 import cores
 import settings
