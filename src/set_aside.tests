@@ -1,0 +1,170 @@
+// What becomes of a hunt when someone else finds one of its builds unusable.
+import server/scenarios { Reply, kill, start }
+import ./scenes {
+  changes_at, client, close_hunt, is_refused, judge, open_hunt, put_build, remaining, stock, stored,
+  take_back, with_capacity,
+}
+
+with scenarios
+
+const five_builds: List<Int> = [10, 20, 30, 40, 50]
+
+fn show(id: Str) -> Reply { client("ann").get("/hunts/{id}") }
+
+fn suspects(id: Str) -> Reply { client("ann").get("/hunts/{id}/suspects") }
+
+fn reports_of(hunt: Reply) -> List<Text> {
+  List.filled_by(hunt.int_at("reports.size"), i => {
+    "{hunt.int_at("reports.{i}.change")} {hunt.text_at("reports.{i}.verdict")}"
+  })
+}
+
+// Expects that range everywhere that it's shown, and an answer of every change in it.
+fn expect_answer(id: Str, good: Int, bad: Int, doubtful: Str) {
+  hunt = show(id)
+  expect remaining(hunt) == (good, bad) and hunt.json_at("doubtful") == doubtful
+  expect hunt.json_at("suggestion") == "null" and hunt.int_at("answer.count") == bad - good
+  expect changes_at(hunt, "answer.changes") == List.filled_by(bad - good, i => good + 1 + i)
+  expect suspects(id).body == hunt.json_at("answer")
+
+  listed = client("ann").get("/hunts?engineer=ann")
+  expect listed.json_at("hunts.0.remaining") == hunt.json_at("remaining")
+}
+
+fn expect_no_answer(id: Str, doubtful: Str) {
+  expect show(id).json_at("answer") == "null" and show(id).json_at("doubtful") == doubtful
+  expect is_refused(suspects(id), 409, "unusable_build")
+}
+
+// Ann and Bo each hunt from 10 to 50, and Ann reports 30 good and 40 bad. The scene gets their ids.
+fn with_anns_verdicts(capacity: Int, scene: fn(Str, Str)) {
+  with_capacity(capacity, () => {
+    stock("linux", five_builds)
+    anns = open_hunt("ann", "linux", 10, 50).text_at("id")
+    bos = open_hunt("bo", "linux", 10, 50).text_at("id")
+    expect judge("ann", anns, 30, "good").status() == 200
+    expect judge("ann", anns, 40, "bad").status() == 200
+    scene(anns, bos)
+  })
+}
+
+// The same, after Bo has reported 40 unusable.
+fn with_40_set_aside(capacity: Int, scene: fn(Str, Str)) {
+  with_anns_verdicts(capacity, (anns, bos) => {
+    expect judge("bo", bos, 40, "unusable").status() == 200
+    scene(anns, bos)
+  })
+}
+
+test "a verdict is set aside once its build is found unusable, also after a restart" {
+  with_40_set_aside(50, (anns, _) => {
+    expect_answer(anns, 30, 50, "[40]")
+    hunt = show(anns)
+    expect reports_of(hunt) == ["30 good", "40 bad"]
+    for i, change in changes_at(hunt, "answer.changes") {
+      expect hunt.text_at("answer.changes.{i}.build") == match change {
+        40 => "unusable"
+        50 => "stored"
+        else => "missing"
+      }
+    }
+
+    kill()
+    start([])
+    expect show(anns).body == hunt.body
+    expect_answer(anns, 30, 50, "[40]")
+  })
+}
+
+test "a verdict counts again once its build is usable again" {
+  is_cleared = each(false, true)
+  with_40_set_aside(50, (anns, bos) => {
+    if is_cleared {
+      expect client("ci").delete("/builds/linux/40/unusable").status() == 204
+    } else {
+      expect take_back("bo", bos, 40).status() == 200
+    }
+
+    expect_answer(anns, 30, 40, "[]")
+  })
+}
+
+test "an open hunt protects the builds that its range has widened to" {
+  with_40_set_aside(50, (_, bos) => {
+    expect close_hunt("bo", bos).status() == 200
+    expect is_refused(client("ci").delete("/builds/linux/50"), 409, "build_in_use")
+    expect is_refused(put_build("linux", 60, "a".repeat(20)), 507, "archive_full")
+    expect stored("linux") == five_builds
+
+    uploaded = put_build("linux", 60, "ten bytes!")
+    expect uploaded.status() == 201 and changes_at(uploaded, "removed") == [20]
+  })
+}
+
+test "a closed hunt's range widens too, but protects nothing" {
+  with_anns_verdicts(50, (anns, bos) => {
+    expect close_hunt("ann", anns).status() == 200
+    expect judge("bo", bos, 40, "unusable").status() == 200
+    expect show(anns).json_at("open") == "false" and reports_of(show(anns)) == ["30 good", "40 bad"]
+    expect_answer(anns, 30, 50, "[40]")
+
+    expect close_hunt("bo", bos).status() == 200
+    expect client("ci").delete("/builds/linux/50").status() == 204
+  })
+}
+
+test "the range falls back to the nearest verdict that still counts" {
+  with_anns_verdicts(50, (anns, bos) => {
+    expect judge("ann", anns, 20, "good").status() == 200
+    expect judge("bo", bos, 30, "unusable").status() == 200
+    expect_answer(anns, 20, 40, "[30]")
+    expect judge("bo", bos, 20, "unusable").status() == 200
+    expect_answer(anns, 10, 40, "[20,30]")
+  })
+}
+
+test "there's no answer while the range ends at an unusable build that the hunt was opened with" {
+  with_capacity(50, () => {
+    stock("linux", five_builds)
+    anns = open_hunt("ann", "linux", 10, 40).text_at("id")
+    bos = open_hunt("bo", "linux", 10, 50).text_at("id")
+    expect judge("bo", bos, 40, "unusable").status() == 200
+    expect show(anns).int_at("suggestion.change") == 20
+    expect_no_answer(anns, "[40]")
+
+    expect judge("ann", anns, 20, "good").status() == 200
+    expect judge("ann", anns, 30, "good").json_at("suggestion") == "null"
+    expect_no_answer(anns, "[40]")
+    expect close_hunt("bo", bos).status() == 200
+    expect is_refused(client("ci").delete("/builds/linux/40"), 409, "build_in_use")
+
+    expect judge("ann", anns, 30, "bad").status() == 200
+    expect_answer(anns, 20, 30, "[]")
+  })
+}
+
+test "a closed hunt has no answer while its range has fallen back to an unusable end" {
+  with_capacity(50, () => {
+    stock("linux", five_builds)
+    anns = open_hunt("ann", "linux", 20, 50).text_at("id")
+    bos = open_hunt("bo", "linux", 10, 50).text_at("id")
+    expect judge("ann", anns, 30, "good").status() == 200
+    expect close_hunt("ann", anns).status() == 200
+    expect judge("bo", bos, 20, "unusable").status() == 200
+    expect_answer(anns, 30, 50, "[]")
+
+    expect judge("bo", bos, 30, "unusable").status() == 200
+    expect_no_answer(anns, "[20,30]")
+    expect take_back("bo", bos, 20).status() == 200
+    expect_answer(anns, 20, 50, "[30]")
+  })
+}
+
+test "a build that's unusable on another platform sets nothing aside" {
+  with_anns_verdicts(100, (anns, _) => {
+    stock("mac", five_builds)
+    on_mac = open_hunt("bo", "mac", 10, 50).text_at("id")
+    expect judge("bo", on_mac, 40, "unusable").status() == 200
+    expect_answer(anns, 30, 40, "[]")
+  })
+}
