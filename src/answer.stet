@@ -16,14 +16,19 @@ pub Suspects is Json { writes_null = true }
 
 pub fn suspects(state: State, hunt: Hunt, from: Change, limit: PageSize) -> Suspects {
   // A page has exactly the changes from `from` up to `next` that could be responsible.
-  claim every suspect in result.changes { hunt.could_blame(suspect.change) }
+  claim every suspect in result.changes { state.could_blame(hunt, suspect.change) }
   claim every change: Int {
-    if hunt.could_blame(change) and from <= change < (result.next else change + 1) {
+    if state.could_blame(hunt, change) and from <= change < (result.next else change + 1) {
       any suspect in result.changes { suspect.change == change }
     }
   }
 
   claim if result.next is some(next) { next > from }
+
+  // No change is let off on the word of an unusable build.
+  claim every change: Int {
+    state.could_blame(hunt, change) or has_alibi(state, hunt, change)
+  }
 
   range = hunt.remaining
   first = max(from, range.good + 1)
@@ -36,6 +41,17 @@ pub fn suspects(state: State, hunt: Hunt, from: Change, limit: PageSize) -> Susp
     changes,
     next: if end <= range.bad { end } else { none },
   }
+}
+
+// Whether a usable build shows that the bug hadn't begun by this change, or had begun before it.
+spec fn has_alibi(state: State, hunt: Hunt, change: Int) -> Bool {
+  (change <= hunt.opened_with.good and not state.is_unusable(hunt.platform, hunt.opened_with.good))
+    or (change > hunt.opened_with.bad
+      and not state.is_unusable(hunt.platform, hunt.opened_with.bad))
+    or any witness, verdict in hunt.reports {
+      not state.is_unusable(hunt.platform, witness)
+        and ((verdict is :good and change <= witness) or (verdict is :bad and change > witness))
+    }
 }
 
 fn describe(state: State, hunt: Hunt, change: Change) -> Suspect {

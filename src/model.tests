@@ -1,9 +1,11 @@
 // Runs random days in a small archive against both the server and a plain model, which is written
 // from SPEC.md and NOTES.md and calls none of the server's code.
+import json
 import random
 import server/scenarios { kill, start }
 import ./scenes {
-  changes_at, client, close_hunt, judge, open_hunt, put_build, stored, take_back, with_capacity,
+  changes_at, client, close_hunt, is_refused, judge, open_hunt, put_build, remaining, stored,
+  take_back, with_capacity,
 }
 
 const platforms: List<Text> = ["linux", "mac"]
@@ -17,18 +19,33 @@ data ModelHunt {
   platform: Text,
   good: Int,
   bad: Int,
-  culprit: Int,
+  culprit: Int?,  // This is none if its engineer reports at random.
   verdicts: List<(Int, Text)> = [],
   is_open: Bool = true,
 }
 
 type Model { builds: List<(Text, Int)> = [], hunts: List<ModelHunt> = [] }
 
-fn ModelHunt.suspects(self) -> List<Int> {
-  List.filled_by(@bad - @good, i => @good + 1 + i).filter(suspect => {
-    @verdicts.all(((change, verdict)) => {
-      verdict == "unusable" or (verdict == "bad") == (change >= suspect)
+fn Model.set_aside(self, hunt: ModelHunt) -> List<Int> {
+  hunt.verdicts
+    .filter(((change, verdict)) => verdict != "unusable" and @is_unusable(hunt.platform, change))
+    .map(it => it.0)
+}
+
+fn Model.suspects(self, hunt: ModelHunt) -> List<Int> {
+  set_aside = @set_aside(hunt)
+  List.filled_by(hunt.bad - hunt.good, i => hunt.good + 1 + i).filter(suspect => {
+    hunt.verdicts.all(((change, verdict)) => {
+      verdict == "unusable" or set_aside.has(change) or (verdict == "bad") == (change >= suspect)
     })
+  })
+}
+
+// The changes that the hunt was opened with, which are unusable and still border on its suspects.
+fn Model.unusable_ends(self, hunt: ModelHunt) -> List<Int> {
+  suspects = @suspects(hunt)
+  [hunt.good, hunt.bad].filter(end => {
+    @is_unusable(hunt.platform, end) and (suspects.has(end) or suspects.has(end + 1))
   })
 }
 
@@ -44,13 +61,17 @@ fn Model.usable(self, platform: Str) -> List<Int> {
   @held(platform).filter(change => not @is_unusable(platform, change))
 }
 
+fn Model.is_needed(self, platform: Str, change: Int) -> Bool {
+  @hunts.any(hunt => {
+    hunt.is_open
+      and hunt.platform == platform
+      and (@suspects(hunt).has(change) or @suspects(hunt).has(change + 1))
+  })
+}
+
 // Returns none if the build may not be removed.
 fn Model.gap_without(self, platform: Str, change: Int) -> Int? {
-  for hunt in @hunts {
-    if not hunt.is_open or hunt.platform != platform { continue }
-    if hunt.suspects().has(change) or hunt.suspects().has(change + 1) { return none }
-  }
-
+  if @is_needed(platform, change) { return none }
   if @is_unusable(platform, change) { return 0 }
   usable = @usable(platform)
   (try usable.first_where(other => other > change))
@@ -59,7 +80,7 @@ fn Model.gap_without(self, platform: Str, change: Int) -> Int? {
 
 fn Model.suggestion(self, hunt: ModelHunt) -> Int? {
   if not hunt.is_open { return none }
-  suspects = hunt.suspects()
+  suspects = @suspects(hunt)
   tried = hunt.verdicts.map(it => it.0) + [hunt.good, hunt.bad]
   choices = @usable(hunt.platform).filter(change => suspects.has(change) and not tried.has(change))
   choices.min_by(change => {
@@ -111,17 +132,12 @@ fn Model.open(edit self, edit rng: random.Rng, platform: Str) {
 fn Model.work_on(edit self, edit rng: random.Rng, at: Int) {
   hunt = copy @hunts[at]
   if not hunt.is_open { return }
+  culprit = hunt.culprit else panic("this engineer is hunting a real bug")
   if rng.below(5) == 0 and rng.choice(hunt.verdicts) is some((change, _)) {
     expect take_back(hunt.engineer, hunt.id, change).status() == 200
     @hunts[at].verdicts.retain(it => it.0 != change)
   } else if @suggestion(hunt) is some(change) {
-    verdict = if rng.below(3) == 0 {
-      "unusable"
-    } else if change < hunt.culprit {
-      "good"
-    } else {
-      "bad"
-    }
+    verdict = if rng.below(3) == 0 { "unusable" } else if change < culprit { "good" } else { "bad" }
 
     expect judge(hunt.engineer, hunt.id, change, verdict).status() == 200
     @hunts[at].verdicts.push((change, verdict))
@@ -135,11 +151,20 @@ fn Model.compare(self) {
   for platform in platforms { expect stored(platform) == @held(platform) }
   for hunt in @hunts.last_items(3) {
     shown = client("ann").get("/hunts/{hunt.id}")
+    suspects = @suspects(hunt)
+    unusable_ends = @unusable_ends(hunt)
+    expect remaining(shown) == (suspects[0] - 1, suspects[suspects.size - 1])
+    expect changes_at(shown, "reports") == hunt.verdicts.map(it => it.0).sorted()
+    expect shown.json_at("doubtful") == json.encode((@set_aside(hunt) + unusable_ends).sorted())
+
     if @suggestion(hunt) is some(change) {
       expect shown.int_at("suggestion.change") == change
-    } else {
+    } else if unusable_ends.is_empty() {
       answer = changes_at(shown, "answer.changes")
-      expect answer == hunt.suspects() and answer.has(hunt.culprit)
+      expect answer == suspects
+      if hunt.culprit is some(culprit) { expect answer.has(culprit) }
+    } else {
+      expect shown.json_at("suggestion") == "null" and shown.json_at("answer") == "null"
     }
   }
 }
@@ -162,6 +187,62 @@ test "the server agrees with a plain model" with scenarios {
         model.work_on(edit rng, rng.below(model.hunts.size))
       }
 
+      model.compare()
+    }
+  })
+}
+
+// An engineer gives any verdict on any of the hunt's builds, or takes one back.
+fn Model.report_anything(edit self, edit rng: random.Rng, at: Int) {
+  hunt = copy @hunts[at]
+  change = hunt.good + 1 + rng.below(hunt.bad - hunt.good - 1)
+  verdict = ["good", "bad", "unusable"][rng.below(3)]
+  @hunts[at].verdicts.retain(it => it.0 != change)
+  if rng.below(4) == 0 {
+    expect take_back(hunt.engineer, hunt.id, change).status() == 200
+    return
+  }
+
+  contradicted = hunt.verdicts.filter(((other, earlier)) => {
+    (verdict == "good" and earlier == "bad" and other < change)
+      or (verdict == "bad" and earlier == "good" and other > change)
+  })
+
+  is_news = verdict != "unusable" and not hunt.verdicts.has((change, verdict))
+  refusal = if not contradicted.is_empty() {
+    "contradiction"
+  } else if is_news and @is_unusable(hunt.platform, change) {
+    "unusable_build"
+  } else {
+    expect judge(hunt.engineer, hunt.id, change, verdict).status() == 200
+    @hunts[at].verdicts.push((change, verdict))
+    return
+  }
+
+  expect is_refused(judge(hunt.engineer, hunt.id, change, verdict), 409, refusal)
+  @hunts[at] = hunt
+}
+
+// A maintainer tries to delete a build, and puts it back if that works.
+fn Model.replace_build(self, change: Int) {
+  is_needed = @is_needed("linux", change)
+  expect client("ci").delete("/builds/linux/{change}").status() == if is_needed { 409 } else { 204 }
+  if not is_needed { expect put_build("linux", change, "x").status() == 201 }
+}
+
+test "the server agrees with the model when hunts disagree about their builds" with scenarios {
+  set_time_limit(120s)
+  var rng = random.new(each(0..20)), model = Model {}
+  with_capacity(room, () => {
+    for change in 0..10 { model.upload("linux", change) }
+    for (engineer, good, bad) in [("ann", 0, 9), ("bo", 1, 6), ("ann", 3, 8)] {
+      id = open_hunt(engineer, "linux", good, bad).text_at("id")
+      model.hunts.push(ModelHunt { id, engineer, platform: "linux", good, bad, culprit: none })
+    }
+
+    for _ in 0..60 {
+      model.report_anything(edit rng, rng.below(model.hunts.size))
+      model.replace_build(rng.below(10))
       model.compare()
     }
   })

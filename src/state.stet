@@ -44,13 +44,24 @@ pub const database = saved_state.Database<State>.new()
 
 pub fn State.bytes_used(self) -> Size { @builds.sum_by(it => it.bytes, whole_archive) }
 
-// Whether the change is inside the remaining range of an open hunt on that platform.
+// Whether every verdict that counts would be true if `culprit` had begun the bug.
+pub spec fn State.could_blame(self, hunt: Hunt, culprit: Int) -> Bool {
+  hunt.opened_with.good < culprit <= hunt.opened_with.bad
+    and every change, verdict in hunt.reports {
+      verdict is :unusable
+        or @is_unusable(hunt.platform, change)
+        or (verdict is :bad) == (change >= culprit)
+    }
+}
+
+// Whether the change is inside the remaining range of an open hunt on that platform, which is so if
+// the hunt could blame it or the next one.
 pub spec fn State.is_hunted(self, platform: Platform, change: Change) -> Bool {
   any id: Text {
     @hunts.row(id) is some(hunt)
       and hunt.is_open
       and hunt.platform == platform
-      and hunt.remaining.good <= change <= hunt.remaining.bad
+      and (@could_blame(hunt, change) or @could_blame(hunt, change + 1))
   }
 }
 
