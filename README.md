@@ -45,7 +45,7 @@ In another shell, upload some builds and hunt through them:
 | `GET /archive` | team | Shows the space in use |
 | `POST /hunts` | team | Opens a hunt: `platform`, `good`, `bad` and an optional `title` |
 | `GET /hunts` | team | Lists hunts, newest first. Filter by `open` and `engineer` |
-| `GET /hunts/:id` | team | Shows the `remaining` range, and either a `suggestion` or the `answer` |
+| `GET /hunts/:id` | team | Shows the `remaining` range, and a `suggestion` or else any `answer` |
 | `GET /hunts/:id/suspects` | team | Lists the changes that could be responsible so far |
 | `PUT /hunts/:id/reports/:change` | its engineer | Gives or corrects a `verdict`: `good`, `bad` or `unusable` |
 | `DELETE /hunts/:id/reports/:change` | its engineer | Takes a verdict back |
@@ -54,33 +54,42 @@ In another shell, upload some builds and hunt through them:
 
 Lists take a `limit` of up to 1,000, and a `from`, which is the previous page's `next`. An `answer`
 is the first page of `/suspects`. A refusal is `{"error": CODE, "message": …}`. Send an
-`Idempotency-Key` header to retry `POST /hunts` safely.
+`Idempotency-Key` header to retry `POST /hunts` safely. A retry gets the first reply, as it was then.
+
+While anyone has a build reported as unusable, every hunt's good or bad verdict on it is set aside,
+and listed under `doubtful`. So a hunt's range can widen, even after it's closed.
+
+**Nothing can stand in for the two changes that a hunt was opened with.** While one of them is
+unusable and is still an end of the remaining range, it's listed under `doubtful`, `answer` is null,
+and `/suspects` gets 409 `unusable_build`. The hunt goes on suggesting and protecting builds. It can
+answer again once a verdict moves that end or the build is usable. Otherwise, open a wider hunt.
 
 ## What's proved
 
 The proofs take the store's word for how its tables behave.
 
-- A hunt's remaining range is exactly the changes that fit its good and bad verdicts, and neither
-  end is a build that this hunt reported unusable.
-- A page of the answer has every such change in its span, whether or not it has a build, and none
-  that the verdicts rule out. The count, and what's said about each change's builds, are only
-  tested.
+- A hunt's remaining range is exactly the changes that fit the verdicts that count: its good and
+  bad ones on builds that aren't now unusable on its platform.
+- A page of the answer has every such change in its span, whether or not it has a build, and no
+  other. The count, and what's said about each change's builds, are only tested.
+- An answer is given only if a usable build rules out each change that it leaves out, and
+  `/suspects` is withheld for no other reason. Recording which builds are unusable is only tested.
 - The functions that thin and delete builds never remove one inside an open hunt's remaining range,
-  and thinning never removes the upload that it makes room for.
+  however it has widened, and thinning never removes the upload that it makes room for.
 - Of the usable builds that were found, one inside the range is suggested whenever the hunt has any
-  left to try. Until it reports one unusable, no other would leave fewer suspects at worst. Finding
-  the usable builds is only tested.
+  left to try. If it has tried nothing inside that range, no other would leave fewer suspects at
+  worst. Finding the usable builds is only tested.
 
 ## What's checked as each change is saved
 
 - No build in an open hunt's range is removed, and no build is replaced, whichever route tries.
 - Only maintainers add or remove builds.
 - Nobody newly calls a build good or bad while it's known to be unusable.
-- Only its engineer changes a hunt's verdicts, and a closed hunt never changes.
+- Only its engineer changes a hunt's reports, and a closed hunt's never change.
 
 ## What's only tested
 
 - That thinning picks the narrowest gaps and stays within the capacity, against two slow models.
-- That suggestions move away from runs of unusable builds.
+- That suggestions move away from runs of unusable builds, and what `doubtful` lists.
 - Sign-in, the routes' replies, simultaneous requests, crashes and disk faults.
 - The built server with thousands of builds and a large upload, in test/large_archive.py.

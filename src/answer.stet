@@ -14,23 +14,35 @@ pub data Suspect { change: Change, build: BuildStatus, other_platforms: List<Pla
 pub data Suspects { count: Int, changes: List<Suspect>, next: Change? }
 pub Suspects is Json { writes_null = true }
 
-pub fn suspects(state: State, hunt: Hunt, from: Change, limit: PageSize) -> Suspects {
+// Returns none while an end of the range is unusable, since the bug might have begun beyond it.
+pub fn suspects(state: State, hunt: Hunt, from: Change, limit: PageSize) -> Suspects? {
   // A page has exactly the changes from `from` up to `next` that could be responsible.
-  claim every suspect in result.changes { state.could_blame(hunt, suspect.change) }
+  claim if result is some(page) {
+    every suspect in page.changes { state.could_blame(hunt, suspect.change) }
+  }
+
   claim every change: Int {
-    if state.could_blame(hunt, change) and from <= change < (result.next else change + 1) {
-      any suspect in result.changes { suspect.change == change }
+    if result is some(page)
+        and state.could_blame(hunt, change)
+        and from <= change < (page.next else change + 1) {
+      any suspect in page.changes { suspect.change == change }
     }
   }
 
-  claim if result.next is some(next) { next > from }
+  claim if result is some(page) and page.next is some(next) { next > from }
 
-  // No change is let off on the word of an unusable build.
-  claim every change: Int {
+  // No change is let off on the word of an unusable build, and only that withholds an answer.
+  claim (result is not none) == every change: Int {
     state.could_blame(hunt, change) or has_alibi(state, hunt, change)
   }
 
-  range = hunt.remaining
+  range = state.remaining(hunt)
+  if not state.unusable_ends(hunt.platform, range).is_empty() {
+    // Nothing rules out the change on the far side of that end.
+    prove not has_alibi(state, hunt, range.good) or not has_alibi(state, hunt, range.bad + 1)
+    return none
+  }
+
   first = max(from, range.good + 1)
   end = min(first + limit, range.bad + 1)
   var changes = List<Suspect>()

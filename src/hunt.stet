@@ -11,6 +11,7 @@ pub Verdict is Json
 
 // The bug is absent at `good` and present at `bad`.
 pub data Range { good: Change, bad: Change } where good < bad
+pub Range is Json
 
 // Whether a verdict on this change would narrow the range.
 pub fn Range.surrounds(self, change: Int) -> Bool { @good < change < @bad }
@@ -26,32 +27,51 @@ pub type Hunt {
   pub readonly title: Title,
   pub readonly opened_with: Range,
   pub readonly reports: Map<Change, Verdict>,
-  pub readonly remaining: Range,
+  // The range if every verdict counted. Others' findings may widen it, so use `remaining`.
+  narrowest: Range,
   pub readonly is_open: Bool,
 }
-  // The remaining range agrees with every verdict.
-  claim @opened_with.good <= @remaining.good and @remaining.bad <= @opened_with.bad
+  // All the verdicts agree with each other, so any that are set aside can count again.
+  claim @opened_with.good <= @narrowest.good and @narrowest.bad <= @opened_with.bad
   claim every change, verdict in @reports {
     @opened_with.good < change < @opened_with.bad
-      and (verdict is not :good or change <= @remaining.good)
-      and (verdict is not :bad or change >= @remaining.bad)
+      and (verdict is not :good or change <= @narrowest.good)
+      and (verdict is not :bad or change >= @narrowest.bad)
   }
 
   // Each end was judged good or bad, so it's never one that this hunt found unusable.
-  claim @remaining.good == @opened_with.good or @reports.get(@remaining.good) == :good
-  claim @remaining.bad == @opened_with.bad or @reports.get(@remaining.bad) == :bad
+  claim @narrowest.good == @opened_with.good or @reports.get(@narrowest.good) == :good
+  claim @narrowest.bad == @opened_with.bad or @reports.get(@narrowest.bad) == :bad
 
-pub Hunt is store.Row
+pub Hunt is store.Row { narrowest as "remaining" }
 
-// Whether everything that the engineer has said would be true if `culprit` had begun the bug.
-pub spec fn Hunt.could_blame(self, culprit: Int) -> Bool {
-  @opened_with.good < culprit <= @opened_with.bad and every change, verdict in @reports {
-    verdict is :unusable or (verdict is :bad) == (change >= culprit)
+// Returns the range that the verdicts leave, once those on unusable builds are set aside.
+pub fn Hunt.remaining(self, is_unusable: pure fn(Change) -> Bool) -> Range {
+  claim @opened_with.good <= result.good and result.bad <= @opened_with.bad
+  claim every change, verdict in @reports {
+    is_unusable(change)
+      or ((verdict is not :good or change <= result.good)
+        and (verdict is not :bad or change >= result.bad))
+  }
+
+  // Each end is one that the hunt was opened with, or has a verdict that counts.
+  claim result.good == @opened_with.good
+    or (@reports.get(result.good) == :good and not is_unusable(result.good))
+  claim result.bad == @opened_with.bad
+    or (@reports.get(result.bad) == :bad and not is_unusable(result.bad))
+
+  // This spares a list of hunts from reading all their reports.
+  if not is_unusable(@narrowest.good) and not is_unusable(@narrowest.bad) { return @narrowest }
+
+  Range {
+    good: @changes_called(:good).last_where(it => not is_unusable(it)) else @opened_with.good,
+    bad: @changes_called(:bad).first_where(it => not is_unusable(it)) else @opened_with.bad,
   }
 }
 
-pub proof fn range_is_the_suspects(hunt: Hunt, culprit: Int) {
-  claim hunt.could_blame(culprit) == (hunt.remaining.good < culprit <= hunt.remaining.bad)
+// In ascending order.
+fn Hunt.changes_called(self, verdict: Verdict) -> List<Change> {
+  @reports.filter_map((change, given) => if given == verdict { change } else { none }).sorted()
 }
 
 pub type Refusal = closed | outside_range | contradiction | too_many_reports
@@ -63,7 +83,7 @@ pub fn Hunt.new(engineer: Str, platform: Platform, title: Title, range: Range) -
     title,
     opened_with: range,
     reports: Map(),
-    remaining: range,
+    narrowest: range,
     is_open: true,
   }
 }
@@ -80,7 +100,7 @@ pub fn Hunt.report(edit self, change: Change, verdict: Verdict) {
 
   // A verdict on a change inside the range is always taken, while there's room for it.
   claim if old @is_open
-      and (old @remaining).surrounds(change)
+      and (old @narrowest).surrounds(change)
       and (old @reports).size < max_reports {
     succeeds
   }
@@ -91,7 +111,7 @@ pub fn Hunt.report(edit self, change: Change, verdict: Verdict) {
 
   var reports = copy @reports
   reports[change] = verdict
-  @remaining = narrowed(@opened_with, reports)
+  @narrowest = narrowed(@opened_with, reports)
   @reports = reports
 }
 
@@ -109,7 +129,7 @@ pub fn Hunt.withdraw(edit self, change: Change) {
 
   var reports = copy @reports
   _ = reports.swap_remove(change)
-  @remaining = narrowed(@opened_with, reports)
+  @narrowest = narrowed(@opened_with, reports)
   @reports = reports
 }
 

@@ -3,26 +3,26 @@ fn hunt_between(good: Change, bad: Change) -> Hunt { Hunt("ann", "linux", "", Ra
 test "good and bad verdicts narrow the range, and unusable ones don't" {
   var hunt = hunt_between(0, 100)
   hunt.report(50, :unusable)
-  expect hunt.remaining == Range { good: 0, bad: 100 }
+  expect hunt.remaining(_ => false) == Range { good: 0, bad: 100 }
 
   hunt.report(25, :good)
   hunt.report(75, :bad)
   hunt.report(10, :good)
-  expect hunt.remaining == Range { good: 25, bad: 75 }
+  expect hunt.remaining(_ => false) == Range { good: 25, bad: 75 }
 }
 
 test "a verdict that's corrected or taken back no longer counts" {
   var hunt = hunt_between(0, 100)
   hunt.report(50, :good)
   hunt.report(50, :bad)
-  expect hunt.remaining == Range { good: 0, bad: 50 }
+  expect hunt.remaining(_ => false) == Range { good: 0, bad: 50 }
 
   hunt.report(25, :bad)
   hunt.report(25, :unusable)
-  expect hunt.remaining == Range { good: 0, bad: 50 }
+  expect hunt.remaining(_ => false) == Range { good: 0, bad: 50 }
 
   hunt.withdraw(50)
-  expect hunt.remaining == Range { good: 0, bad: 100 }
+  expect hunt.remaining(_ => false) == Range { good: 0, bad: 100 }
 }
 
 test "a verdict that's refused changes nothing" {
@@ -49,5 +49,5 @@ test "a hunt that has all the reports it may can still correct one" {
   var hunt = Hunt { ..hunt_between(0, 20_000), reports }
   expect hunt.report(15_000, :good) fails :too_many_reports
   hunt.report(5, :good)
-  expect hunt.remaining.good == 5
+  expect hunt.remaining(_ => false).good == 5
 }

@@ -16,14 +16,14 @@ pub data Summary is Json {
   remaining: Range,
 }
 
-pub fn summary(id: Str, hunt: Hunt) -> Summary {
+pub fn summary(state: State, id: Str, hunt: Hunt) -> Summary {
   Summary {
     id,
     engineer: hunt.engineer,
     platform: hunt.platform,
     title: hunt.title,
     open: hunt.is_open,
-    remaining: hunt.remaining,
+    remaining: state.remaining(hunt),
   }
 }
 
@@ -35,24 +35,26 @@ pub data HuntView {
   summary: format.Flat<Summary>,
   opened_with: Range,
   reports: List<Report>,
-  // The ends of the remaining range that someone found unusable after this hunt had judged them.
+  // The changes whose verdicts are set aside, and any end of the remaining range that's unusable.
   doubtful: List<Change>,
   suggestion: Suggestion?,
-  answer: Suspects?,  // There's an answer whenever there's no suggestion.
+  answer: Suspects?,  // There's none while there's a suggestion, or an end is unusable.
 }
 
 pub HuntView is Json { writes_null = true }
 
 pub fn view(state: State, id: Str, hunt: Hunt) -> HuntView {
-  ends = [hunt.remaining.good, hunt.remaining.bad]
-  next = next_build(state, hunt)
+  claim before suggestion.best(_, searched, _) { searched == state.remaining(hunt) }
+
+  range = state.remaining(hunt)
+  next = next_build(state, hunt, range)
   HuntView {
-    summary: format.Flat(summary(id, hunt)),
+    summary: format.Flat(summary(state, id, hunt)),
     opened_with: hunt.opened_with,
     reports: hunt.reports
       .map((change, verdict) => Report { change, verdict })
       .sorted_by(it => it.change),
-    doubtful: ends.filter(change => state.is_unusable(hunt.platform, change)),
+    doubtful: (set_aside(state, hunt) + state.unusable_ends(hunt.platform, range)).sorted(),
     suggestion: next.map(change => Suggestion {
       change,
       download: "/builds/{hunt.platform}/{change}",
@@ -61,8 +63,16 @@ pub fn view(state: State, id: Str, hunt: Hunt) -> HuntView {
   }
 }
 
+fn set_aside(state: State, hunt: Hunt) -> List<Change> {
+  hunt.reports
+    .filter(
+      (change, verdict) => verdict is not :unusable and state.is_unusable(hunt.platform, change)
+    )
+    .keys()
+}
+
 // This is worked out each time, since an upload or another hunt's report can change it.
-fn next_build(state: State, hunt: Hunt) -> Change? {
+fn next_build(state: State, hunt: Hunt, range: Range) -> Change? {
   if not hunt.is_open { return none }
-  suggestion.best(hunt, state.usable_builds(hunt.platform, hunt.remaining.good, hunt.remaining.bad))
+  suggestion.best(hunt, range, state.usable_builds(hunt.platform, range.good, range.bad))
 }

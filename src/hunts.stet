@@ -76,7 +76,7 @@ fn list(_: SignedIn<Text>, request: Request, wanted: Wanted) -> HuntPage {
     page = state.hunts.all().reversed().page(wanted.from, wanted.limit, (id, hunt) => {
       if wanted.open is some(is_open) and hunt.is_open != is_open { return none }
       if wanted.engineer is some(engineer) and hunt.engineer != engineer { return none }
-      hunt_views.summary(id, hunt)
+      hunt_views.summary(state, id, hunt)
     })
 
     HuntPage { hunts: page.items, next: page.next }
@@ -92,6 +92,10 @@ data WantedSuspects is http.Query { from: Change = 0, limit: PageSize = max_page
 fn list_suspects(_: SignedIn<Text>, request: Request, id: Str, wanted: WantedSuspects) -> Suspects {
   database.read(request, state => {
     answer.suspects(state, error.found(state.hunts.get(id)), wanted.from, wanted.limit)
+      else fail error.conflict(
+        "the range ends at an unusable build that the hunt was opened with",
+        code: "unusable_build",
+      )
   })
 }
 

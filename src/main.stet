@@ -4,10 +4,11 @@
 // - Someone other than a maintainer adds or removes a build, or a build's bytes change.
 //   `State.rules` refuses that, whichever route tries.
 // - A build in an open hunt's range is removed. `State.rules` refuses that too.
-// - Someone changes another's hunt, or a closed one. `State.rules` refuses that too.
+// - Someone changes the reports of another's hunt, or of a closed one. `State.rules` refuses that
+//   too.
 // - A build that was found unusable is called good or bad. `State.rules` refuses that too.
-// - An answer leaves out a change that could be responsible. The claims on `Hunt` and on
-//   `answer.suspects` rule that out.
+// - An answer rests on an unusable build, or leaves out a change that could be responsible. The
+//   claims on `State.remaining` and on `answer.suspects` rule that out.
 
 import cores
 import settings

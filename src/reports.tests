@@ -82,13 +82,13 @@ test "a maintainer can say that a build is usable after all" {
   })
 }
 
-test "a verdict stands, but is shown as doubtful, if someone later finds its build unusable" {
+test "a verdict that's set aside can be repeated, or corrected to unusable" {
   with_two_hunts((anns, bos) => {
     expect judge("ann", anns, 30, "good").json_at("doubtful") == "[]"
     expect judge("bo", bos, 30, "unusable").status() == 200
 
     repeated = judge("ann", anns, 30, "good")
-    expect remaining(repeated) == (30, 50) and repeated.json_at("doubtful") == "[30]"
+    expect remaining(repeated) == (10, 50) and repeated.json_at("doubtful") == "[30]"
     corrected = judge("ann", anns, 30, "unusable")
     expect remaining(corrected) == (10, 50) and corrected.json_at("doubtful") == "[]"
   })

@@ -44,6 +44,20 @@ pub const database = saved_state.Database<State>.new()
 
 pub fn State.bytes_used(self) -> Size { @builds.sum_by(it => it.bytes, whole_archive) }
 
+// A verdict counts only while its build is usable, so this can change though the hunt doesn't.
+pub fn State.remaining(self, hunt: Hunt) -> Range {
+  claim every culprit: Int {
+    @could_blame(hunt, culprit) == (result.good < culprit <= result.bad)
+  }
+
+  hunt.remaining(change => @is_unusable(hunt.platform, change))
+}
+
+// The ends of a hunt's range whose builds are unusable. It can only have been opened with those.
+pub fn State.unusable_ends(self, platform: Platform, range: Range) -> List<Change> {
+  [range.good, range.bad].filter(change => @is_unusable(platform, change))
+}
+
 // Whether every verdict that counts would be true if `culprit` had begun the bug.
 pub spec fn State.could_blame(self, hunt: Hunt, culprit: Int) -> Bool {
   hunt.opened_with.good < culprit <= hunt.opened_with.bad
@@ -74,7 +88,7 @@ pub fn State.protection(self) -> Protection {
   }
 
   open_hunts = @hunts.all_by(it => it.open_by_engineer).values()
-  Protection { ranges: open_hunts.map(hunt => (hunt.platform, hunt.remaining)) }
+  Protection { ranges: open_hunts.map(hunt => (hunt.platform, @remaining(hunt))) }
 }
 
 pub fn Protection.covers(self, platform: Platform, change: Change) -> Bool {
@@ -87,6 +101,8 @@ pub fn State.newest_change(self) -> Change? {
 }
 
 pub fn State.is_unusable(self, platform: Platform, change: Change) -> Bool {
+  claim result == any id: Text { @findings.row((platform, change, id)) is not none }
+
   @findings.count_under((platform, change)) > 0
 }
 
@@ -149,7 +165,7 @@ fn keeps_hunted_builds(before: State, after: State) -> Bool {
   })
 }
 
-// Verdicts that the hunt already had aren't tested, since they stand whatever others find later.
+// Verdicts that the hunt already had aren't tested, since they're set aside while they can't count.
 fn judges_only_usable(state: State, was: Hunt?, hunt: Hunt) -> Bool {
   ends = [hunt.opened_with.good, hunt.opened_with.bad]
   if was is none and ends.any(change => state.is_unusable(hunt.platform, change)) { return false }

@@ -1,26 +1,26 @@
 // Which build a hunt should try next.
-import ./hunt { Hunt }
+import ./hunt { Hunt, Range }
 import ./names { Change }
 
 // Returns the build that's farthest from every change that the hunt has tried, out of the `usable`
-// ones. That's the one nearest the middle of the range, until the hunt meets an unusable build.
-// Those come in runs, so it then moves well away instead of trying the build next door.
+// ones in its remaining `range`. That's the one nearest the middle, until the hunt meets an
+// unusable build. Those come in runs, so it then moves well away instead of trying the build next
+// door.
 //
 // A tie goes to the build that's nearer the middle, and then to the older one.
-pub fn best(hunt: Hunt, usable: [Change]) -> Change? {
+pub fn best(hunt: Hunt, range: Range, usable: [Change]) -> Change? {
   // There's a suggestion whenever a usable build could narrow the range, and it's such a build.
-  claim (result is not none) == any change in usable { is_worth_trying(hunt, change) }
-  claim if result is some(change) { usable.has(change) and is_worth_trying(hunt, change) }
+  claim (result is not none) == any change in usable { is_worth_trying(hunt, range, change) }
+  claim if result is some(change) { usable.has(change) and is_worth_trying(hunt, range, change) }
 
-  // Until the hunt meets an unusable build, no other would leave fewer suspects at worst.
+  // If the hunt has tried nothing inside its range, no other would leave fewer suspects at worst.
   claim if result is some(chosen)
-      and every _, verdict in hunt.reports { verdict is not :unusable } {
+      and every change, _ in hunt.reports { not range.surrounds(change) } {
     every other in usable {
-      if is_worth_trying(hunt, other) { most_left(hunt, chosen) <= most_left(hunt, other) }
+      if is_worth_trying(hunt, range, other) { most_left(range, chosen) <= most_left(range, other) }
     }
   }
 
-  range = hunt.remaining
   tried = hunt.reports.keys().filter(change => range.surrounds(change)).sorted()
   usable
     .filter(change => range.surrounds(change) and not hunt.reports.has(change))
@@ -32,10 +32,10 @@ pub fn best(hunt: Hunt, usable: [Change]) -> Change? {
     })
 }
 
-spec fn is_worth_trying(hunt: Hunt, change: Change) -> Bool {
-  hunt.remaining.good < change < hunt.remaining.bad and hunt.reports.get(change) != :unusable
+spec fn is_worth_trying(hunt: Hunt, range: Range, change: Change) -> Bool {
+  range.good < change < range.bad and not hunt.reports.has(change)
 }
 
-spec fn most_left(hunt: Hunt, change: Change) -> Int {
-  max(change - hunt.remaining.good, hunt.remaining.bad - change)
+spec fn most_left(range: Range, change: Change) -> Int {
+  max(change - range.good, range.bad - change)
 }
