@@ -28,7 +28,8 @@ None.
 - Hunts don't expire, so a forgotten one can keep the archive full until its engineer or a maintainer
   closes it.
 - A first verdict on a change needs a stored build strictly between the two that the hunt was opened
-  with. One that would put a good change after a bad one is refused.
+  with. One that would put a good change after a bad one is refused, unless all that it contradicts
+  are set aside. Those then leave `reports` for good.
 - In every hunt, open or closed, a good or bad verdict is set aside for as long as its build is
   unusable on that platform. It stays in `reports`, and its change still counts as tried. The range,
   the suggestion, the suspects and the protected builds follow from the other verdicts.
@@ -48,4 +49,5 @@ None.
 - After a very large thinning, an upload waits until the files are deleted, and gets 503 if that takes
   over 20 seconds.
 - An engineer may have 100 open hunts and 100,000 in all, each with up to 10,000 reports and a title
-  of up to 500 bytes.
+  of up to 500 bytes. At that many reports, a first verdict on a change is refused even if it would
+  replace set-aside ones.

@@ -57,7 +57,8 @@ is the first page of `/suspects`. A refusal is `{"error": CODE, "message": …}`
 `Idempotency-Key` header to retry `POST /hunts` safely. A retry gets the first reply, as it was then.
 
 While anyone has a build reported as unusable, every hunt's good or bad verdict on it is set aside,
-and listed under `doubtful`. So a hunt's range can widen, even after it's closed.
+and listed under `doubtful`. So a hunt's range can widen, even after it's closed. A new verdict
+that contradicts only set-aside ones takes their place.
 
 **Nothing can stand in for the two changes that a hunt was opened with.** While one of them is
 unusable and is still an end of the remaining range, it's listed under `doubtful`, `answer` is null,
@@ -70,8 +71,10 @@ The proofs take the store's word for how its tables behave.
 
 - A hunt's remaining range is exactly the changes that fit the verdicts that count: its good and
   bad ones on builds that aren't now unusable on its platform.
-- A page of the answer has every such change in its span, whether or not it has a build, and no
-  other. The count, and what's said about each change's builds, are only tested.
+- Recording a verdict removes no other, except set-aside ones that it contradicts. Telling it which
+  are set aside is only tested.
+- A page of the answer has every change in its span that fits, whether or not it has a build, and
+  no other. The count, and what's said about each change's builds, are only tested.
 - An answer is given only if a usable build rules out each change that it leaves out, and
   `/suspects` is withheld for no other reason. Recording which builds are unusable is only tested.
 - The functions that thin and delete builds never remove one inside an open hunt's remaining range,

@@ -88,20 +88,36 @@ pub fn Hunt.new(engineer: Str, platform: Platform, title: Title, range: Range) -
   }
 }
 
-// Records a verdict, in place of any earlier one on that change.
-pub fn Hunt.report(edit self, change: Change, verdict: Verdict) {
+// Records a verdict, in place of any earlier one on that change, and of any set-aside ones that it
+// contradicts.
+pub fn Hunt.report(
+  edit self,
+  change: Change,
+  verdict: Verdict,
+  is_unusable: pure fn(Change) -> Bool,
+) {
   claim if fails { identical(self, old self) }
   claim if succeeds { old @is_open and @reports.get(change) == verdict }
+
+  // No other verdict is lost, unless it was set aside and can't be true along with the new one.
   claim every other: Change {
-    other == change or @reports.get(other) == (old @reports).get(other)
+    other == change
+      or @reports.get(other) == (old @reports).get(other)
+      or ((old @reports).get(other) is some(earlier)
+        and is_unusable(other)
+        and not can_both_hold(change, verdict, other, earlier)
+        and not @reports.has(other))
   }
 
   claim @opened_with == old @opened_with
 
-  // A verdict on a change inside the range is always taken, while there's room for it.
+  // A verdict that fits all those that count is always taken, while there's room for it.
   claim if old @is_open
-      and (old @narrowest).surrounds(change)
-      and (old @reports).size < max_reports {
+      and @opened_with.surrounds(change)
+      and (old @reports).size < max_reports
+      and every other, earlier in old @reports {
+        other == change or is_unusable(other) or can_both_hold(change, verdict, other, earlier)
+      } {
     succeeds
   }
 
@@ -109,10 +125,27 @@ pub fn Hunt.report(edit self, change: Change, verdict: Verdict) {
   if not @opened_with.surrounds(change) { fail Refusal.outside_range }
   if @reports.size >= max_reports and not @reports.has(change) { fail Refusal.too_many_reports }
 
-  var reports = copy @reports
+  var reports = @reports.filter((other, earlier) => {
+    is_contradicted = match (verdict, earlier) {
+      (:good, :bad) => other < change
+      (:bad, :good) => other > change
+      else => false
+    }
+
+    not (is_contradicted and is_unusable(other))
+  })
+
   reports[change] = verdict
   @narrowest = narrowed(@opened_with, reports)
   @reports = reports
+}
+
+// Whether both verdicts could be true of one bug.
+spec fn can_both_hold(change: Int, verdict: Verdict, other: Int, earlier: Verdict) -> Bool {
+  verdict is :unusable
+    or earlier is :unusable
+    or verdict == earlier
+    or if verdict is :good { change < other } else { other < change }
 }
 
 // Takes back the verdict on a change, which may widen the range again.

@@ -209,12 +209,13 @@ fn Model.report_anything(edit self, edit rng: random.Rng, at: Int) {
   })
 
   is_news = verdict != "unusable" and not hunt.verdicts.has((change, verdict))
-  refusal = if not contradicted.is_empty() {
+  refusal = if contradicted.any(it => not @set_aside(hunt).has(it.0)) {
     "contradiction"
   } else if is_news and @is_unusable(hunt.platform, change) {
     "unusable_build"
   } else {
     expect judge(hunt.engineer, hunt.id, change, verdict).status() == 200
+    @hunts[at].verdicts.retain(it => not contradicted.has(it))
     @hunts[at].verdicts.push((change, verdict))
     return
   }

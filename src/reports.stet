@@ -28,7 +28,10 @@ fn report(
     var hunt = error.found(state.hunts.get(id))
     access.permit_report(tx, hunt)
     earlier = copy hunt.reports.get(change)
-    hunt.report(change, new.verdict) catch refusal { fail explain(refusal) }
+    platform = copy hunt.platform
+    hunt.report(change, new.verdict, other => state.is_unusable(platform, other)) catch refusal {
+      fail explain(refusal)
+    }
 
     // A verdict can be corrected even if its build has been thinned since.
     if earlier is none and not state.builds.has((hunt.platform, change)) {

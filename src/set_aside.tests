@@ -89,6 +89,23 @@ test "a verdict counts again once its build is usable again" {
   })
 }
 
+test "a verdict that contradicts only a set-aside one takes its place for good" {
+  with_40_set_aside(60, (anns, bos) => {
+    stock("linux", [44])
+    expect show(anns).int_at("suggestion.change") == 44
+    expect is_refused(judge("ann", anns, 45, "good"), 409, "no_build")
+    expect reports_of(show(anns)) == ["30 good", "40 bad"]
+
+    expect judge("ann", anns, 44, "good").status() == 200
+    hunt = show(anns)
+    expect reports_of(hunt) == ["30 good", "44 good"]
+    expect_answer(anns, 44, 50, "[]")
+
+    expect take_back("bo", bos, 40).status() == 200
+    expect show(anns).body == hunt.body
+  })
+}
+
 test "an open hunt protects the builds that its range has widened to" {
   with_40_set_aside(50, (_, bos) => {
     expect close_hunt("bo", bos).status() == 200

@@ -28,7 +28,7 @@ fn is_allowed(user: Str, make_edit: fn(edit State)) -> Bool {
 }
 
 fn report(edit state: State, change: Change, verdict: Verdict) {
-  _ = state.hunts.update("open", hunt => hunt.report(change, verdict)) catch _ {
+  _ = state.hunts.update("open", hunt => hunt.report(change, verdict, _ => false)) catch _ {
     panic("it's refused")
   }
 }

@@ -15,7 +15,7 @@ test "the suggestion splits the changes most evenly, however the builds are spre
 
 test "the suggestion keeps away from a build that the hunt couldn't use" {
   var hunt = hunt_between(0, 100)
-  hunt.report(50, :unusable)
+  hunt.report(50, :unusable, _ => false)
   expect suggest(hunt, [10, 25, 49, 51, 90]) == 25
   expect suggest(hunt, [50, 51]) == 51
   expect suggest(hunt, [50]) is none
@@ -23,7 +23,7 @@ test "the suggestion keeps away from a build that the hunt couldn't use" {
 
 test "a change whose verdict is set aside still counts as tried" {
   var hunt = hunt_between(0, 100)
-  hunt.report(50, each(Verdict.good, Verdict.bad))
+  hunt.report(50, each(Verdict.good, Verdict.bad), _ => false)
   expect best(hunt, hunt.remaining(change => change == 50), [10, 25, 49, 51, 90]) == 25
 }
 
@@ -35,6 +35,7 @@ fn tries_to_find(culprit: Int, is_broken: fn(Int) -> Bool) -> Int {
     hunt.report(
       change,
       if is_broken(change) { :unusable } else if change < culprit { :good } else { :bad },
+      _ => false,
     )
   }
 
