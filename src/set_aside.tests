@@ -1,4 +1,5 @@
 // What becomes of a hunt when someone else finds one of its builds unusable.
+import tasks
 import server/scenarios { Reply, kill, start }
 import ./scenes {
   changes_at, client, close_hunt, is_refused, judge, open_hunt, put_build, remaining, stock, stored,
@@ -183,5 +184,50 @@ test "a build that's unusable on another platform sets nothing aside" {
     on_mac = open_hunt("bo", "mac", 10, 50).text_at("id")
     expect judge("bo", on_mac, 40, "unusable").status() == 200
     expect_answer(anns, 30, 40, "[]")
+  })
+}
+
+test "when a build becomes usable as its verdict is contradicted, only one of the two counts" {
+  with_40_set_aside(60, (anns, bos) => {
+    stock("linux", [44])
+    (judged, taken_back) = simulate(
+      only: [],
+      () => tasks.all(() => judge("ann", anns, 44, "good"), () => take_back("bo", bos, 40)),
+    )
+
+    expect taken_back.status() == 200
+    if judged.status() == 200 {
+      expect reports_of(show(anns)) == ["30 good", "44 good"]
+      expect_answer(anns, 44, 50, "[]")
+    } else {
+      expect is_refused(judged, 409, "contradiction")
+      expect_answer(anns, 30, 40, "[]")
+    }
+  })
+}
+
+test "when a range widens during a deletion, a build that it's shown to have is never removed" {
+  with_capacity(50, () => {
+    stock("linux", five_builds)
+    anns = open_hunt("ann", "linux", 10, 50).text_at("id")
+    bos = open_hunt("bo", "linux", 30, 45).text_at("id")
+    for (change, verdict) in [(30, "good"), (40, "bad")] {
+      expect judge("ann", anns, change, verdict).status() == 200
+    }
+
+    (widened, deleted) = simulate(
+      only: [],
+      () => tasks.all(
+        () => {
+          expect judge("bo", bos, 40, "unusable").status() == 200
+          show(anns)
+        },
+        () => client("ci").delete("/builds/linux/50"),
+      ),
+    )
+
+    expect remaining(widened) == (30, 50)
+    was_stored = widened.text_at("answer.changes.19.build") == "stored"
+    expect deleted.status() == if was_stored { 409 } else { 204 }
   })
 }
