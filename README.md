@@ -95,4 +95,5 @@ The proofs take the store's word for how its tables behave.
 - That thinning picks the narrowest gaps and stays within the capacity, against two slow models.
 - That suggestions move away from runs of unusable builds, and what `doubtful` lists.
 - Sign-in, the routes' replies, simultaneous requests, crashes and disk faults.
-- The built server with thousands of builds and a large upload, in test/large_archive.py.
+- The built server with thousands of builds, hundreds of set-aside verdicts and a large upload, in
+  test/large_archive.py.

@@ -21,11 +21,14 @@ const upload_limits = http.Options {
   memory: 2 << 30,
 }
 
+// A deletion works out every open hunt's range, which takes a lookup for each set-aside verdict.
+const delete_limits = http.Options { cpu: upload_limits.cpu, memory: upload_limits.memory }
+
 pub fn add_routes(edit router: http.Router<Text>) {
   router.read("GET /builds/:platform", list)
   router.stream("GET /builds/:platform/:change", download)
-  router.write("DELETE /builds/:platform/:change", delete)
   router.read("GET /archive", show_usage)
+  router.with(delete_limits, group => group.write("DELETE /builds/:platform/:change", delete))
   router.with(upload_limits, group => group.write_stream("PUT /builds/:platform/:change", upload))
 }
 

@@ -1,7 +1,7 @@
 #!/usr/bin/env python3
 """Runs the built server with many builds and one large one, on real sockets and files.
 
-BUILDS and LARGE_MIB raise the sizes, for a run by hand.
+BUILDS, REPORTS and LARGE_MIB raise the sizes, for a run by hand. REPORTS must stay below BUILDS - 2.
 """
 import hashlib
 import http.client
@@ -12,6 +12,7 @@ import time
 from concurrent.futures import ThreadPoolExecutor
 
 BUILDS = int(os.environ.get("BUILDS", 5000))
+REPORTS = int(os.environ.get("REPORTS", 500))
 LARGE_MIB = int(os.environ.get("LARGE_MIB", 128))
 TOKENS = {"ann": "ann-0123456789abcdef", "ci": "ci-0123456789abcdef"}
 MEBIBYTE = os.urandom(1 << 20)
@@ -38,14 +39,14 @@ def connect():
     return http.client.HTTPConnection("127.0.0.1", int(os.environ["PORT"]), timeout=120)
 
 
-def send(connection, who, method, path, body=None):
+def send(connection, who, method, path, body=None, expected=(200, 201)):
     headers = {"authorization": "Bearer " + TOKENS[who]}
     if isinstance(body, dict):
         body = json.dumps(body)
         headers["content-type"] = "application/json"
     connection.request(method, path, body, headers)
     response = connection.getresponse()
-    assert response.status in (200, 201), (path, response.status, response.read())
+    assert response.status in expected, (path, response.status, response.read())
     return response
 
 
@@ -74,10 +75,41 @@ def hunt_for(culprit):
     return hunt
 
 
+def report_on_many(who, verdict):
+    """Returns the path of a new hunt, which has given that verdict on changes 1 to REPORTS."""
+    hunt = call(who, "POST", "/hunts", {"platform": "linux", "good": 0, "bad": REPORTS + 2})
+    path, connection = f"/hunts/{hunt['id']}", connect()
+    for change in range(1, REPORTS + 1):
+        send(connection, who, "PUT", f"{path}/reports/{change}", {"verdict": verdict}).read()
+    return path
+
+
+def set_many_verdicts_aside():
+    """Leaves every build usable again, and no hunt open."""
+    anns, others = report_on_many("ann", "bad"), report_on_many("ci", "unusable")
+    widened = call("ann", "GET", anns)
+    assert widened["doubtful"] == list(range(1, REPORTS + 1))
+    assert call("ann", "GET", f"{anns}/suspects")["count"] == REPORTS + 2
+    assert call("ann", "GET", "/hunts?engineer=ann")["hunts"][0]["remaining"] == widened["remaining"]
+
+    # This makes room for one more report, which contradicts all the rest.
+    call("ann", "DELETE", f"{anns}/reports/1")
+    corrected = call("ann", "PUT", f"{anns}/reports/{REPORTS + 1}", {"verdict": "good"})
+    assert len(corrected["reports"]) == 1 and corrected["answer"]["count"] == 1
+
+    connection = connect()
+    for change in range(1, REPORTS + 1):
+        send(connection, "ci", "DELETE", f"/builds/linux/{change}/unusable", expected=[204]).read()
+    for path in [anns, others]:
+        call("ci", "POST", f"{path}/close")
+
+
 server = start()
 try:
     with ThreadPoolExecutor(UPLOADERS) as pool:
         list(pool.map(upload_small_builds, range(UPLOADERS)))
+
+    set_many_verdicts_aside()
 
     culprit = BUILDS // 3
     hunt = hunt_for(culprit)
