@@ -57,11 +57,11 @@ pub fn suspects(state: State, hunt: Hunt, from: Change, limit: PageSize) -> Susp
 
 // Whether a usable build shows that the bug hadn't begun by this change, or had begun before it.
 spec fn has_alibi(state: State, hunt: Hunt, change: Int) -> Bool {
-  (change <= hunt.opened_with.good and not state.is_unusable(hunt.platform, hunt.opened_with.good))
+  (change <= hunt.opened_with.good and not state.has_finding(hunt.platform, hunt.opened_with.good))
     or (change > hunt.opened_with.bad
-      and not state.is_unusable(hunt.platform, hunt.opened_with.bad))
+      and not state.has_finding(hunt.platform, hunt.opened_with.bad))
     or any witness, verdict in hunt.reports {
-      not state.is_unusable(hunt.platform, witness)
+      not state.has_finding(hunt.platform, witness)
         and ((verdict is :good and change <= witness) or (verdict is :bad and change > witness))
     }
 }

@@ -22,7 +22,19 @@ pub fn add(
     }
   }
 
-  claim if succeeds { state.builds.row(key) is not none }
+  // The upload is stored, and no other build changes but those that it lists.
+  claim if succeeds {
+    (old state).builds.row(key) is none and identical(state.builds.row(key), some(old build))
+  }
+
+  claim every other: (Platform, Change) {
+    if succeeds and other != key {
+      identical(
+        state.builds.row(other),
+        if result.has(other) { none } else { (old state).builds.row(other) },
+      )
+    }
+  }
 
   state.builds.insert(key, build)
   excess = state.bytes_used() - capacity.bytes
@@ -39,7 +51,7 @@ pub fn add(
 
 fn remove_all(edit state: State, keys: [(Platform, Change)]) {
   claim every key: (Platform, Change) {
-    keys.has(key) or identical(state.builds.row(key), (old state).builds.row(key))
+    identical(state.builds.row(key), if keys.has(key) { none } else { (old state).builds.row(key) })
   }
 
   for key in keys { state.builds.remove(key) }

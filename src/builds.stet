@@ -4,7 +4,6 @@ import json { Json }
 import settings
 import server/attachments
 import server/http { Created, Request, Response, SignedIn, Staff }
-import server/rules
 import server/verbs { Verbs }
 import ./archive { Capacity }
 import ./names { Change, PageSize, Platform }
@@ -101,7 +100,7 @@ fn upload(
   capacity = settings.Given<Capacity>.get()
   attachments.receive(
     request,
-    rules.staff(caller),
+    caller,
     database.upload_folder(),
     min(max_build_bytes, capacity.bytes),
     edit out,

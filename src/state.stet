@@ -63,7 +63,7 @@ pub spec fn State.could_blame(self, hunt: Hunt, culprit: Int) -> Bool {
   hunt.opened_with.good < culprit <= hunt.opened_with.bad
     and every change, verdict in hunt.reports {
       verdict is :unusable
-        or @is_unusable(hunt.platform, change)
+        or @has_finding(hunt.platform, change)
         or (verdict is :bad) == (change >= culprit)
     }
 }
@@ -84,7 +84,7 @@ pub type Protection { ranges: List<(Platform, Range)> }
 
 pub fn State.protection(self) -> Protection {
   claim every platform: Platform, change: Change {
-    if @is_hunted(platform, change) { result.covers(platform, change) }
+    result.covers(platform, change) == @is_hunted(platform, change)
   }
 
   open_hunts = @hunts.all_by(it => it.open_by_engineer).values()
@@ -101,9 +101,14 @@ pub fn State.newest_change(self) -> Change? {
 }
 
 pub fn State.is_unusable(self, platform: Platform, change: Change) -> Bool {
-  claim result == any id: Text { @findings.row((platform, change, id)) is not none }
+  claim result == @has_finding(platform, change)
 
   @findings.count_under((platform, change)) > 0
+}
+
+// What claims mean by an unusable build.
+pub spec fn State.has_finding(self, platform: Platform, change: Change) -> Bool {
+  any id: Text { @findings.row((platform, change, id)) is not none }
 }
 
 // The changes from `first` through `last` that have a build which nobody has found unusable.
@@ -124,27 +129,35 @@ pub State is saved_state.Stored {
     State { builds, hunts, findings } = after
 
     by_maintainer = builds.all_changes(before.builds, (_, _, _) => access.is_maintainer(tx))
-    tx.guard_rule("only maintainers add or remove builds", by_maintainer)
+    kept_by_maintainer = tx.keeps_rule("only maintainers add or remove builds", by_maintainer)
+    proved require kept_by_maintainer
 
     never_replaced = builds.all_changes(before.builds, (_, was, now) => was is none or now is none)
-    tx.guard_rule("a stored build is never replaced", never_replaced)
+    kept_never_replaced = tx.keeps_rule("a stored build is never replaced", never_replaced)
+    proved require kept_never_replaced
 
-    tx.guard_rule(
-      "a build in an open hunt's range is never removed",
-      keeps_hunted_builds(before, after),
-    )
+    hunted_stay = keeps_hunted_builds(before, after)
+    kept_hunted_stay =
+      tx.keeps_rule("a build in an open hunt's range is never removed", hunted_stay)
+    proved require kept_hunted_stay
 
     closed_is_final = hunts.all_old_rows(before.hunts, hunt => hunt.is_open)
-    tx.guard_rule("a closed hunt never changes", closed_is_final)
+    kept_closed_is_final = tx.keeps_rule("a closed hunt never changes", closed_is_final)
+    proved require kept_closed_is_final
 
     by_engineer = hunts.all_changes(before.hunts, (_, was, now) => may_change_hunt(tx, was, now))
-    tx.guard_rule("only its engineer changes a hunt, though a maintainer may close it", by_engineer)
+    kept_by_engineer = tx.keeps_rule(
+      "only its engineer changes a hunt, though a maintainer may close it",
+      by_engineer,
+    )
+    proved require kept_by_engineer
 
     only_usable = hunts.all_changes(before.hunts, (_, was, now) => {
       now is not some(hunt) or judges_only_usable(after, was, hunt)
     })
 
-    tx.guard_rule("an unusable build is never called good or bad", only_usable)
+    kept_only_usable = tx.keeps_rule("an unusable build is never called good or bad", only_usable)
+    proved require kept_only_usable
 
     own_findings = findings.all_changes(before.findings, (_, was, now) => {
       (was is not some(finding) or finding.engineer == tx.user_id or access.is_maintainer(tx))

@@ -10,16 +10,24 @@ fn hunt_of(engineer: Str, good: Change, bad: Change) -> Hunt {
   Hunt(engineer, "linux", "", Range { good, bad })
 }
 
-// Returns whether the rules let `user` make this edit. There are builds of changes 1 to 9, Bo found
-// 4 unusable, and Ann has an open hunt from 2 to 6 and a closed one. "ci" is a maintainer.
-fn is_allowed(user: Str, make_edit: fn(edit State)) -> Bool {
-  var before = State {}, closed = hunt_of("ann", 1, 9)
-  for change in 1..=9 { before.builds.insert(("linux", change), build_of("first")) }
+// There are builds of changes 1 to 9, Bo found 4 unusable, and Ann has an open hunt from 2 to 6 and
+// a closed one.
+fn first_state() -> State {
+  var state = State {}, closed = hunt_of("ann", 1, 9)
+  for change in 1..=9 { state.builds.insert(("linux", change), build_of("first")) }
   closed.close()
-  before.hunts.insert("closed", closed)
-  before.hunts.insert("open", hunt_of("ann", 2, 6))
-  before.findings.insert(("linux", 4, "bo's"), Finding { engineer: "bo" })
+  state.hunts.insert("closed", closed)
+  state.hunts.insert("open", hunt_of("ann", 2, 6))
+  state.findings.insert(("linux", 4, "bo's"), Finding { engineer: "bo" })
+  state
+}
 
+fn is_allowed(user: Str, make_edit: fn(edit State)) -> Bool {
+  is_allowed_from(first_state(), user, make_edit)
+}
+
+// Returns whether the rules let `user` make this edit. "ci" is a maintainer.
+fn is_allowed_from(before: State, user: Str, make_edit: fn(edit State)) -> Bool {
   role = if user == "ci" { access.maintainer_role } else { 0 }
   var after = copy before, tx = saved_state.fake_tx(user, Moment.epoch(), role)
   make_edit(edit after)
@@ -44,6 +52,15 @@ test "a build in an open hunt's range is never removed" {
   change = each(1..10)
   expect is_allowed("ci", state => state.builds.remove(("linux", change)))
     == (change < 2 or change > 6)
+}
+
+test "nor is one that an open hunt's range has widened to" {
+  var before = first_state()
+  report(edit before, 5, :bad)
+  expect is_allowed_from(before, "ci", state => state.builds.remove(("linux", 6)))
+
+  before.findings.insert(("linux", 5, "bo's"), Finding { engineer: "bo" })
+  expect not is_allowed_from(before, "ci", state => state.builds.remove(("linux", 6)))
 }
 
 test "only its engineer changes a hunt, though a maintainer may close it" {
