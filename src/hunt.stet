@@ -74,6 +74,10 @@ fn Hunt.changes_called(self, verdict: Verdict) -> List<Change> {
   @reports.filter_map((change, given) => if given == verdict { change } else { none }).sorted()
 }
 
+pub fn Hunt.calls_unusable(self, platform: Platform, change: Change) -> Bool {
+  @platform == platform and @reports.get(change) == :unusable
+}
+
 pub type Refusal = closed | outside_range | contradiction | too_many_reports
 
 pub fn Hunt.new(engineer: Str, platform: Platform, title: Title, range: Range) -> Hunt {

@@ -165,7 +165,80 @@ pub State is saved_state.Stored {
     })
 
     tx.guard_rule("only its engineer or a maintainer takes back a finding", own_findings)
+
+    are_shared = hunts.all_changes(before.hunts, (id, was, now) => {
+      now is not some(hunt) or has_new_findings(after, id, was, hunt)
+    })
+
+    kept_are_shared = tx.keeps_rule("an unusable report makes its build unusable", are_shared)
+    proved require kept_are_shared
+
+    // This can be broken by saving a finding, or by changing its hunt.
+    are_backed = findings.all_changes(before.findings, (key, _, now) => {
+      now is none or after.is_reported(key)
+    })
+      and hunts.all_changes(before.hunts, (id, was, now) => {
+        was is not some(hunt) or has_no_stale_findings(after, id, hunt, now)
+      })
+
+    tx.guard_rule("a finding stands only while its report does", are_backed)
+
+    // A clearing does nothing else, so removing a build or closing a hunt can't pass for one.
+    may_clear = access.is_maintainer(tx)
+      and builds.all_changes(before.builds, (_, _, _) => false)
+      and hunts.all_changes(before.hunts, (_, _, _) => false)
+    findings_last = findings.all_changes(before.findings, (key, _, now) => {
+      now is not none
+        or not after.is_reported(key)
+        or (may_clear and not after.is_unusable(key.0, key.1))
+    })
+
+    kept_findings_last =
+      tx.keeps_rule("a finding goes only with its report, or when it's cleared", findings_last)
+    proved require kept_findings_last
+
+    if not tx.skips_proof {
+      proved require if before.is_valid() { after.is_valid() }
+      proved require if before.is_valid() { own_findings and are_backed }
+    }
   }
+}
+
+// Each finding has an unusable report behind it, by the same engineer and on the same platform.
+spec fn State.is_valid(self) -> Bool {
+  every platform: Platform, change: Change, id: Text {
+    if @findings.row((platform, change, id)) is some(finding) {
+      @hunts.row(id) is some(hunt)
+        and hunt.engineer == finding.engineer
+        and hunt.platform == platform
+        and hunt.reports.get(change) == :unusable
+    }
+  }
+}
+
+pub proof fn new_state_is_valid() { claim State {}.is_valid() }
+
+// Whether the hunt in a finding's key reports that build unusable.
+fn State.is_reported(self, key: (Platform, Change, Text)) -> Bool {
+  (platform, change, id) = key
+  @hunts.get(id) is some(hunt) and hunt.calls_unusable(platform, change)
+}
+
+// The reports that the hunt already had aren't tested, since a maintainer may have cleared them.
+fn has_new_findings(state: State, id: Str, was: Hunt?, hunt: Hunt) -> Bool {
+  hunt.reports.all((change, verdict) => {
+    verdict is not :unusable
+      or (was is some(earlier) and earlier.calls_unusable(hunt.platform, change))
+      or state.findings.has((hunt.platform, change, id))
+  })
+}
+
+fn has_no_stale_findings(state: State, id: Str, was: Hunt, now: Hunt?) -> Bool {
+  was.reports.all((change, verdict) => {
+    verdict is not :unusable
+      or (now is some(hunt) and hunt.calls_unusable(was.platform, change))
+      or not state.findings.has((was.platform, change, id))
+  })
 }
 
 fn keeps_hunted_builds(before: State, after: State) -> Bool {

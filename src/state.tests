@@ -10,36 +10,54 @@ fn hunt_of(engineer: Str, good: Change, bad: Change) -> Hunt {
   Hunt(engineer, "linux", "", Range { good, bad })
 }
 
-// There are builds of changes 1 to 9, Bo found 4 unusable, and Ann has an open hunt from 2 to 6 and
-// a closed one.
+// There are builds of changes 1 to 9. Ann has an open hunt from 2 to 6 and a closed one, and Bo
+// found 4 unusable in a hunt from 3 to 6.
 fn first_state() -> State {
   var state = State {}, closed = hunt_of("ann", 1, 9)
   for change in 1..=9 { state.builds.insert(("linux", change), build_of("first")) }
   closed.close()
   state.hunts.insert("closed", closed)
   state.hunts.insert("open", hunt_of("ann", 2, 6))
-  state.findings.insert(("linux", 4, "bo's"), Finding { engineer: "bo" })
+  state.hunts.insert("bo's", hunt_of("bo", 3, 6))
+  find_unusable(edit state, "bo's", 4)
   state
 }
 
-fn is_allowed(user: Str, make_edit: fn(edit State)) -> Bool {
-  is_allowed_from(first_state(), user, make_edit)
-}
-
-// Returns whether the rules let `user` make this edit. "ci" is a maintainer.
-fn is_allowed_from(before: State, user: Str, make_edit: fn(edit State)) -> Bool {
+// Returns the first rule that `user` breaks by making this edit. "ci" is a maintainer.
+fn broken_rule(before: State, user: Str, make_edit: fn(edit State)) -> Text? {
   role = if user == "ci" { access.maintainer_role } else { 0 }
   var after = copy before, tx = saved_state.fake_tx(user, Moment.epoch(), role)
   make_edit(edit after)
   saved_state.run_rules(before, after, edit tx)
-  tx.broken_rule is none
+  "{try tx.broken_rule}"
 }
 
-fn report(edit state: State, change: Change, verdict: Verdict) {
-  _ = state.hunts.update("open", hunt => hunt.report(change, verdict, _ => false)) catch _ {
+fn is_allowed(user: Str, make_edit: fn(edit State)) -> Bool {
+  broken_rule(first_state(), user, make_edit) is none
+}
+
+fn breaks(rule: Str, user: Str, make_edit: fn(edit State)) -> Bool {
+  broken_rule(first_state(), user, make_edit) is some(broken) and broken.contains(rule)
+}
+
+// These two edit only the hunt, and leave the findings as they were.
+fn report(edit state: State, id: Str, change: Change, verdict: Verdict) {
+  _ = state.hunts.update(id, hunt => hunt.report(change, verdict, _ => false)) catch _ {
     panic("it's refused")
   }
 }
+
+fn withdraw(edit state: State, id: Str, change: Change) {
+  _ = state.hunts.update(id, hunt => hunt.withdraw(change)) catch _ { panic("it's refused") }
+}
+
+fn find_unusable(edit state: State, id: Str, change: Change) {
+  report(edit state, id, change, :unusable)
+  hunt = state.hunts.get(id) else panic("there's such a hunt")
+  state.findings.put(("linux", change, id), Finding { engineer: hunt.engineer })
+}
+
+fn remove_bos_finding(edit state: State) { state.findings.remove(("linux", 4, "bo's")) }
 
 test "only maintainers add or remove builds, and nobody replaces one" {
   user = each("ann", "ci")
@@ -56,16 +74,18 @@ test "a build in an open hunt's range is never removed" {
 
 test "nor is one that an open hunt's range has widened to" {
   var before = first_state()
-  report(edit before, 5, :bad)
-  expect is_allowed_from(before, "ci", state => state.builds.remove(("linux", 6)))
+  report(edit before, "open", 5, :bad)
+  report(edit before, "bo's", 5, :bad)
+  expect broken_rule(before, "ci", state => state.builds.remove(("linux", 6))) is none
 
-  before.findings.insert(("linux", 5, "bo's"), Finding { engineer: "bo" })
-  expect not is_allowed_from(before, "ci", state => state.builds.remove(("linux", 6)))
+  find_unusable(edit before, "bo's", 5)
+  _ = before.hunts.update("bo's", it => it.close())
+  expect broken_rule(before, "ci", state => state.builds.remove(("linux", 6))) is not none
 }
 
 test "only its engineer changes a hunt, though a maintainer may close it" {
   user = each("ann", "bo", "ci")
-  expect is_allowed(user, state => report(edit state, 3, :good)) == (user == "ann")
+  expect is_allowed(user, state => report(edit state, "open", 3, :good)) == (user == "ann")
   expect is_allowed(user, state => state.hunts.put("new", hunt_of("ann", 1, 2))) == (user == "ann")
   expect is_allowed(user, state => _ = state.hunts.update("open", it => it.close()))
     == (user != "bo")
@@ -78,15 +98,66 @@ test "a closed hunt never changes" {
 }
 
 test "an unusable build is never called good or bad" {
-  verdict = each(Verdict.all)
-  expect is_allowed("ann", state => report(edit state, 4, verdict)) == (verdict is :unusable)
+  verdict = each(Verdict.good, Verdict.bad)
+  expect not is_allowed("ann", state => report(edit state, "open", 4, verdict))
+  expect is_allowed("ann", state => find_unusable(edit state, "open", 4))
   expect not is_allowed("ann", state => state.hunts.put("new", hunt_of("ann", 4, 9)))
   expect not is_allowed("ann", state => state.hunts.put("new", hunt_of("ann", 1, 4)))
 }
 
 test "only its engineer or a maintainer takes back a finding" {
   user = each("ann", "bo", "ci")
-  expect is_allowed(user, state => state.findings.remove(("linux", 4, "bo's"))) == (user != "ann")
+  rule = "only its engineer or a maintainer takes back"
+  expect breaks(rule, user, state => remove_bos_finding(edit state)) == (user == "ann")
   forged = Finding { engineer: "bo" }
-  expect is_allowed(user, state => state.findings.put(("linux", 5, "x"), forged)) == (user == "bo")
+  expect breaks(rule, user, state => state.findings.put(("linux", 5, "x"), forged))
+    == (user != "bo")
+}
+
+test "an unusable report makes its build unusable" {
+  rule = "an unusable report makes its build unusable"
+  expect is_allowed("ann", state => find_unusable(edit state, "open", 3))
+  expect breaks(rule, "ann", state => report(edit state, "open", 3, :unusable))
+
+  // Bo's finding won't do for Ann's report, since he may take it back.
+  expect breaks(rule, "ann", state => report(edit state, "open", 4, :unusable))
+}
+
+test "a finding stands only while its report does" {
+  rule = "a finding stands only while its report does"
+  key: (Platform, Change, Text) = each(("linux", 5, "bo's"), ("mac", 4, "bo's"), ("linux", 4, "x"))
+  expect breaks(rule, "bo", state => state.findings.put(key, Finding { engineer: "bo" }))
+  expect breaks(rule, "bo", state => withdraw(edit state, "bo's", 4))
+  expect is_allowed("bo", state => {
+    withdraw(edit state, "bo's", 4)
+    remove_bos_finding(edit state)
+  })
+}
+
+test "a finding goes only with its report, or when it's cleared" {
+  rule = "a finding goes only with its report"
+  expect breaks(rule, "bo", state => remove_bos_finding(edit state))
+  expect is_allowed("ci", state => remove_bos_finding(edit state))
+  expect breaks(rule, "ci", state => {
+    remove_bos_finding(edit state)
+    if each(false, true) {
+      state.builds.remove(("linux", 9))
+    } else {
+      _ = state.hunts.update("bo's", it => it.close())
+    }
+  })
+}
+
+test "a clearing takes all of a build's findings" {
+  var before = first_state()
+  find_unusable(edit before, "open", 4)
+  expect broken_rule(before, "ci", state => remove_bos_finding(edit state)) is not none
+  expect broken_rule(before, "ci", state => _ = state.findings.remove_range(:under(("linux", 4))))
+    is none
+}
+
+test "a hunt whose finding was cleared can go on" {
+  var before = first_state()
+  remove_bos_finding(edit before)
+  expect broken_rule(before, "bo", state => report(edit state, "bo's", 5, :good)) is none
 }
