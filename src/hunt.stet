@@ -145,7 +145,7 @@ pub fn Hunt.report(
 }
 
 // Whether both verdicts could be true of one bug.
-spec fn can_both_hold(change: Int, verdict: Verdict, other: Int, earlier: Verdict) -> Bool {
+pub spec fn can_both_hold(change: Int, verdict: Verdict, other: Int, earlier: Verdict) -> Bool {
   verdict is :unusable
     or earlier is :unusable
     or verdict == earlier

@@ -8,8 +8,8 @@ import ./answer { Suspects }
 import ./hunt { Hunt, Range, Title }
 import ./hunt_views { HuntView, Summary }
 import ./names { Change, PageSize, Platform, max_page_size }
-import ./reports
 import ./state { database, State }
+import ./verdicts
 
 const max_open_hunts_each = 100
 const max_hunts_each = 100_000
@@ -30,7 +30,7 @@ fn open(caller: SignedIn<Text>, request: Request, new: NewHunt) -> Response {
   database.write(request, caller, (state, tx) => {
     check_quota(state, tx.user_id)
     check_archive_covers(state, new.platform, range)
-    for end in [range.good, range.bad] { reports.check_usable(state, new.platform, end) }
+    for end in [range.good, range.bad] { verdicts.check_usable(state, new.platform, end) }
     id = tx.new_id()
     hunt = Hunt(tx.user_id, new.platform, new.title, range)
     state.hunts.insert(id, hunt)

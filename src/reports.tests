@@ -82,6 +82,18 @@ test "a maintainer can say that a build is usable after all" {
   })
 }
 
+test "a report that was cleared makes its build unusable again if it's repeated" {
+  with_two_hunts((_, bos) => {
+    expect judge("bo", bos, 30, "unusable").status() == 200
+    expect client("ci").delete("/builds/linux/30/unusable").status() == 204
+    expect judge("bo", bos, 20, "good").status() == 200
+    expect client("ann").get("/builds/linux").json_at("builds.2.unusable") == "false"
+
+    expect judge("bo", bos, 30, "unusable").status() == 200
+    expect client("ann").get("/builds/linux").json_at("builds.2.unusable") == "true"
+  })
+}
+
 test "a verdict that's set aside can be repeated, or corrected to unusable" {
   with_two_hunts((anns, bos) => {
     expect judge("ann", anns, 30, "good").json_at("doubtful") == "[]"

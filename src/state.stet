@@ -159,6 +159,15 @@ pub State is saved_state.Stored {
     kept_only_usable = tx.keeps_rule("an unusable build is never called good or bad", only_usable)
     proved require kept_only_usable
 
+    counted_stay = hunts.all_changes(before.hunts, (_, was, now) => {
+      was is not some(earlier)
+        or now is not some(hunt)
+        or drops_only_set_aside(before, earlier, hunt)
+    })
+
+    kept_counted_stay = tx.keeps_rule("a new verdict drops only set-aside ones", counted_stay)
+    proved require kept_counted_stay
+
     own_findings = findings.all_changes(before.findings, (_, was, now) => {
       (was is not some(finding) or finding.engineer == tx.user_id or access.is_maintainer(tx))
         and (now is not some(added) or added.engineer == tx.user_id)
@@ -261,6 +270,15 @@ fn judges_only_usable(state: State, was: Hunt?, hunt: Hunt) -> Bool {
       or (was is some(earlier) and earlier.reports.get(change) == verdict)
       or not state.is_unusable(hunt.platform, change)
   })
+}
+
+// A change that gives no new verdict may take any back.
+fn drops_only_set_aside(state: State, was: Hunt, hunt: Hunt) -> Bool {
+  hunt.reports.all((change, verdict) => was.reports.get(change) == verdict)
+    or was.reports.all((change, verdict) => {
+      hunt.reports.has(change)
+        or (verdict is not :unusable and state.is_unusable(was.platform, change))
+    })
 }
 
 fn may_change_hunt(tx: Tx, was: Hunt?, now: Hunt?) -> Bool {

@@ -105,6 +105,26 @@ test "an unusable build is never called good or bad" {
   expect not is_allowed("ann", state => state.hunts.put("new", hunt_of("ann", 1, 4)))
 }
 
+test "a new verdict drops only set-aside ones" {
+  var before = first_state()
+  report(edit before, "open", 3, :bad)
+  is_set_aside = each(false, true)
+  if is_set_aside {
+    before.hunts.insert("other", hunt_of("bo", 1, 9))
+    find_unusable(edit before, "other", 3)
+  }
+
+  // This is a route that tells the hunt that every build is unusable.
+  broken = broken_rule(before, "ann", state => {
+    _ = state.hunts.update("open", hunt => hunt.report(5, :good, _ => true)) catch _ {
+      panic("it's refused")
+    }
+  })
+
+  expect (broken is none) == is_set_aside
+  expect broken_rule(before, "ann", state => withdraw(edit state, "open", 3)) is none
+}
+
 test "only its engineer or a maintainer takes back a finding" {
   user = each("ann", "bo", "ci")
   rule = "only its engineer or a maintainer takes back"
