@@ -31,6 +31,23 @@ pub fn suspects(state: State, hunt: Hunt, from: Change, limit: PageSize) -> Susp
 
   claim if result is some(page) and page.next is some(next) { next > from }
 
+  // It's in ascending order, and is full unless it's the last.
+  claim if result is some(page) {
+    page.changes.size <= limit
+      and (page.next is none or page.changes.size == limit)
+      and every i, suspect in page.changes {
+        from <= suspect.change and suspect.change == page.changes[0].change + i
+      }
+  }
+
+  claim if result is some(page) {
+    page.count == range_list(0, hunt.opened_with.bad + 1).count(it => state.could_blame(hunt, it))
+  }
+
+  claim if result is some(page) {
+    every suspect in page.changes { is_described(state, hunt, suspect) }
+  }
+
   // No change is let off on the word of an unusable build, and only that withholds an answer.
   claim (result is not none) == every change: Int {
     state.could_blame(hunt, change) or has_alibi(state, hunt, change)
@@ -42,6 +59,8 @@ pub fn suspects(state: State, hunt: Hunt, from: Change, limit: PageSize) -> Susp
     prove not has_alibi(state, hunt, range.good) or not has_alibi(state, hunt, range.bad + 1)
     return none
   }
+
+  proof count_suspects(state, hunt, range, hunt.opened_with.bad + 1)
 
   first = max(from, range.good + 1)
   end = min(first + limit, range.bad + 1)
@@ -55,6 +74,19 @@ pub fn suspects(state: State, hunt: Hunt, from: Change, limit: PageSize) -> Susp
   }
 }
 
+proof fn count_suspects(state: State, hunt: Hunt, range: Range, end: Int) {
+  require 0 <= end <= hunt.opened_with.bad + 1
+  require every it: Int {
+    state.could_blame(hunt, it) == (range.good < it <= range.bad)
+  }
+
+  claim range_list(0, end).count(it => state.could_blame(hunt, it))
+    == max(0, min(end - 1, range.bad) - range.good)
+  decreases end
+
+  if end > 0 { count_suspects(state, hunt, range, end - 1) }
+}
+
 // Whether a usable build shows that the bug hadn't begun by this change, or had begun before it.
 spec fn has_alibi(state: State, hunt: Hunt, change: Int) -> Bool {
   (change <= hunt.opened_with.good and not state.has_finding(hunt.platform, hunt.opened_with.good))
@@ -66,8 +98,34 @@ spec fn has_alibi(state: State, hunt: Hunt, change: Int) -> Bool {
     }
 }
 
+// A hunt goes on showing its own report of an unusable build, even after a maintainer has cleared
+// it.
+spec fn is_described(state: State, hunt: Hunt, suspect: Suspect) -> Bool {
+  change = suspect.change
+  (suspect.build is :missing) == (state.builds.row((hunt.platform, change)) is none)
+    and (suspect.build is :stored)
+      == (state.has_usable_build(hunt.platform, change) and hunt.reports.get(change) != :unusable)
+    and every other: Platform {
+      suspect.other_platforms.has(other)
+        == (other != hunt.platform and state.has_usable_build(other, change))
+    }
+}
+
 fn describe(state: State, hunt: Hunt, change: Change) -> Suspect {
-  platforms = state.builds.all_with_key(it => it.change, change).keys().map(key => key.0)
+  claim result.change == change and is_described(state, hunt, result)
+
+  keys = state.builds.all_with_key(it => it.change, change).keys()
+  prove every key in keys { state.builds.row(key) is not none }
+  prove every key in keys { key.1 == change }
+  prove every platform: Platform {
+    if state.builds.row((platform, change)) is not none { keys.has((platform, change)) }
+  }
+
+  platforms = keys.map(key => key.0)
+  prove every platform: Platform {
+    platforms.has(platform) == (state.builds.row((platform, change)) is not none)
+  }
+
   build: BuildStatus = if not platforms.has(hunt.platform) {
     :missing
   } else if state.is_unusable(hunt.platform, change) or hunt.reports.get(change) == :unusable {

@@ -3,6 +3,10 @@ import ./scenes { changes_at, client, close_hunt, judge, open_hunt, stock, with_
 
 with scenarios
 
+fn first_suspect(id: Str) -> Text {
+  client("ann").get("/hunts/{id}/suspects").json_at("changes.0")
+}
+
 test "the answer lists changes whose builds are missing or unusable" {
   with_server(() => {
     stock("linux", [10, 12, 14, 16, 20])
@@ -19,6 +23,23 @@ test "the answer lists changes whose builds are missing or unusable" {
       `{"change":15,"build":"missing","other_platforms":[]}`,
       `{"change":16,"build":"stored","other_platforms":[]}`,
     ]
+  })
+}
+
+test "a cleared build stays unusable only in the answer of the hunt that reported it" {
+  with_server(() => {
+    stock("linux", [1, 2, 3])
+    stock("mac", [2])
+    anns = open_hunt("ann", "linux", 1, 3).text_at("id")
+    on_mac = open_hunt("bo", "mac", 1, 2).text_at("id")
+    expect judge("ann", anns, 2, "unusable").status() == 200
+    expect first_suspect(on_mac) == `{"change":2,"build":"stored","other_platforms":[]}`
+
+    expect client("ci").delete("/builds/linux/2/unusable").status() == 204
+    bos = open_hunt("bo", "linux", 1, 3).text_at("id")
+    expect first_suspect(anns) == `{"change":2,"build":"unusable","other_platforms":["mac"]}`
+    expect first_suspect(bos) == `{"change":2,"build":"stored","other_platforms":["mac"]}`
+    expect first_suspect(on_mac) == `{"change":2,"build":"stored","other_platforms":["linux"]}`
   })
 }
 

@@ -5,7 +5,7 @@ import ./answer { Suspects }
 import ./hunt { Hunt, Range, Verdict }
 import ./names { Change, Platform, max_page_size }
 import ./state { State }
-import ./suggestion
+import ./suggestion { most_left }
 
 pub data Summary is Json {
   id: Text,
@@ -17,6 +17,10 @@ pub data Summary is Json {
 }
 
 pub fn summary(state: State, id: Str, hunt: Hunt) -> Summary {
+  claim every culprit: Int {
+    state.could_blame(hunt, culprit) == (result.remaining.good < culprit <= result.remaining.bad)
+  }
+
   Summary {
     id,
     engineer: hunt.engineer,
@@ -45,16 +49,45 @@ pub HuntView is Json { writes_null = true }
 
 pub fn view(state: State, id: Str, hunt: Hunt) -> HuntView {
   claim before suggestion.best(_, searched, _) { searched == state.remaining(hunt) }
+  claim result.summary.value == summary(state, id, hunt)
+
+  // An open hunt has a suggestion whenever a build could narrow it, and it's such a build.
+  claim (result.suggestion is not none)
+    == (hunt.is_open and any change: Change { could_narrow(state, hunt, change) })
+  claim if result.suggestion is some(next) {
+    could_narrow(state, hunt, next.change)
+      and next.download == "/builds/{hunt.platform}/{next.change}"
+  }
+
+  // If the hunt has tried nothing inside its range, no other would leave fewer suspects at worst.
+  claim every other: Change {
+    if result.suggestion is some(next)
+        and could_narrow(state, hunt, other)
+        and every tried, _ in hunt.reports { not result.summary.value.remaining.surrounds(tried) } {
+      most_left(result.summary.value.remaining, next.change)
+        <= most_left(result.summary.value.remaining, other)
+    }
+  }
+
+  claim result.answer
+    == if result.suggestion is none { answer.suspects(state, hunt, 0, max_page_size) } else { none }
+
+  claim every change: Change {
+    result.doubtful.has(change) == is_doubtful(state, hunt, change)
+  }
+
+  claim result.doubtful.is_sorted()
+  claim every change: Change, verdict: Verdict {
+    result.reports.has(Report { change, verdict }) == (hunt.reports.get(change) == verdict)
+  }
 
   range = state.remaining(hunt)
   next = next_build(state, hunt, range)
   HuntView {
     summary: format.Flat(summary(state, id, hunt)),
     opened_with: hunt.opened_with,
-    reports: hunt.reports
-      .map((change, verdict) => Report { change, verdict })
-      .sorted_by(it => it.change),
-    doubtful: (set_aside(state, hunt) + state.unusable_ends(hunt.platform, range)).sorted(),
+    reports: list_reports(hunt),
+    doubtful: list_doubtful(state, hunt, range),
     suggestion: next.map(change => Suggestion {
       change,
       download: "/builds/{hunt.platform}/{change}",
@@ -63,12 +96,64 @@ pub fn view(state: State, id: Str, hunt: Hunt) -> HuntView {
   }
 }
 
-fn set_aside(state: State, hunt: Hunt) -> List<Change> {
-  hunt.reports
+// Whether the change has a usable build that the hunt hasn't tried, with suspects on both sides.
+spec fn could_narrow(state: State, hunt: Hunt, change: Change) -> Bool {
+  state.has_usable_build(hunt.platform, change)
+    and not hunt.reports.has(change)
+    and state.could_blame(hunt, change)
+    and state.could_blame(hunt, change + 1)
+}
+
+// Whether its build is unusable, though the hunt has called it good or bad, or was opened with it
+// and still has a suspect next to it.
+spec fn is_doubtful(state: State, hunt: Hunt, change: Change) -> Bool {
+  state.has_finding(hunt.platform, change)
+    and (hunt.reports.get(change) is some(:good | :bad)
+      or (change == hunt.opened_with.good and state.could_blame(hunt, change + 1))
+      or (change == hunt.opened_with.bad and state.could_blame(hunt, change)))
+}
+
+fn list_reports(hunt: Hunt) -> List<Report> {
+  claim every change: Change, verdict: Verdict {
+    result.has(Report { change, verdict }) == (hunt.reports.get(change) == verdict)
+  }
+
+  reports = hunt.reports.map((change, verdict) => Report { change, verdict })
+  prove every report in reports { hunt.reports.get(report.change) == report.verdict }
+  prove every change, verdict in hunt.reports { reports.has(Report { change, verdict }) }
+  reports.sorted_by(it => it.change)
+}
+
+fn list_doubtful(state: State, hunt: Hunt, range: Range) -> List<Change> {
+  proved require state.remaining(hunt) returns _ and range == state.remaining(hunt)
+  claim every change: Change { result.has(change) == is_doubtful(state, hunt, change) }
+  claim result.is_sorted()
+
+  set_aside = hunt.reports
     .filter(
       (change, verdict) => verdict is not :unusable and state.is_unusable(hunt.platform, change)
     )
     .keys()
+  prove every change: Change {
+    set_aside.has(change)
+      == (state.has_finding(hunt.platform, change)
+        and hunt.reports.get(change) is some(:good | :bad))
+  }
+
+  ends = state.unusable_ends(hunt.platform, range)
+  prove every change: Change {
+    ends.has(change)
+      == (state.has_finding(hunt.platform, change)
+        and (change == range.good or change == range.bad))
+  }
+
+  prove range.good == hunt.opened_with.good or not state.has_finding(hunt.platform, range.good)
+  prove range.bad == hunt.opened_with.bad or not state.has_finding(hunt.platform, range.bad)
+  prove state.could_blame(hunt, hunt.opened_with.good + 1) == (range.good == hunt.opened_with.good)
+  prove state.could_blame(hunt, hunt.opened_with.bad) == (range.bad == hunt.opened_with.bad)
+  both = set_aside + ends
+  prove every change: Change { both.has(change) == is_doubtful(state, hunt, change) }
+  both.sorted()
 }
 
 // This is worked out each time, since an upload or another hunt's report can change it.

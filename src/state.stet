@@ -111,14 +111,29 @@ pub spec fn State.has_finding(self, platform: Platform, change: Change) -> Bool 
   any id: Text { @findings.row((platform, change, id)) is not none }
 }
 
+pub spec fn State.has_usable_build(self, platform: Platform, change: Change) -> Bool {
+  @builds.row((platform, change)) is not none and not @has_finding(platform, change)
+}
+
 // The changes from `first` through `last` that have a build which nobody has found unusable.
 pub fn State.usable_builds(self, platform: Platform, first: Change, last: Change) -> List<Change> {
-  @builds.all()
-    .from((platform, first))
-    .through((platform, last))
-    .keys()
-    .map(key => key.1)
-    .filter(change => not @is_unusable(platform, change))
+  claim every change: Change {
+    result.has(change) == (first <= change <= last and @has_usable_build(platform, change))
+  }
+
+  keys = @builds.all().from((platform, first)).through((platform, last)).keys()
+  prove every key in keys { @builds.row(key) is not none }
+  prove every key in keys { key.0 == platform }
+  prove every key in keys { first <= key.1 <= last }
+  prove every change: Change {
+    if first <= change <= last and @builds.row((platform, change)) is not none {
+      keys.has((platform, change))
+    }
+  }
+
+  changes = keys.map(key => key.1)
+  prove every change: Change { changes.has(change) == keys.has((platform, change)) }
+  changes.filter(change => not @is_unusable(platform, change))
 }
 
 pub State is saved_state.Stored {

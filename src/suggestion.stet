@@ -36,6 +36,6 @@ spec fn is_worth_trying(hunt: Hunt, range: Range, change: Change) -> Bool {
   range.good < change < range.bad and not hunt.reports.has(change)
 }
 
-spec fn most_left(range: Range, change: Change) -> Int {
+pub spec fn most_left(range: Range, change: Change) -> Int {
   max(change - range.good, range.bad - change)
 }
