@@ -59,6 +59,7 @@ fn remove_all(edit state: State, keys: [(Platform, Change)]) {
 
 // The new build narrows its neighbors' gaps, but is protected, so that an accepted upload is kept.
 fn list_holdings(state: State, new_key: (Platform, Change)) -> List<Holding> {
+  claim thinning.is_in_order(result)
   claim every holding in result {
     if state.is_hunted(holding.platform, holding.change)
         or (holding.platform, holding.change) == new_key {
@@ -67,16 +68,25 @@ fn list_holdings(state: State, new_key: (Platform, Change)) -> List<Holding> {
   }
 
   protection = state.protection()
-  state.builds.all().map(row => {
-    (platform, change) = row.key()
+  holdings = state.builds.all().keys().map(((platform, change)) => {
+    build = state.builds.get((platform, change)) else panic("its key was just listed")
     Holding {
       platform,
       change,
-      size: row.value().file.blob.size,
+      size: build.file.blob.size,
       is_usable: not state.is_unusable(platform, change),
       is_protected: (platform, change) == new_key or protection.covers(platform, change),
     }
   })
+
+  spec entries = state.builds.entries()
+  prove holdings.size == entries.size
+  prove every at, holding in holdings { (holding.platform, holding.change) == entries[at].0 }
+  prove every k in 0..entries.size {
+    every i in 0..k { entries[i].0 < entries[k].0 }
+  }
+
+  holdings
 }
 
 pub fn remove(edit state: State, platform: Platform, change: Change) {
