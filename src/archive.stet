@@ -1,4 +1,6 @@
 // Adding and removing builds, within the archive's capacity.
+part proofs/archive
+
 import error
 import ./names { Change, Platform }
 import ./state { Build, State }
@@ -7,14 +9,16 @@ import ./thinning { Holding }
 // The most that the builds may add up to.
 pub data Capacity { bytes: Size }
 
+type BuildKey = (Platform, Change)
+
 // Stores a new build, and returns the keys of those that were removed to make room for it. If there
 // can't be room, it fails, and the store discards the whole change.
 pub fn add(
   edit state: State,
-  key: (Platform, Change),
+  key: BuildKey,
   take build: Build,
   capacity: Capacity,
-) -> List<(Platform, Change)> {
+) -> List<BuildKey> {
   claim every platform: Platform, change: Change {
     if (old state).is_hunted(platform, change)
         and (old state).builds.row((platform, change)) is not none {
@@ -27,7 +31,7 @@ pub fn add(
     (old state).builds.row(key) is none and identical(state.builds.row(key), some(old build))
   }
 
-  claim every other: (Platform, Change) {
+  claim every other: BuildKey {
     if succeeds and other != key {
       identical(
         state.builds.row(other),
@@ -36,35 +40,146 @@ pub fn add(
     }
   }
 
+  // What's freed makes room for the upload, and would be too little without the last build to go.
+  // So nothing is removed while there's room.
+  spec needed = (old state).bytes_used() + (old build).size() - capacity.bytes
+  claim if succeeds {
+    bytes_of(old state, result) >= needed
+      and (result.is_empty() or bytes_of(old state, result[..result.size - 1]) < needed)
+  }
+
+  claim if succeeds {
+    state.builds.sum_change((old state).builds, it => it.size())
+      == (old build).size() - bytes_of(old state, result)
+  }
+
+  claim fails == (removable_bytes(old state, key) < needed)
+
+  claim if succeeds {
+    every step, removed in result {
+      may_go(old state, key, removed) and is_next(old state, key, result[..step], removed)
+    }
+  }
+
+  excess = state.bytes_used() + build.size() - capacity.bytes
+  spec was = state
   state.builds.insert(key, build)
-  excess = state.bytes_used() - capacity.bytes
+  proof nothing_is_negative(was, key)
   if excess <= 0 { return [] }
 
   holdings = list_holdings(state, key)
+  proof upload_is_listed(was, key, state, holdings)
+  proof same_removable_bytes(was, key, state, holdings)
   places = thinning.plan(holdings, excess)
     else fail error.new(507, "too few builds may be removed to make room", code: "archive_full")
 
   removed = places.map(at => (holdings[at].platform, holdings[at].change))
+  proof plan_is_followed(was, key, holdings, places, removed)
+  proof sum_same(removed, it => size_of(was, it), it => size_of(state, it))
   remove_all(edit state, removed)
   removed
 }
 
-fn remove_all(edit state: State, keys: [(Platform, Change)]) {
-  claim every key: (Platform, Change) {
+// Whether this is a usable build, counting the `upload` and leaving out those that are `gone`.
+spec fn is_edge(state: State, upload: BuildKey, gone: [BuildKey], key: BuildKey) -> Bool {
+  (key == upload or state.builds.row(key) is not none)
+    and not state.has_finding(key.0, key.1)
+    and not gone.has(key)
+}
+
+// A stored build may go, unless a hunt needs it, or it's its platform's oldest or newest usable
+// one.
+spec fn may_go(state: State, upload: BuildKey, key: BuildKey) -> Bool {
+  (platform, change) = key
+  state.builds.row(key) is not none
+    and not state.is_hunted(platform, change)
+    and (state.has_finding(platform, change)
+      or ((any older: Change {
+        older < change and is_edge(state, upload, [], (platform, older))
+      })
+        and any newer: Change {
+          newer > change and is_edge(state, upload, [], (platform, newer))
+        }))
+}
+
+// Whether removing this build, after those that are `gone`, would leave a gap of `width` or less.
+spec fn leaves_at_most(
+  state: State,
+  upload: BuildKey,
+  gone: [BuildKey],
+  key: BuildKey,
+  width: Int,
+) -> Bool {
+  (platform, change) = key
+  if state.has_finding(platform, change) { return width >= 0 }
+  any older: Change, newer: Change {
+    older < change < newer
+      and newer - older <= width
+      and is_edge(state, upload, gone, (platform, older))
+      and is_edge(state, upload, gone, (platform, newer))
+  }
+}
+
+// No other build that may go would leave a narrower gap than this one, or would win a tie with it.
+spec fn is_next(state: State, upload: BuildKey, gone: [BuildKey], key: BuildKey) -> Bool {
+  opaque
+  every other: BuildKey, width: Int {
+    if may_go(state, upload, other)
+        and not gone.has(other)
+        and leaves_at_most(state, upload, gone, other, width) {
+      wins_tie = key.1 < other.1 or (key.1 == other.1 and key.0 <= other.0)
+      leaves_at_most(state, upload, gone, key, if wins_tie { width } else { width - 1 })
+    }
+  }
+}
+
+spec fn size_of(state: State, key: BuildKey) -> Int {
+  if state.builds.row(key) is some(build) { build.size() } else { 0 }
+}
+
+spec fn bytes_of(state: State, keys: [BuildKey]) -> Int { keys.sum(key => size_of(state, key)) }
+
+spec fn removable_bytes(state: State, upload: BuildKey) -> Int {
+  state.builds.entries()
+    .sum(entry => if may_go(state, upload, entry.0) { entry.1.size() } else { 0 })
+}
+
+fn remove_all(edit state: State, keys: [BuildKey]) {
+  proved require every k in 0..keys.size {
+    every i in 0..k { keys[i] != keys[k] }
+  }
+
+  claim every key: BuildKey {
     identical(state.builds.row(key), if keys.has(key) { none } else { (old state).builds.row(key) })
   }
 
-  for key in keys { state.builds.remove(key) }
+  claim state.builds.sum_change((old state).builds, it => it.size()) == -bytes_of(old state, keys)
+
+  for done, key in keys {
+    invariant every other: BuildKey {
+      identical(
+        state.builds.row(other),
+        if keys[..done].has(other) { none } else { (old state).builds.row(other) },
+      )
+    }
+
+    invariant state.builds.sum_change((old state).builds, it => it.size())
+      == -bytes_of(old state, keys[..done])
+
+    state.builds.remove(key)
+  }
 }
 
 // The new build narrows its neighbors' gaps, but is protected, so that an accepted upload is kept.
-fn list_holdings(state: State, new_key: (Platform, Change)) -> List<Holding> {
+fn list_holdings(state: State, new_key: BuildKey) -> List<Holding> {
   claim thinning.is_in_order(result)
+  claim result.size == state.builds.entries().size
+  claim every at, holding in result { key_of(holding) == state.builds.entries()[at].0 }
   claim every holding in result {
-    if state.is_hunted(holding.platform, holding.change)
-        or (holding.platform, holding.change) == new_key {
-      holding.is_protected
-    }
+    holding.size == size_of(state, key_of(holding))
+      and holding.is_usable == not state.has_finding(holding.platform, holding.change)
+      and holding.is_protected
+        == (key_of(holding) == new_key or state.is_hunted(holding.platform, holding.change))
   }
 
   protection = state.protection()
@@ -73,7 +188,7 @@ fn list_holdings(state: State, new_key: (Platform, Change)) -> List<Holding> {
     Holding {
       platform,
       change,
-      size: build.file.blob.size,
+      size: build.size(),
       is_usable: not state.is_unusable(platform, change),
       is_protected: (platform, change) == new_key or protection.covers(platform, change),
     }
@@ -91,7 +206,7 @@ fn list_holdings(state: State, new_key: (Platform, Change)) -> List<Holding> {
 
 pub fn remove(edit state: State, platform: Platform, change: Change) {
   claim if (old state).is_hunted(platform, change) { fails }
-  claim every key: (Platform, Change) {
+  claim every key: BuildKey {
     (succeeds and key == (platform, change))
       or identical(state.builds.row(key), (old state).builds.row(key))
   }

@@ -42,7 +42,7 @@ data BuildView is Json {
 fn view(state: State, platform: Platform, change: Change, build: Build) -> BuildView {
   BuildView {
     change,
-    size: build.file.blob.size,
+    size: build.size(),
     sha256: build.file.sha256,
     uploaded_at: build.uploaded_at,
     unusable: state.is_unusable(platform, change),

@@ -7,6 +7,9 @@ import ./hunt { Hunt, Range }
 import ./names { Change, Platform }
 
 pub data Build { file: attachments.File, uploaded_at: Moment }
+
+pub fn Build.size(self) -> Size { @file.blob.size }
+
 pub data BuildIndexes { change: store.Index<Change>, bytes: store.Index<Text> }
 
 const whole_archive = "all"  // the one key of the `bytes` index
@@ -42,7 +45,12 @@ pub State is store.Tables
 
 pub const database = saved_state.Database<State>.new()
 
-pub fn State.bytes_used(self) -> Size { @builds.sum_by(it => it.bytes, whole_archive) }
+pub fn State.bytes_used(self) -> Size {
+  // A proof can't see what an index adds up.
+  tested claim result == @builds.all().values().sum(build => build.size())
+
+  @builds.sum_by(it => it.bytes, whole_archive)
+}
 
 // A verdict counts only while its build is usable, so this can change though the hunt doesn't.
 pub fn State.remaining(self, hunt: Hunt) -> Range {
