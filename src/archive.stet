@@ -3,11 +3,8 @@ part proofs/archive
 
 import error
 import ./names { Change, Platform }
-import ./state { Build, State }
+import ./state { Build, Capacity, State }
 import ./thinning { Holding }
-
-// The most that the builds may add up to.
-pub data Capacity { bytes: Size }
 
 type BuildKey = (Platform, Change)
 

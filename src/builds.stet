@@ -1,13 +1,12 @@
 // The routes for the archive's builds.
 import error
 import json { Json }
-import settings
 import server/attachments
 import server/http { Created, Request, Response, SignedIn, Staff }
 import server/verbs { Verbs }
-import ./archive { Capacity }
+import ./archive
 import ./names { Change, PageSize, Platform }
-import ./state { database, Build, State }
+import ./state { capacity, database, Build, State }
 
 const max_build_bytes = 16 << 30
 
@@ -97,12 +96,11 @@ fn upload(
   platform: Platform,
   change: Change,
 ) {
-  capacity = settings.Given<Capacity>.get()
   attachments.receive(
     request,
     caller,
     database.upload_folder(),
-    min(max_build_bytes, capacity.bytes),
+    min(max_build_bytes, capacity().bytes),
     edit out,
     database,
     (_, _) => "archive",  // The files belong to the team, whoever uploads them.
@@ -120,7 +118,7 @@ fn upload(
       }
 
       build = Build { file, uploaded_at: tx.now }
-      removed = archive.add(edit state, (platform, change), build, capacity)
+      removed = archive.add(edit state, (platform, change), build, capacity())
       Created(Uploaded {
         build: view(state, platform, change, build),
         removed: removed.map(key => BuildName { platform: key.0, change: key.1 }),
@@ -140,6 +138,5 @@ data Usage is Json { builds: Int, bytes_used: Int, capacity: Int }
 
 fn show_usage(_: SignedIn<Text>) -> Usage {
   state = database.state()
-  capacity = settings.Given<Capacity>.get().bytes
-  Usage { builds: state.builds.size(), bytes_used: state.bytes_used(), capacity }
+  Usage { builds: state.builds.size(), bytes_used: state.bytes_used(), capacity: capacity().bytes }
 }

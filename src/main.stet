@@ -18,11 +18,10 @@ import server/config
 import server/http
 import server/saved_state
 import ./access
-import ./archive { Capacity }
 import ./builds
 import ./hunts
 import ./reports
-import ./state { database }
+import ./state { database, Capacity }
 
 const max_builds = 1_000_000
 

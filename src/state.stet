@@ -1,4 +1,5 @@
 // The stored data, and the rules that every change to it has to pass.
+import settings
 import server/attachments
 import server/saved_state { Tx }
 import server/store
@@ -9,6 +10,11 @@ import ./names { Change, Platform }
 pub data Build { file: attachments.File, uploaded_at: Moment }
 
 pub fn Build.size(self) -> Size { @file.blob.size }
+
+// The most that the builds may add up to.
+pub data Capacity { bytes: Size }
+
+pub fn capacity() -> Capacity { settings.Given<Capacity>.get() }
 
 pub data BuildIndexes { change: store.Index<Change>, bytes: store.Index<Text> }
 
@@ -163,6 +169,13 @@ pub State is saved_state.Stored {
     kept_hunted_stay =
       tx.keeps_rule("a build in an open hunt's range is never removed", hunted_stay)
     proved require kept_hunted_stay
+
+    // A change that adds no build is let off, since the capacity may have been lowered.
+    fits = builds.all_changes(before.builds, (_, _, now) => now is none)
+      or i128(before.bytes_used()) + builds.total_change(before.builds, it => it.size())
+        <= capacity().bytes
+    kept_fits = tx.keeps_rule("a new build leaves the archive within its capacity", fits)
+    proved require kept_fits
 
     closed_is_final = hunts.all_old_rows(before.hunts, hunt => hunt.is_open)
     kept_closed_is_final = tx.keeps_rule("a closed hunt never changes", closed_is_final)

@@ -2,6 +2,9 @@
 // would notice if a rule were weakened or removed.
 import ./hunt { Verdict }
 
+// There's room for the first state's nine builds, and one more.
+with settings.Given = settings.give(Capacity { bytes: 50 })
+
 fn build_of(contents: Str) -> Build {
   Build { file: attachments.fake_file(contents), uploaded_at: Moment.epoch() }
 }
@@ -64,6 +67,29 @@ test "only maintainers add or remove builds, and nobody replaces one" {
   expect is_allowed(user, state => state.builds.remove(("linux", 9))) == (user == "ci")
   expect is_allowed(user, state => state.builds.put(("mac", 9), build_of("new"))) == (user == "ci")
   expect not is_allowed(user, state => state.builds.put(("linux", 9), build_of("second")))
+}
+
+test "a new build leaves the archive within its capacity" {
+  expect is_allowed("ci", state => state.builds.put(("mac", 9), build_of("fifth")))
+  expect breaks("capacity", "ci", state => state.builds.put(("mac", 9), build_of("eighth")))
+  expect is_allowed("ci", state => {
+    state.builds.put(("mac", 9), build_of("ten bytes!"))
+    state.builds.remove(("linux", 9))
+  })
+}
+
+test "an archive that's over its capacity may lose builds, but gains one only if it then fits" {
+  var before = first_state()
+  before.builds.insert(("mac", 1), build_of("a".repeat(50)))
+  expect broken_rule(before, "ci", state => state.builds.remove(("linux", 9))) is none
+
+  removed: (Platform, Change) = each(("linux", 9), ("mac", 1))
+  broken = broken_rule(before, "ci", state => {
+    state.builds.remove(removed)
+    state.builds.put(("mac", 2), build_of("a"))
+  })
+
+  expect (broken is none) == (removed.0 == "mac")
 }
 
 test "a build in an open hunt's range is never removed" {
