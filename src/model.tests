@@ -4,14 +4,14 @@ import json
 import random
 import server/scenarios { kill, start }
 import ./scenes {
-  changes_at, client, close_hunt, is_refused, judge, open_hunt, put_build, remaining, stored,
-  take_back, with_capacity,
+  changes_at, client, close_hunt, is_refused, judge, open_hunt, put_build, remaining, take_back,
+  with_capacity,
 }
 
 const platforms: List<Text> = ["linux", "mac"]
 const engineers: List<Text> = ["ann", "bo"]
 const last_change = 24
-const room = 14  // in builds, which are all one size
+const room = 14  // in builds of the average size
 
 data ModelHunt {
   id: Text,
@@ -21,10 +21,20 @@ data ModelHunt {
   bad: Int,
   culprit: Int?,  // This is none if its engineer reports at random.
   verdicts: List<(Int, Text)> = [],
+  cleared: List<Int> = [],  // the changes that it found unusable, until a maintainer said otherwise
   is_open: Bool = true,
 }
 
-type Model { builds: List<(Text, Int)> = [], hunts: List<ModelHunt> = [] }
+data ModelBuild { platform: Text, change: Int, size: Int }
+
+type Model { capacity: Int, builds: List<ModelBuild> = [], hunts: List<ModelHunt> = [] }
+
+fn ModelHunt.forget(edit self, change: Int) {
+  @verdicts.retain(it => it.0 != change)
+  @cleared.retain(it => it != change)
+}
+
+fn Model.bytes_used(self) -> Int { @builds.sum(build => build.size) }
 
 fn Model.set_aside(self, hunt: ModelHunt) -> List<Int> {
   hunt.verdicts
@@ -50,11 +60,15 @@ fn Model.unusable_ends(self, hunt: ModelHunt) -> List<Int> {
 }
 
 fn Model.is_unusable(self, platform: Str, change: Int) -> Bool {
-  @hunts.any(hunt => hunt.platform == platform and hunt.verdicts.has((change, "unusable")))
+  @hunts.any(
+    hunt => hunt.platform == platform
+      and hunt.verdicts.has((change, "unusable"))
+      and not hunt.cleared.has(change)
+  )
 }
 
 fn Model.held(self, platform: Str) -> List<Int> {
-  @builds.filter(build => build.0 == platform).map(build => build.1).sorted()
+  @builds.filter(build => build.platform == platform).map(build => build.change).sorted()
 }
 
 fn Model.usable(self, platform: Str) -> List<Int> {
@@ -89,27 +103,57 @@ fn Model.suggestion(self, hunt: ModelHunt) -> Int? {
   })
 }
 
-fn Model.upload(edit self, platform: Str, change: Int) {
-  status = put_build(platform, change, "x").status()
-  if @held(platform).has(change) {
-    expect status == 200
+// What the hunt's answer should say about a suspect.
+fn Model.describe(self, hunt: ModelHunt, change: Int) -> Text {
+  build = if not @held(hunt.platform).has(change) {
+    "missing"
+  } else if @is_unusable(hunt.platform, change) or hunt.cleared.has(change) {
+    "unusable"
+  } else {
+    "stored"
+  }
+
+  others = platforms.filter(other => other != hunt.platform and @usable(other).has(change))
+  json.object().put("change", change).put("build", build).put("other_platforms", others).finish()
+}
+
+fn Model.upload(edit self, platform: Str, change: Int, size: Int) {
+  reply = put_build(platform, change, "x".repeat(size))
+  if @builds.first_where(it => it.platform == platform and it.change == change) is some(held) {
+    expect reply.status() == if held.size == size { 200 } else { 409 }
     return
   }
 
-  @builds.push((platform, change))
-  if @builds.size > room {
-    older =
-      @builds[..room].filter_map(((name, number)) => (try @gap_without(name, number), number, name))
-    (_, number, name) = older.min() else {
-      expect status == 507
-      _ = @builds.pop()
+  before = copy @builds
+  var removed = List<Text>()
+  @builds.push(ModelBuild { platform, change, size })
+  while @bytes_used() > @capacity {
+    options = @builds[..@builds.size - 1].filter_map(
+      it => (try @gap_without(it.platform, it.change), it.change, it.platform)
+    )
+    (_, number, name) = options.min() else {
+      expect is_refused(reply, 507, "archive_full")
+      @builds = before
       return
     }
 
-    @builds.retain(build => build != (name, number))
+    @builds.retain(it => it.platform != name or it.change != number)
+    removed.push(json.object().put("platform", name).put("change", number).finish())
   }
 
-  expect status == 201
+  expect reply.status() == 201 and reply.json_at("removed") == "[{removed.join(",")}]"
+}
+
+// A maintainer clears a build that some hunt has reported on, whatever its verdict was.
+fn Model.clear(edit self, edit rng: random.Rng) {
+  reported = @hunts.flat_map(hunt => hunt.verdicts.map(it => (hunt.platform, it.0)))
+  (platform, change) = rng.choice(reported) else return
+  expect client("ci").delete("/builds/{platform}/{change}/unusable").status() == 204
+  for edit hunt in @hunts {
+    if hunt.platform == platform and hunt.verdicts.has((change, "unusable")) {
+      hunt.cleared.push_unique(change)
+    }
+  }
 }
 
 fn Model.open(edit self, edit rng: random.Rng, platform: Str) {
@@ -118,7 +162,7 @@ fn Model.open(edit self, edit rng: random.Rng, platform: Str) {
   bad = good + 1 + rng.below(last_change - good)
   reply = open_hunt(engineer, platform, good, bad)
   is_allowed = not @held(platform).is_empty()
-    and @builds.any(build => build.1 >= bad)
+    and @builds.any(build => build.change >= bad)
     and not @is_unusable(platform, good)
     and not @is_unusable(platform, bad)
 
@@ -135,7 +179,7 @@ fn Model.work_on(edit self, edit rng: random.Rng, at: Int) {
   culprit = hunt.culprit else panic("this engineer is hunting a real bug")
   if rng.below(5) == 0 and rng.choice(hunt.verdicts) is some((change, _)) {
     expect take_back(hunt.engineer, hunt.id, change).status() == 200
-    @hunts[at].verdicts.retain(it => it.0 != change)
+    @hunts[at].forget(change)
   } else if @suggestion(hunt) is some(change) {
     verdict = if rng.below(3) == 0 { "unusable" } else if change < culprit { "good" } else { "bad" }
 
@@ -148,7 +192,15 @@ fn Model.work_on(edit self, edit rng: random.Rng, at: Int) {
 }
 
 fn Model.compare(self) {
-  for platform in platforms { expect stored(platform) == @held(platform) }
+  expect client("ann").get("/archive").int_at("bytes_used") == @bytes_used()
+  for platform in platforms {
+    listed = client("ann").get("/builds/{platform}")
+    expect changes_at(listed, "builds") == @held(platform)
+    for i, change in @held(platform) {
+      expect listed.json_at("builds.{i}.unusable") == "{@is_unusable(platform, change)}"
+    }
+  }
+
   for hunt in @hunts.last_items(3) {
     shown = client("ann").get("/hunts/{hunt.id}")
     suspects = @suspects(hunt)
@@ -161,7 +213,9 @@ fn Model.compare(self) {
       expect shown.int_at("suggestion.change") == change
     } else if unusable_ends.is_empty() {
       answer = changes_at(shown, "answer.changes")
-      expect answer == suspects
+      expect answer == suspects and shown.int_at("answer.count") == suspects.size
+      expect shown.json_at("answer.changes")
+        == "[{suspects.map(it => @describe(hunt, it)).join(",")}]"
       if hunt.culprit is some(culprit) { expect answer.has(culprit) }
     } else {
       expect shown.json_at("suggestion") == "null" and shown.json_at("answer") == "null"
@@ -171,18 +225,21 @@ fn Model.compare(self) {
 
 test "the server agrees with a plain model" with scenarios {
   set_time_limit(120s)
-  var rng = random.new(each(0..20)), model = Model {}
-  with_capacity(room, () => {
+  max_size = each(1, 9)
+  var rng = random.new(each(0..20)), model = Model { capacity: room * (max_size + 1) / 2 }
+  with_capacity(model.capacity, () => {
     for step in 0..100 {
       platform = platforms[rng.below(2)]
-      roll = if step < room { 0 } else { rng.below(40) }
+      roll = if step < room { 0 } else { rng.below(42) }
       if roll < 15 {
-        model.upload(platform, rng.below(last_change + 1))
+        model.upload(platform, rng.below(last_change + 1), 1 + rng.below(max_size))
       } else if roll < 21 {
         model.open(edit rng, platform)
       } else if roll == 21 {
         kill()
         start([])
+      } else if roll >= 40 {
+        model.clear(edit rng)
       } else if not model.hunts.is_empty() {
         model.work_on(edit rng, rng.below(model.hunts.size))
       }
@@ -197,7 +254,7 @@ fn Model.report_anything(edit self, edit rng: random.Rng, at: Int) {
   hunt = copy @hunts[at]
   change = hunt.good + 1 + rng.below(hunt.bad - hunt.good - 1)
   verdict = ["good", "bad", "unusable"][rng.below(3)]
-  @hunts[at].verdicts.retain(it => it.0 != change)
+  @hunts[at].forget(change)
   if rng.below(4) == 0 {
     expect take_back(hunt.engineer, hunt.id, change).status() == 200
     return
@@ -233,9 +290,9 @@ fn Model.replace_build(self, change: Int) {
 
 test "the server agrees with the model when hunts disagree about their builds" with scenarios {
   set_time_limit(120s)
-  var rng = random.new(each(0..20)), model = Model {}
+  var rng = random.new(each(0..20)), model = Model { capacity: room }
   with_capacity(room, () => {
-    for change in 0..10 { model.upload("linux", change) }
+    for change in 0..10 { model.upload("linux", change, 1) }
     for (engineer, good, bad) in [("ann", 0, 9), ("bo", 1, 6), ("ann", 3, 8)] {
       id = open_hunt(engineer, "linux", good, bad).text_at("id")
       model.hunts.push(ModelHunt { id, engineer, platform: "linux", good, bad, culprit: none })
@@ -243,6 +300,7 @@ test "the server agrees with the model when hunts disagree about their builds" w
 
     for _ in 0..60 {
       model.report_anything(edit rng, rng.below(model.hunts.size))
+      if rng.below(5) == 0 { model.clear(edit rng) }
       model.replace_build(rng.below(10))
       model.compare()
     }
