@@ -1,6 +1,7 @@
 // The routes for hunts.
 import error
 import json { Json }
+import settings
 import server/http { Created, Request, Response, SignedIn }
 import server/verbs { Verbs }
 import ./access
@@ -11,8 +12,8 @@ import ./names { Change, PageSize, Platform, max_page_size }
 import ./state { database, State }
 import ./verdicts
 
-const max_open_hunts_each = 100
-const max_hunts_each = 100_000
+// The most hunts that one engineer may have open, and in all.
+pub data Quota { open_hunts: Int, hunts: Int }
 
 pub fn add_routes(edit router: http.Router<Text>) {
   router.write("POST /hunts", open)
@@ -39,11 +40,12 @@ fn open(caller: SignedIn<Text>, request: Request, new: NewHunt) -> Response {
 }
 
 fn check_quota(state: State, engineer: Str) {
-  if state.hunts.count_by(it => it.open_by_engineer, engineer) >= max_open_hunts_each {
+  quota = settings.Given<Quota>.get()
+  if state.hunts.count_by(it => it.open_by_engineer, engineer) >= quota.open_hunts {
     fail error.conflict("you have too many open hunts, so close one", code: "too_many_open_hunts")
   }
 
-  if state.hunts.count_by(it => it.engineer, engineer) >= max_hunts_each {
+  if state.hunts.count_by(it => it.engineer, engineer) >= quota.hunts {
     fail error.conflict("you have opened as many hunts as one engineer may", code: "too_many_hunts")
   }
 }

@@ -19,11 +19,12 @@ import server/http
 import server/saved_state
 import ./access
 import ./builds
-import ./hunts
+import ./hunts { Quota }
 import ./reports
 import ./state { database, Capacity }
 
 const max_builds = 1_000_000
+const hunt_quota = Quota { open_hunts: 100, hunts: 100_000 }
 
 fn add_routes(edit router: http.Router<Text>) {
   builds.add_routes(edit router)
@@ -40,7 +41,10 @@ fn capacity_from_settings() -> Capacity {
   Capacity { bytes }
 }
 
-fn main() {
+fn main() { serve(max_builds, hunt_quota) }
+
+// The limits are parameters so that a test can reach them.
+pub fn serve(most_builds: Int, quota: Quota) {
   system.private_file_modes()  // so that this machine's other users can't read what it saves
   host = settings.host("HOST") else "127.0.0.1"
   port = settings.port("PORT") else 8080
@@ -56,12 +60,14 @@ fn main() {
   http_config.validate(host)
   files = attachments.Options {
     max_bytes_per_owner: system.no_limit,
-    max_files_per_owner: max_builds,
+    max_files_per_owner: most_builds,
   }
 
   // An upload and all that is thinned for it have to be saved together, however many rows that is.
   options = saved_state.Options { files, max_change_bytes: system.no_limit }
-  with saved_state.Store = database.open(options), settings.Given = settings.give(capacity) {
+  with saved_state.Store = database.open(options),
+      settings.Given = settings.give(capacity),
+      settings.Given = settings.give(quota) {
     cores.each(config.core_count(port), _ => {
       http.serve(
         host,

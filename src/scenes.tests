@@ -1,19 +1,32 @@
 // Helpers for tests that run the real server on a simulated network, disk and clock.
 import json
 import server/scenarios { Reply, TestClient, as_user }
+import ./hunts { Quota }
 import ./main
 
 fn token(name: Str) -> Text { "{name}-0123456789abcdef" }
 
 // Ann and Bo are engineers, and "ci" is a maintainer.
-pub fn with_capacity(bytes: Int, scene: fn()) {
-  settings = [
-    "CAPACITY={bytes}",
+fn settings_for(capacity: Int) -> List<Text> {
+  [
+    "CAPACITY={capacity}",
     "ENGINEER_TOKENS=ann:{token("ann")},bo:{token("bo")}",
     "MAINTAINER_TOKENS=ci:{token("ci")}",
   ]
+}
 
-  scenarios.run(main.main, settings: settings, scene)
+pub fn with_capacity(bytes: Int, scene: fn()) {
+  scenarios.run(main.main, settings: settings_for(bytes), scene)
+}
+
+fn serve_with_low_limits() -> u8 {
+  main.serve(4, Quota { open_hunts: 2, hunts: 3 }) catch _ { return 1 }
+  0
+}
+
+// The archive takes four builds, and each engineer may have two open hunts and three in all.
+pub fn with_low_limits(capacity: Int, scene: fn()) {
+  scenarios.run(serve_with_low_limits, settings: settings_for(capacity), scene)
 }
 
 pub fn with_server(scene: fn()) { with_capacity(1_000_000, scene) }
