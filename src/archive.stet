@@ -203,6 +203,12 @@ fn list_holdings(state: State, new_key: BuildKey) -> List<Holding> {
 
 pub fn remove(edit state: State, platform: Platform, change: Change) {
   claim if (old state).is_hunted(platform, change) { fails }
+
+  // Any other stored build can be deleted.
+  claim succeeds
+    == ((old state).builds.row((platform, change)) is not none
+      and not (old state).is_hunted(platform, change))
+  claim if succeeds { state.builds.row((platform, change)) is none }
   claim every key: BuildKey {
     (succeeds and key == (platform, change))
       or identical(state.builds.row(key), (old state).builds.row(key))
