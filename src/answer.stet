@@ -115,11 +115,7 @@ fn describe(state: State, hunt: Hunt, change: Change) -> Suspect {
   claim result.change == change and is_described(state, hunt, result)
 
   keys = state.builds.all_with_key(it => it.change, change).keys()
-  prove every key in keys { state.builds.row(key) is not none }
   prove every key in keys { key.1 == change }
-  prove every platform: Platform {
-    if state.builds.row((platform, change)) is not none { keys.has((platform, change)) }
-  }
 
   platforms = keys.map(key => key.0)
   prove every platform: Platform {

@@ -61,7 +61,6 @@ pub fn add(
   excess = state.bytes_used() + build.size() - capacity.bytes
   spec was = state
   state.builds.insert(key, build)
-  proof nothing_is_negative(was, key)
   if excess <= 0 { return [] }
 
   holdings = list_holdings(state, key)
@@ -191,13 +190,7 @@ fn list_holdings(state: State, new_key: BuildKey) -> List<Holding> {
     }
   })
 
-  spec entries = state.builds.entries()
-  prove holdings.size == entries.size
-  prove every at, holding in holdings { (holding.platform, holding.change) == entries[at].0 }
-  prove every k in 0..entries.size {
-    every i in 0..k { entries[i].0 < entries[k].0 }
-  }
-
+  prove holdings.size == state.builds.entries().size
   holdings
 }
 

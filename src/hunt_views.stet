@@ -118,10 +118,7 @@ fn list_reports(hunt: Hunt) -> List<Report> {
     result.has(Report { change, verdict }) == (hunt.reports.get(change) == verdict)
   }
 
-  reports = hunt.reports.map((change, verdict) => Report { change, verdict })
-  prove every report in reports { hunt.reports.get(report.change) == report.verdict }
-  prove every change, verdict in hunt.reports { reports.has(Report { change, verdict }) }
-  reports.sorted_by(it => it.change)
+  hunt.reports.map((change, verdict) => Report { change, verdict }).sorted_by(it => it.change)
 }
 
 fn list_doubtful(state: State, hunt: Hunt, range: Range) -> List<Change> {
@@ -141,19 +138,11 @@ fn list_doubtful(state: State, hunt: Hunt, range: Range) -> List<Change> {
   }
 
   ends = state.unusable_ends(hunt.platform, range)
-  prove every change: Change {
-    ends.has(change)
-      == (state.has_finding(hunt.platform, change)
-        and (change == range.good or change == range.bad))
-  }
 
   prove range.good == hunt.opened_with.good or not state.has_finding(hunt.platform, range.good)
   prove range.bad == hunt.opened_with.bad or not state.has_finding(hunt.platform, range.bad)
-  prove state.could_blame(hunt, hunt.opened_with.good + 1) == (range.good == hunt.opened_with.good)
   prove state.could_blame(hunt, hunt.opened_with.bad) == (range.bad == hunt.opened_with.bad)
-  both = set_aside + ends
-  prove every change: Change { both.has(change) == is_doubtful(state, hunt, change) }
-  both.sorted()
+  (set_aside + ends).sorted()
 }
 
 // This is worked out each time, since an upload or another hunt's report can change it.

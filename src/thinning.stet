@@ -44,14 +44,13 @@ pub fn plan(holdings: [Holding], bytes: Size) -> List<Size>? {
   var neighbors = find_neighbors(holdings), queue = first_candidates(holdings, neighbors)
   var removed = List<Size>(), freed = 0
   while freed < bytes {
+    // The links and the queue describe the builds that are still held.
     invariant are_linked(holdings, removed, neighbors)
-    invariant is_heap(queue.items(), (a, b) => a < b)
-    invariant is_queue(holdings, removed, neighbors, queue.items())
-    invariant are_removable(holdings, removed)
+      and is_queue(holdings, removed, neighbors, queue.items())
+
+    // What's been freed and what's still queued add up to all that may go.
     invariant freed == bytes_at(holdings, removed)
     invariant freed + bytes_queued(holdings, queue.items()) == removable_bytes(holdings)
-    invariant removed.is_empty() or bytes_at(holdings, removed[..removed.size - 1]) < bytes
-    invariant every step, at in removed { is_next(holdings, removed[..step], at) }
 
     spec queued = queue.items()
     candidate = try dequeue(edit queue)
@@ -60,16 +59,10 @@ pub fn plan(holdings: [Holding], bytes: Size) -> List<Size>? {
 
     // Gaps only grow, so one that has grown since it was queued just has to wait for its new turn.
     if gap > candidate.gap {
+      grown = Candidate { ..candidate, gap }
       spec rest = queue.items()
-      enqueue(edit queue, Candidate { ..candidate, gap })
-      proof requeuing(
-        holdings,
-        removed,
-        neighbors,
-        rest,
-        Candidate { ..candidate, gap },
-        queue.items(),
-      )
+      enqueue(edit queue, grown)
+      proof requeuing(holdings, removed, neighbors, rest, grown, queue.items())
       continue
     }
 
@@ -174,7 +167,6 @@ fn first_candidates(holdings: [Holding], neighbors: [Neighbors]) -> Heap<Candida
 
   var queue = Heap<Candidate>()
   for at, holding in holdings {
-    invariant is_heap(queue.items(), (a, b) => a < b)
     invariant every it in queue.items() { is_sound(holdings, neighbors, it) }
     invariant every other: Size {
       times_queued(queue.items(), other)
@@ -186,9 +178,7 @@ fn first_candidates(holdings: [Holding], neighbors: [Neighbors]) -> Heap<Candida
 
     proof links_show_what_may_go(holdings, [], neighbors, at)
     gap = gap_without(holdings, neighbors, at) else continue
-    spec queued = queue.items()
     enqueue(edit queue, Candidate { gap, change: holding.change, at })
-    proof adding(holdings, queued, Candidate { gap, change: holding.change, at }, queue.items())
   }
 
   queue
@@ -231,11 +221,7 @@ fn find_neighbors(holdings: [Holding]) -> List<Neighbors> {
 
   var neighbors = List.filled(holdings.size, Neighbors {}), last_usable: Size? = none
   for at, holding in holdings {
-    invariant neighbors.size == holdings.size
     invariant if last_usable is some(last) { last < at and holdings[last].is_usable }
-    invariant every j in 0..at {
-      if holdings[j].is_usable { last_usable is some(last) and j <= last }
-    }
 
     invariant every j in 0..holdings.size {
       if j >= at or not holdings[j].is_usable {

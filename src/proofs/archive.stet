@@ -35,10 +35,6 @@ spec fn has_upload(was: State, upload: BuildKey, now: State) -> Bool {
     and identical(now.findings, was.findings)
 }
 
-proof fn nothing_is_negative(state: State, upload: BuildKey) {
-  claim removable_bytes(state, upload) >= 0
-}
-
 proof fn upload_is_listed(was: State, upload: BuildKey, now: State, holdings: [Holding]) {
   require has_upload(was, upload, now), holdings.size == now.builds.entries().size
   require every at, holding in holdings { key_of(holding) == now.builds.entries()[at].0 }
@@ -50,10 +46,6 @@ proof fn upload_is_listed(was: State, upload: BuildKey, now: State, holdings: [H
   }
 
   claim are_listed(was, upload, holdings)
-
-  prove every key: BuildKey {
-    now.has_finding(key.0, key.1) == was.has_finding(key.0, key.1)
-  }
 
   prove every key: BuildKey { now.is_hunted(key.0, key.1) == was.is_hunted(key.0, key.1) }
 }
@@ -95,8 +87,6 @@ proof fn same_edges(
       }
     }
   }
-
-  same_gone(state, upload, holdings, places, keys)
 }
 
 proof fn same_may_go(state: State, upload: BuildKey, holdings: [Holding], at: Size) {
@@ -153,25 +143,7 @@ proof fn same_next(
       same_gap(state, upload, holdings, places, keys, rival, width)
       same_gap(state, upload, holdings, places, keys, at, width)
       same_gap(state, upload, holdings, places, keys, at, width - 1)
-      prove if key.1 == other.1 { (at <= rival) == (key.0 <= other.0) }
     }
-  }
-}
-
-proof fn same_bytes(
-  state: State,
-  upload: BuildKey,
-  holdings: [Holding],
-  places: [Size],
-  keys: [BuildKey],
-) {
-  require are_listed(state, upload, holdings),
-    are_keys_at(holdings, places, keys),
-    not keys.has(upload)
-  claim thinning.bytes_at(holdings, places) == bytes_of(state, keys)
-
-  if places.size > 0 {
-    same_bytes(state, upload, holdings, places[..places.size - 1], keys[..keys.size - 1])
   }
 }
 
@@ -221,11 +193,4 @@ proof fn plan_is_followed(
   claim keys.is_empty()
     or thinning.bytes_at(holdings, places[..places.size - 1])
       == bytes_of(state, keys[..keys.size - 1])
-
-  prove not keys.has(upload)
-
-  same_bytes(state, upload, holdings, places, keys)
-  if keys.size > 0 {
-    same_bytes(state, upload, holdings, places[..places.size - 1], keys[..keys.size - 1])
-  }
 }

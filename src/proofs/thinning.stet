@@ -122,8 +122,6 @@ proof fn links_show_the_gap(
   require is_in_order(holdings), are_linked(holdings, gone, neighbors)
   require may_go(holdings, at), not gone.has(at)
   claim leaves_at_most(holdings, gone, at, width) == (linked_gap(holdings, neighbors, at) <= width)
-
-  links_show_what_may_go(holdings, gone, neighbors, at)
 }
 
 proof fn unlinking(
@@ -136,8 +134,6 @@ proof fn unlinking(
   require are_linked(holdings, gone, was), is_unlinked(was, at, now)
   require may_go(holdings, at), not gone.has(at)
   claim are_linked(holdings, gone + [at], now)
-
-  links_show_what_may_go(holdings, gone, was, at)
 }
 
 proof fn adding(holdings: [Holding], rest: [Candidate], candidate: Candidate, queue: [Candidate]) {
@@ -185,8 +181,6 @@ proof fn requeuing(
   claim is_queue(holdings, gone, neighbors, queue)
   claim bytes_queued(holdings, queue)
     == bytes_queued(holdings, rest) + size_at(holdings, candidate.at)
-
-  adding(holdings, rest, candidate, queue)
 }
 
 // Gaps only grow, so the candidates that are left stay sound.
@@ -202,7 +196,6 @@ proof fn removing(
   require may_go(holdings, at), not gone.has(at), is_queue(holdings, gone + [at], was, rest)
   claim is_queue(holdings, gone + [at], now, rest)
 
-  links_show_what_may_go(holdings, gone, was, at)
   prove every j in 0..holdings.size { linked_gap(holdings, was, j) <= linked_gap(holdings, now, j) }
 }
 
@@ -234,7 +227,5 @@ proof fn first_is_next(
     prove times_queued(queue, other) == 1
     prove any it in queue { it.at == other }
     links_show_the_gap(holdings, gone, neighbors, other, width)
-    links_show_the_gap(holdings, gone, neighbors, first.at, width)
-    links_show_the_gap(holdings, gone, neighbors, first.at, width - 1)
   }
 }
