@@ -11,9 +11,14 @@ None.
 3. The answer lists every change that fits the verdicts that count, including those with no stored
    build.
 4. Builds are thinned only to make room for an upload that is then stored, and those whose absence
-   widens the gaps least go first.
+   widens the gaps least go first. Thinning stops as soon as the archive is within its capacity, and
+   an upload is refused for want of room only if no thinning could make enough.
 5. Nobody else can change my hunt's reports, and a closed hunt's never change.
 6. Only maintainers add or remove builds, and I download exactly what they uploaded.
+7. A build is unusable for the whole team, on that platform, from when a hunt reports it so until
+   every hunt that did takes that back or a maintainer clears it. That outlasts deleting the build
+   and uploading it again.
+8. A new verdict drops no other, except set-aside ones that it contradicts.
 
 ## Other rules
 - A platform's name is 1 to 64 lower-case letters, digits, hyphens or underscores, and a change's
@@ -37,15 +42,17 @@ None.
   remaining range that the hunt was opened with and that's unusable.
 - Correcting, taking back or setting aside a verdict may widen the range to changes whose builds have
   been thinned.
-- A build is unusable for the whole team, on that platform, until every hunt that reported it takes
-  that back or a maintainer clears it. That outlasts deleting the build and uploading it again.
+- After a maintainer clears a build, a hunt that reported it unusable keeps that report. It isn't
+  suggested the build, and its answer still calls it `unusable`. Repeating the report makes the build
+  unusable for the team again.
 - Thinning takes the build that leaves the narrowest gap between usable builds of its platform.
 - Thinning takes unusable builds first, and they don't count as the edge of a gap. A tie goes to the
-  older change, and then by the platform's name. A build's size doesn't affect the order.
+  older change, and then by the platform's name. A build's size doesn't affect the order, so a
+  small one may go even though a larger one after it would have made room alone.
 - Thinning keeps each platform's oldest and newest usable builds.
 - If thinning can't make enough room, the upload gets 507 `archive_full` and nothing is removed.
 - Only `CAPACITY` starts thinning, and a lower one takes effect at the next upload. If the disk
-  itself fills first, or the archive has a million builds, an upload gets 507.
+  itself fills first, an upload gets 507. So does one that would leave over a million builds.
 - After a very large thinning, an upload waits until the files are deleted, and gets 503 if that takes
   over 20 seconds.
 - An engineer may have 100 open hunts and 100,000 in all, each with up to 10,000 reports and a title

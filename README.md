@@ -67,33 +67,68 @@ answer again once a verdict moves that end or the build is usable. Otherwise, op
 
 ## What's proved
 
-The proofs take the store's word for how its tables behave.
+The proofs take the store's word for how its tables behave. They don't rule out a panic, which
+would fail one request and save nothing.
 
-- A hunt's remaining range is exactly the changes that fit the verdicts that count: its good and
-  bad ones on builds that aren't now unusable on its platform.
-- Recording a verdict removes no other, except set-aside ones that it contradicts. Telling it which
-  are set aside is only tested.
-- A page of the answer has every change in its span that fits, whether or not it has a build, and
-  no other. The count, and what's said about each change's builds, are only tested.
-- An answer is given only if a usable build rules out each change that it leaves out, and
-  `/suspects` is withheld for no other reason. Recording which builds are unusable is only tested.
-- The functions that thin and delete builds never remove one inside an open hunt's remaining range,
-  however it has widened, and thinning never removes the upload that it makes room for.
-- Of the usable builds that were found, one inside the range is suggested whenever the hunt has any
-  left to try. If it has tried nothing inside that range, no other would leave fewer suspects at
-  worst. Finding the usable builds is only tested.
+### For every route
 
-## What's checked as each change is saved
+These are also checked as each change is saved.
 
-- No build in an open hunt's range is removed, and no build is replaced, whichever route tries.
-- Only maintainers add or remove builds.
+- Only maintainers add or remove builds, and no build is replaced.
+- No build inside an open hunt's remaining range is removed, however that range has widened.
+- A change that adds a build leaves the archive within its capacity.
+- Only its engineer changes a hunt, though a maintainer may close it. A closed hunt never changes.
 - Nobody newly calls a build good or bad while it's known to be unusable.
-- Only its engineer changes a hunt's reports, and a closed hunt's never change.
+- A new verdict drops no other, except set-aside ones.
+- A new unusable report records a *finding*, which makes its build unusable for the whole team.
+- A finding goes only with its report, or when a maintainer clears that build. Removing the build
+  or closing the hunt doesn't end it.
+- A finding stands only while its report does, and nobody but its engineer or a maintainer takes it
+  back. This one is proved from an empty archive onward. Rows that earlier releases saved are taken
+  to fit it.
+
+### Of a hunt
+
+- Its remaining range is exactly the changes that fit the verdicts that count: its good and bad
+  ones on builds that aren't now unusable on its platform.
+- Recording a verdict drops only set-aside ones that it contradicts, and taking one back drops no
+  other. While an open hunt has room, its engineer's verdict on a stored, usable build between its
+  opening changes is taken if it fits those that count.
+- An open hunt is shown with a suggestion whenever a stored, usable build that it hasn't tried
+  could narrow its range, and the suggestion is such a build. If it has tried nothing inside that
+  range, no other would leave fewer suspects at worst.
+- A page of the answer has every change in its span that fits, whether or not it has a build, and
+  no other. Its `count`, and each suspect's `build` and `other_platforms`, are right.
+- An answer is given only if a usable build rules out each change that it leaves out, and
+  `/suspects` is withheld for no other reason. A hunt with no suggestion is shown with its first page.
+- `reports` and `doubtful` list just what they should.
+
+### Of thinning and deleting
+
+- An upload that succeeds is stored, and removes just the builds that it lists.
+- It removes nothing while there's room, and stops as soon as there is.
+- Each build that goes leaves the narrowest gap at its turn, with unusable builds and ties in the
+  order that NOTES.md gives. A platform's oldest and newest usable builds stay.
+- It gets `archive_full` only if removing all the builds that may go wouldn't make room.
+- A stored build can be deleted unless an open hunt needs it, and no other goes with it.
+
+### Where the proofs stop
+
+- The space in use comes from a total that the store keeps. That it's the sum of the builds' sizes
+  is only tested, and all that's proved about capacity and room rests on it.
+- The claims on hunts, thinning and deleting are about the functions that the routes call. That a
+  route passes them what was asked for, and sends back their result as JSON, is only tested.
+- The rules trust sign-in for who the caller is.
 
 ## What's only tested
 
-- That thinning picks the narrowest gaps and stays within the capacity, against two slow models.
-- That suggestions move away from runs of unusable builds, and what `doubtful` lists.
-- Sign-in, the routes' replies, simultaneous requests, crashes and disk faults.
+- That a download has the bytes that were uploaded, and that a removed build's file is freed.
+- That suggestions move away from runs of unusable builds, and how they break ties.
+- Opening, closing and listing hunts, listing builds, sign-in, and the routes' other refusals.
+- The limits on an engineer's hunts and on the number of builds. The gate reaches low ones, and
+  slow/full_limits.py reaches the real ones.
+- Simultaneous requests, crashes and disk faults.
+- The whole server against a plain model, with builds of unequal size, hunts that disagree and
+  maintainers' clearings.
 - The built server with thousands of builds, hundreds of set-aside verdicts and a large upload, in
   test/large_archive.py.

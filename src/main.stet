@@ -1,14 +1,20 @@
 // An archive of compiler builds, for finding the change that began a bug.
 //
-// What must never happen, and what stops it:
+// What must never happen, and what stops it. `State.rules` is proved for every route, and is also
+// checked as each change is saved.
 // - Someone other than a maintainer adds or removes a build, or a build's bytes change.
-//   `State.rules` refuses that, whichever route tries.
-// - A build in an open hunt's range is removed. `State.rules` refuses that too.
-// - Someone changes the reports of another's hunt, or of a closed one. `State.rules` refuses that
-//   too.
-// - A build that was found unusable is called good or bad. `State.rules` refuses that too.
-// - An answer rests on an unusable build, or leaves out a change that could be responsible. The
-//   claims on `State.remaining` and on `answer.suspects` rule that out.
+//   `State.rules` refuses that.
+// - A build in an open hunt's range is removed, or an upload goes over the capacity. `State.rules`
+//   refuses that too.
+// - Someone changes the reports of another's hunt, or of a closed one, or a new verdict drops one
+//   that counts. `State.rules` refuses that too.
+// - A build that was reported unusable is called good or bad, or becomes usable again unasked.
+//   `State.rules` refuses that too.
+// - An answer rests on an unusable build, or leaves out a change that could be responsible, or an
+//   unusable build is suggested. The claims on `answer.suspects` and `hunt_views.view` rule that
+//   out.
+// - Thinning goes on once there's room, or passes over a build that would be missed less. The
+//   claims on `archive.add` rule that out.
 
 import cores
 import settings
