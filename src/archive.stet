@@ -179,18 +179,31 @@ fn list_holdings(state: State, new_key: BuildKey) -> List<Holding> {
   }
 
   protection = state.protection()
-  holdings = state.builds.all().keys().map(((platform, change)) => {
-    build = state.builds.get((platform, change)) else panic("its key was just listed")
-    Holding {
+  spec entries = state.builds.entries()
+  var holdings = List<Holding>()
+  for row in state.builds.all() {
+    invariant holdings.size + _rest.rows_left().size() == entries.size
+    invariant every i, entry in entries {
+      (_rest.rows_left().get(entry.0) is not none) == (i >= holdings.size)
+    }
+
+    invariant every key, build in _rest.rows_left() {
+      identical(state.builds.row(key), some(build))
+    }
+
+    invariant every at, holding in holdings { key_of(holding) == entries[at].0 }
+
+    (platform, change) = row.key()
+    prove (platform, change) == entries[holdings.size].0
+    holdings.push(Holding {
       platform,
       change,
-      size: build.size(),
+      size: row.value().size(),
       is_usable: not state.is_unusable(platform, change),
       is_protected: (platform, change) == new_key or protection.covers(platform, change),
-    }
-  })
+    })
+  }
 
-  prove holdings.size == state.builds.entries().size
   holdings
 }
 
