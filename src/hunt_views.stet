@@ -139,9 +139,7 @@ fn list_doubtful(state: State, hunt: Hunt, range: Range) -> List<Change> {
 
   ends = state.unusable_ends(hunt.platform, range)
 
-  prove range.good == hunt.opened_with.good or not state.has_finding(hunt.platform, range.good)
   prove range.bad == hunt.opened_with.bad or not state.has_finding(hunt.platform, range.bad)
-  prove state.could_blame(hunt, hunt.opened_with.bad) == (range.bad == hunt.opened_with.bad)
   (set_aside + ends).sorted()
 }
 

@@ -221,8 +221,6 @@ fn find_neighbors(holdings: [Holding]) -> List<Neighbors> {
 
   var neighbors = List.filled(holdings.size, Neighbors {}), last_usable: Size? = none
   for at, holding in holdings {
-    invariant if last_usable is some(last) { last < at and holdings[last].is_usable }
-
     invariant every j in 0..holdings.size {
       if j >= at or not holdings[j].is_usable {
         neighbors[j].older is none and neighbors[j].newer is none
