@@ -12,7 +12,7 @@ None.
    build.
 4. Builds are thinned only to make room for an upload that is then stored, and those whose absence
    widens the gaps least go first. Thinning stops as soon as the archive is within its capacity, and
-   an upload is refused for want of room only if no thinning could make enough.
+   an upload gets `archive_full` only if no thinning could make enough.
 5. Nobody else can change my hunt's reports, and a closed hunt's never change.
 6. Only maintainers add or remove builds, and I download exactly what they uploaded.
 7. A build is unusable for the whole team, on that platform, from when a hunt reports it so until

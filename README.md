@@ -100,8 +100,9 @@ These are also checked as each change is saved.
 - A page of the answer has every change in its span that fits, whether or not it has a build, and
   no other. Its `count`, and each suspect's `build` and `other_platforms`, are right.
 - An answer is given only if a usable build rules out each change that it leaves out, and
-  `/suspects` is withheld for no other reason. A hunt with no suggestion is shown with its first page.
-- `reports` and `doubtful` list just what they should.
+  `/suspects` is withheld for no other reason. A hunt with no suggestion has the first page of
+  `/suspects` as its `answer`.
+- `reports` lists just its verdicts, and `doubtful` just the set-aside ones and any unusable end.
 
 ### Of thinning and deleting
 
