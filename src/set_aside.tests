@@ -90,6 +90,29 @@ test "a verdict counts again once its build is usable again" {
   })
 }
 
+// A maintainer deletes the build of 40, and uploads these contents for it.
+fn replace_40(contents: Str) {
+  expect client("ci").delete("/builds/linux/40").status() == 204
+  expect put_build("linux", 40, contents).status() == 201
+}
+
+fn clear_40() {
+  expect client("ci").delete("/builds/linux/40/unusable").status() == 204
+}
+
+test "a verdict on a broken build stays set aside once a mended one has taken its place" {
+  with_40_set_aside(50, (anns, bos) => {
+    expect close_hunt("ann", anns).status() == 200 and close_hunt("bo", bos).status() == 200
+    replace_40("mended")
+    clear_40()
+    expect_answer(anns, 30, 50, "[40]")
+
+    kill()
+    start([])
+    expect_answer(anns, 30, 50, "[40]")
+  })
+}
+
 test "a verdict that contradicts only a set-aside one takes its place for good" {
   with_40_set_aside(60, (anns, bos) => {
     stock("linux", [44])
