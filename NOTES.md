@@ -7,7 +7,7 @@ None.
 1. A build inside an open hunt's remaining range, including its two ends, is never removed or replaced,
    also after that range has widened.
 2. An unusable build never counts as good or bad, whoever reported it and whenever, so no answer rests
-   on one. It's never suggested.
+   on one, even after another file has taken its place. It's never suggested.
 3. The answer lists every change that fits the verdicts that count, including those with no stored
    build.
 4. Builds are thinned only to make room for an upload that is then stored, and those whose absence
@@ -38,6 +38,10 @@ None.
 - In every hunt, open or closed, a good or bad verdict is set aside for as long as its build is
   unusable on that platform. It stays in `reports`, and its change still counts as tried. The range,
   the suggestion, the suspects and the protected builds follow from the other verdicts.
+- If a different file is uploaded while a build is unusable, the verdicts given until then stay set
+  aside, and a hunt that was opened with it keeps an unusable end. An open hunt isn't suggested the
+  new file, but may repeat or correct its verdict once that's usable. Any file counts as different
+  if a report came when none was stored, or was saved without its file's hash.
 - `doubtful` lists, in ascending order, every change with a set-aside verdict, and any end of the
   remaining range that the hunt was opened with and that's unusable.
 - Correcting, taking back or setting aside a verdict may widen the range to changes whose builds have

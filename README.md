@@ -60,10 +60,13 @@ While anyone has a build reported as unusable, every hunt's good or bad verdict 
 and listed under `doubtful`. So a hunt's range can widen, even after it's closed. A new verdict
 that contradicts only set-aside ones takes their place.
 
+To mend a broken build, delete it, upload the new file, and **only then** clear it. Verdicts on the
+old file stay set aside, since it never worked. Clearing first says that the old file was fine.
+
 **Nothing can stand in for the two changes that a hunt was opened with.** While one of them is
 unusable and is still an end of the remaining range, it's listed under `doubtful`, `answer` is null,
 and `/suspects` gets 409 `unusable_build`. The hunt goes on suggesting and protecting builds. It can
-answer again once a verdict moves that end or the build is usable. Otherwise, open a wider hunt.
+answer again once a verdict moves that end or that same file is usable. Otherwise, open a wider hunt.
 
 ## What's proved
 
@@ -83,6 +86,8 @@ These are also checked as each change is saved.
 - A new unusable report records a *finding*, which makes its build unusable for the whole team.
 - A finding goes only with its report, or when a maintainer clears that build. Removing the build
   or closing the hunt doesn't end it.
+- When a different file takes an unusable build's place, verdicts on the old one stay set aside. No
+  clearing can make one count again, and nor can anyone but its engineer.
 - A finding stands only while its report does, and nobody but its engineer or a maintainer takes it
   back. This one is proved from an empty archive onward. Rows that earlier releases saved are taken
   to fit it.
@@ -90,7 +95,7 @@ These are also checked as each change is saved.
 ### Of a hunt
 
 - Its remaining range is exactly the changes that fit the verdicts that count: its good and bad
-  ones on builds that aren't now unusable on its platform.
+  ones, except on builds that are unusable on its platform, or were replaced while they were.
 - Recording a verdict drops only set-aside ones that it contradicts, and taking one back drops no
   other. While an open hunt has room, its engineer's verdict on a stored, usable build between its
   opening changes is taken if it fits those that count.
@@ -128,6 +133,7 @@ These are also checked as each change is saved.
 - Opening, closing and listing hunts, listing builds, sign-in, and the routes' other refusals.
 - The limits on an engineer's hunts and on the number of builds. The gate reaches low ones, and
   slow/full_limits.py reaches the real ones.
+- That answers keep the real culprit while broken files fool engineers, and are reported and mended.
 - Simultaneous requests, crashes and disk faults.
 - The whole server against a plain model, with builds of unequal size, hunts that disagree and
   maintainers' clearings.

@@ -54,7 +54,7 @@ pub fn suspects(state: State, hunt: Hunt, from: Change, limit: PageSize) -> Susp
   }
 
   range = state.remaining(hunt)
-  if not state.unusable_ends(hunt.platform, range).is_empty() {
+  if not state.unusable_ends(hunt, range).is_empty() {
     // Nothing rules out the change on the far side of that end.
     prove not has_alibi(state, hunt, range.good) or not has_alibi(state, hunt, range.bad + 1)
     return none
@@ -89,11 +89,10 @@ proof fn count_suspects(state: State, hunt: Hunt, range: Range, end: Int) {
 
 // Whether a usable build shows that the bug hadn't begun by this change, or had begun before it.
 spec fn has_alibi(state: State, hunt: Hunt, change: Int) -> Bool {
-  (change <= hunt.opened_with.good and not state.has_finding(hunt.platform, hunt.opened_with.good))
-    or (change > hunt.opened_with.bad
-      and not state.has_finding(hunt.platform, hunt.opened_with.bad))
+  (change <= hunt.opened_with.good and not state.is_discredited(hunt, hunt.opened_with.good))
+    or (change > hunt.opened_with.bad and not state.is_discredited(hunt, hunt.opened_with.bad))
     or any witness, verdict in hunt.reports {
-      not state.has_finding(hunt.platform, witness)
+      not state.is_discredited(hunt, witness)
         and ((verdict is :good and change <= witness) or (verdict is :bad and change > witness))
     }
 }

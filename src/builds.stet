@@ -7,6 +7,7 @@ import server/verbs { Verbs }
 import ./archive
 import ./names { Change, PageSize, Platform }
 import ./state { capacity, database, Build, State }
+import ./verdicts
 
 const max_build_bytes = 16 << 30
 
@@ -119,6 +120,7 @@ fn upload(
 
       build = Build { file, uploaded_at: tx.now }
       removed = archive.add(edit state, (platform, change), build, capacity())
+      verdicts.note_upload(edit state, (platform, change), build)
       Created(Uploaded {
         build: view(state, platform, change, build),
         removed: removed.map(key => BuildName { platform: key.0, change: key.1 }),

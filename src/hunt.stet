@@ -1,7 +1,7 @@
 // One hunt for a regression: its verdicts, and the changes that they leave under suspicion.
 import json { Json }
 import server/store
-import ./names { Change, Platform }
+import ./names { Change, Edition, Platform }
 
 // Only a hunt that a script runs through a very long broken stretch could come near this.
 pub const max_reports = 10_000
@@ -30,6 +30,8 @@ pub type Hunt {
   // The range if every verdict counted. Others' findings may widen it, so use `remaining`.
   narrowest: Range,
   pub readonly is_open: Bool,
+  // The edition of each build that it called good or bad, or was opened with, unless that's 0.
+  pub readonly editions: Map<Change, Edition> = Map(),
 }
   // All the verdicts agree with each other, so any that are set aside can count again.
   claim @opened_with.good <= @narrowest.good and @narrowest.bad <= @opened_with.bad
@@ -72,6 +74,12 @@ pub fn Hunt.remaining(self, is_unusable: pure fn(Change) -> Bool) -> Range {
 // In ascending order.
 fn Hunt.changes_called(self, verdict: Verdict) -> List<Change> {
   @reports.filter_map((change, given) => if given == verdict { change } else { none }).sorted()
+}
+
+pub fn Hunt.edition_tried(self, change: Change) -> Edition { @editions.get(change) else 0 }
+
+pub fn Hunt.set_edition_tried(edit self, change: Change, edition: Edition) {
+  if edition != @edition_tried(change) { @editions[change] = edition }
 }
 
 pub fn Hunt.calls_unusable(self, platform: Platform, change: Change) -> Bool {

@@ -104,10 +104,10 @@ spec fn could_narrow(state: State, hunt: Hunt, change: Change) -> Bool {
     and state.could_blame(hunt, change + 1)
 }
 
-// Whether its build is unusable, though the hunt has called it good or bad, or was opened with it
-// and still has a suspect next to it.
+// Whether the build that the hunt tried is unusable, though it has called it good or bad, or was
+// opened with it and still has a suspect next to it.
 spec fn is_doubtful(state: State, hunt: Hunt, change: Change) -> Bool {
-  state.has_finding(hunt.platform, change)
+  state.is_discredited(hunt, change)
     and (hunt.reports.get(change) is some(:good | :bad)
       or (change == hunt.opened_with.good and state.could_blame(hunt, change + 1))
       or (change == hunt.opened_with.bad and state.could_blame(hunt, change)))
@@ -127,19 +127,16 @@ fn list_doubtful(state: State, hunt: Hunt, range: Range) -> List<Change> {
   claim result.is_sorted()
 
   set_aside = hunt.reports
-    .filter(
-      (change, verdict) => verdict is not :unusable and state.is_unusable(hunt.platform, change)
-    )
+    .filter((change, verdict) => verdict is not :unusable and state.tried_unusable(hunt, change))
     .keys()
   prove every change: Change {
     set_aside.has(change)
-      == (state.has_finding(hunt.platform, change)
-        and hunt.reports.get(change) is some(:good | :bad))
+      == (state.is_discredited(hunt, change) and hunt.reports.get(change) is some(:good | :bad))
   }
 
-  ends = state.unusable_ends(hunt.platform, range)
+  ends = state.unusable_ends(hunt, range)
 
-  prove range.bad == hunt.opened_with.bad or not state.has_finding(hunt.platform, range.bad)
+  prove range.bad == hunt.opened_with.bad or not state.is_discredited(hunt, range.bad)
   (set_aside + ends).sorted()
 }
 

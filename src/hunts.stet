@@ -31,9 +31,10 @@ fn open(caller: SignedIn<Text>, request: Request, new: NewHunt) -> Response {
   database.write(request, caller, (state, tx) => {
     check_quota(state, tx.user_id)
     check_archive_covers(state, new.platform, range)
-    for end in [range.good, range.bad] { verdicts.check_usable(state, new.platform, end) }
+    var hunt = Hunt(tx.user_id, new.platform, new.title, range)
+    verdicts.rely_on(state, edit hunt, range.good)
+    verdicts.rely_on(state, edit hunt, range.bad)
     id = tx.new_id()
-    hunt = Hunt(tx.user_id, new.platform, new.title, range)
     state.hunts.insert(id, hunt)
     Created(hunt_views.view(state, id, hunt)).respond()
   })

@@ -10,6 +10,8 @@
 //   that counts. `State.rules` refuses that too.
 // - A build that was reported unusable is called good or bad, or becomes usable again unasked.
 //   `State.rules` refuses that too.
+// - A verdict on an unusable build counts again because another file has taken its place.
+//   `State.rules` refuses that too.
 // - An answer rests on an unusable build, or leaves out a change that could be responsible, or an
 //   unusable build is suggested. The claims on `answer.suspects` and `hunt_views.view` rule that
 //   out.

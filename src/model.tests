@@ -22,12 +22,18 @@ data ModelHunt {
   culprit: Int?,  // This is none if its engineer reports at random.
   verdicts: List<(Int, Text)> = [],
   cleared: List<Int> = [],  // the changes that it found unusable, until a maintainer said otherwise
+  replaced: List<Int> = [],  // the changes whose unusable builds were replaced since it tried them
   is_open: Bool = true,
 }
 
 data ModelBuild { platform: Text, change: Int, size: Int }
 
-type Model { capacity: Int, builds: List<ModelBuild> = [], hunts: List<ModelHunt> = [] }
+type Model {
+  capacity: Int,
+  builds: List<ModelBuild> = [],
+  hunts: List<ModelHunt> = [],
+  last_sizes: Map<(Text, Int), Int> = Map(),
+}
 
 fn ModelHunt.forget(edit self, change: Int) {
   @verdicts.retain(it => it.0 != change)
@@ -38,8 +44,12 @@ fn Model.bytes_used(self) -> Int { @builds.sum(build => build.size) }
 
 fn Model.set_aside(self, hunt: ModelHunt) -> List<Int> {
   hunt.verdicts
-    .filter(((change, verdict)) => verdict != "unusable" and @is_unusable(hunt.platform, change))
+    .filter(((change, verdict)) => verdict != "unusable" and @tried_unusable(hunt, change))
     .map(it => it.0)
+}
+
+fn Model.tried_unusable(self, hunt: ModelHunt, change: Int) -> Bool {
+  @is_unusable(hunt.platform, change) or hunt.replaced.has(change)
 }
 
 fn Model.suspects(self, hunt: ModelHunt) -> List<Int> {
@@ -55,7 +65,7 @@ fn Model.suspects(self, hunt: ModelHunt) -> List<Int> {
 fn Model.unusable_ends(self, hunt: ModelHunt) -> List<Int> {
   suspects = @suspects(hunt)
   [hunt.good, hunt.bad].filter(end => {
-    @is_unusable(hunt.platform, end) and (suspects.has(end) or suspects.has(end + 1))
+    @tried_unusable(hunt, end) and (suspects.has(end) or suspects.has(end + 1))
   })
 }
 
@@ -142,6 +152,23 @@ fn Model.upload(edit self, platform: Str, change: Int, size: Int) {
   }
 
   expect reply.status() == 201 and reply.json_at("removed") == "[{removed.join(",")}]"
+
+  // Two files of the same size are the same here.
+  if @is_unusable(platform, change) and @last_sizes.get((platform, change)) != size {
+    for edit hunt in @hunts {
+      if hunt.platform == platform { hunt.replaced.push_unique(change) }
+    }
+  }
+
+  @last_sizes[(platform, change)] = size
+}
+
+// A verdict that's given while its build is usable is on the file that's stored now.
+fn Model.add_verdict(edit self, at: Int, change: Int, verdict: Str) {
+  @hunts[at].verdicts.push((change, verdict))
+  if not @is_unusable(@hunts[at].platform, change) {
+    @hunts[at].replaced.retain(it => it != change)
+  }
 }
 
 // A maintainer clears a build that some hunt has reported on, whatever its verdict was.
@@ -184,7 +211,7 @@ fn Model.work_on(edit self, edit rng: random.Rng, at: Int) {
     verdict = if rng.below(3) == 0 { "unusable" } else if change < culprit { "good" } else { "bad" }
 
     expect judge(hunt.engineer, hunt.id, change, verdict).status() == 200
-    @hunts[at].verdicts.push((change, verdict))
+    @add_verdict(at, change, verdict)
   } else {
     expect close_hunt(hunt.engineer, hunt.id).status() == 200
     @hunts[at].is_open = false
@@ -273,7 +300,7 @@ fn Model.report_anything(edit self, edit rng: random.Rng, at: Int) {
   } else {
     expect judge(hunt.engineer, hunt.id, change, verdict).status() == 200
     @hunts[at].verdicts.retain(it => not contradicted.has(it))
-    @hunts[at].verdicts.push((change, verdict))
+    @add_verdict(at, change, verdict)
     return
   }
 
@@ -281,17 +308,20 @@ fn Model.report_anything(edit self, edit rng: random.Rng, at: Int) {
   @hunts[at] = hunt
 }
 
-// A maintainer tries to delete a build, and puts it back if that works.
-fn Model.replace_build(self, change: Int) {
+// A maintainer tries to delete a build, and uploads one of that size if that works.
+fn Model.replace_build(edit self, change: Int, size: Int) {
   is_needed = @is_needed("linux", change)
   expect client("ci").delete("/builds/linux/{change}").status() == if is_needed { 409 } else { 204 }
-  if not is_needed { expect put_build("linux", change, "x").status() == 201 }
+  if is_needed { return }
+  @builds.retain(it => it.change != change)
+  @upload("linux", change, size)
 }
 
 test "the server agrees with the model when hunts disagree about their builds" with scenarios {
   set_time_limit(120s)
-  var rng = random.new(each(0..20)), model = Model { capacity: room }
-  with_capacity(room, () => {
+  max_size = each(1, 2)
+  var rng = random.new(each(0..20)), model = Model { capacity: room * max_size }
+  with_capacity(model.capacity, () => {
     for change in 0..10 { model.upload("linux", change, 1) }
     for (engineer, good, bad) in [("ann", 0, 9), ("bo", 1, 6), ("ann", 3, 8)] {
       id = open_hunt(engineer, "linux", good, bad).text_at("id")
@@ -301,7 +331,7 @@ test "the server agrees with the model when hunts disagree about their builds" w
     for _ in 0..60 {
       model.report_anything(edit rng, rng.below(model.hunts.size))
       if rng.below(5) == 0 { model.clear(edit rng) }
-      model.replace_build(rng.below(10))
+      model.replace_build(rng.below(10), 1 + rng.below(max_size))
       model.compare()
     }
   })

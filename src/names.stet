@@ -3,6 +3,10 @@
 // The limit keeps a change's number exact in every JSON reader.
 pub type Change = Int where 0 <= it <= 999_999_999_999_999
 
+// A change's builds begin at edition 0, and a new edition begins whenever another file takes the
+// place of one that's unusable.
+pub type Edition = Int where it >= 0
+
 pub const max_page_size = 1000
 pub type PageSize = Int where 1 <= it <= max_page_size
 

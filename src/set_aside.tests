@@ -113,6 +113,57 @@ test "a verdict on a broken build stays set aside once a mended one has taken it
   })
 }
 
+test "a verdict counts again if the same file was put back, and then cleared" {
+  with_40_set_aside(50, (anns, bos) => {
+    expect close_hunt("ann", anns).status() == 200 and close_hunt("bo", bos).status() == 200
+    replace_40("0000000040")
+    clear_40()
+    expect_answer(anns, 30, 40, "[]")
+  })
+}
+
+test "a mended build can be the end of a new hunt, but doesn't stand in for an old one's" {
+  with_40_set_aside(50, (anns, bos) => {
+    expect take_back("bo", bos, 40).status() == 200
+    earlier = open_hunt("ann", "linux", 30, 40).text_at("id")
+    expect judge("bo", bos, 40, "unusable").status() == 200
+    for id in [anns, bos, earlier] { expect close_hunt("ci", id).status() == 200 }
+    replace_40("mended")
+    clear_40()
+
+    expect_no_answer(earlier, "[40]")
+    expect_answer(open_hunt("ann", "linux", 30, 40).text_at("id"), 30, 40, "[]")
+  })
+}
+
+test "an open hunt's verdict counts again once it's repeated on the mended build, and no sooner" {
+  with_40_set_aside(60, (anns, bos) => {
+    stock("linux", [35])
+    expect close_hunt("bo", bos).status() == 200 and judge("ann", anns, 35, "bad").status() == 200
+    replace_40("mended")
+    expect judge("ann", anns, 40, "bad").status() == 200
+    clear_40()
+    expect judge("ann", anns, 35, "good").status() == 200
+    expect_answer(anns, 35, 50, "[40]")
+    expect is_refused(client("ci").delete("/builds/linux/50"), 409, "build_in_use")
+
+    expect judge("ann", anns, 40, "bad").status() == 200
+    expect_answer(anns, 35, 40, "[]")
+  })
+}
+
+test "a file that had gone when it was reported is taken to be replaced by any upload" {
+  with_anns_verdicts(50, (anns, bos) => {
+    for change in [40, 30] { expect judge("bo", bos, change, "bad").status() == 200 }
+    expect close_hunt("ann", anns).status() == 200
+    expect client("ci").delete("/builds/linux/40").status() == 204
+    expect judge("bo", bos, 40, "unusable").status() == 200
+    expect put_build("linux", 40, "mended").status() == 201
+    expect take_back("bo", bos, 40).status() == 200
+    expect_answer(anns, 30, 50, "[40]")
+  })
+}
+
 test "a verdict that contradicts only a set-aside one takes its place for good" {
   with_40_set_aside(60, (anns, bos) => {
     stock("linux", [44])

@@ -5,7 +5,7 @@ import server/saved_state { Tx }
 import server/store
 import ./access
 import ./hunt { Hunt, Range }
-import ./names { Change, Platform }
+import ./names { Change, Edition, Platform }
 
 pub data Build { file: attachments.File, uploaded_at: Moment }
 
@@ -36,8 +36,8 @@ pub HuntIndexes is store.Indexes<Text, Hunt> {
   }
 }
 
-// An engineer found a build unusable.
-pub data Finding { engineer: Text }
+// An engineer found a build unusable. `sha256` is its file's, if that's known.
+pub data Finding { engineer: Text, sha256: Text? = none }
 
 pub type State {
   pub builds: store.Table<(Platform, Change), Build, store.InMemory, BuildIndexes> = store.Table(),
@@ -45,6 +45,8 @@ pub type State {
   // By platform, change and hunt. A finding outlasts both its hunt's closing and its build's
   // removal.
   pub findings: store.Table<(Platform, Change, Text), Finding> = store.Table(),
+  // The latest edition of each change's build, unless that's 0. It too outlasts the build.
+  pub editions: store.Table<(Platform, Change), Edition> = store.Table(),
 }
 
 pub State is store.Tables
@@ -58,18 +60,27 @@ pub fn State.bytes_used(self) -> Size {
   @builds.sum_by(it => it.bytes, whole_archive)
 }
 
+// Whether the builds fit in the capacity, after a change from `before`.
+fn State.is_within(self, capacity: Capacity, before: State) -> Bool {
+  claim if @builds.sum_change(before.builds, it => it.size()) is some(growth) {
+    result == (before.bytes_used() + growth <= capacity.bytes)
+  }
+
+  i128(before.bytes_used()) + @builds.total_change(before.builds, it => it.size()) <= capacity.bytes
+}
+
 // A verdict counts only while its build is usable, so this can change though the hunt doesn't.
 pub fn State.remaining(self, hunt: Hunt) -> Range {
   claim every culprit: Int {
     @could_blame(hunt, culprit) == (result.good < culprit <= result.bad)
   }
 
-  hunt.remaining(change => @is_unusable(hunt.platform, change))
+  hunt.remaining(change => @tried_unusable(hunt, change))
 }
 
 // The ends of a hunt's range whose builds are unusable. It can only have been opened with those.
-pub fn State.unusable_ends(self, platform: Platform, range: Range) -> List<Change> {
-  [range.good, range.bad].filter(change => @is_unusable(platform, change))
+pub fn State.unusable_ends(self, hunt: Hunt, range: Range) -> List<Change> {
+  [range.good, range.bad].filter(change => @tried_unusable(hunt, change))
 }
 
 // Whether every verdict that counts would be true if `culprit` had begun the bug.
@@ -77,7 +88,7 @@ pub spec fn State.could_blame(self, hunt: Hunt, culprit: Int) -> Bool {
   hunt.opened_with.good < culprit <= hunt.opened_with.bad
     and every change, verdict in hunt.reports {
       verdict is :unusable
-        or @has_finding(hunt.platform, change)
+        or @is_discredited(hunt, change)
         or (verdict is :bad) == (change >= culprit)
     }
 }
@@ -125,6 +136,39 @@ pub spec fn State.has_finding(self, platform: Platform, change: Change) -> Bool 
   any id: Text { @findings.row((platform, change, id)) is not none }
 }
 
+pub fn State.edition(self, platform: Platform, change: Change) -> Edition {
+  @editions.get((platform, change)) else 0
+}
+
+// Whether the build that the hunt called good or bad, or was opened with, is unusable. One that was
+// replaced while it was unusable stays so, whatever becomes of the build that took its place.
+pub fn State.tried_unusable(self, hunt: Hunt, change: Change) -> Bool {
+  claim result == @is_discredited(hunt, change)
+
+  @is_unusable(hunt.platform, change)
+    or hunt.edition_tried(change) < @edition(hunt.platform, change)
+}
+
+// What claims mean by a hunt's word that rests on an unusable build.
+pub spec fn State.is_discredited(self, hunt: Hunt, change: Change) -> Bool {
+  @has_finding(hunt.platform, change)
+    or (hunt.editions.get(change) else 0) < (@editions.row((hunt.platform, change)) else 0)
+}
+
+// Whether this build would take the place of an unusable one, and isn't known to be the same file.
+pub fn State.is_replacement(self, key: (Platform, Change), build: Build) -> Bool {
+  claim result == any id: Text {
+    @findings.row((key.0, key.1, id)) is some(finding) and finding.sha256 != build.file.sha256
+  }
+
+  found = @findings.all().under(key).to_list()
+  prove every entry in found {
+    entry.0.0 == key.0 and entry.0.1 == key.1 and identical(@findings.row(entry.0), some(entry.1))
+  }
+
+  found.any(((_, finding)) => finding.sha256 != build.file.sha256)
+}
+
 pub spec fn State.has_usable_build(self, platform: Platform, change: Change) -> Bool {
   @builds.row((platform, change)) is not none and not @has_finding(platform, change)
 }
@@ -155,7 +199,7 @@ pub State is saved_state.Stored {
 
   fn rules(before: State, after: State, edit tx: Tx) {
     // A new table won't compile until it's listed here.
-    State { builds, hunts, findings } = after
+    State { builds, hunts, findings, editions } = after
 
     by_maintainer = builds.all_changes(before.builds, (_, _, _) => access.is_maintainer(tx))
     kept_by_maintainer = tx.keeps_rule("only maintainers add or remove builds", by_maintainer)
@@ -172,8 +216,7 @@ pub State is saved_state.Stored {
 
     // A change that adds no build is let off, since the capacity may have been lowered.
     fits = builds.all_changes(before.builds, (_, _, now) => now is none)
-      or i128(before.bytes_used()) + builds.total_change(before.builds, it => it.size())
-        <= capacity().bytes
+      or after.is_within(capacity(), before)
     kept_fits = tx.keeps_rule("a new build leaves the archive within its capacity", fits)
     proved require kept_fits
 
@@ -242,6 +285,31 @@ pub State is saved_state.Stored {
       tx.keeps_rule("a finding goes only with its report, or when it's cleared", findings_last)
     proved require kept_findings_last
 
+    // This can be broken by adding a build, or by changing an edition.
+    editions_follow = builds.all_changes(before.builds, (key, _, now) => {
+      now is not some(build)
+        or not before.is_replacement(key, build)
+        or after.edition(key.0, key.1) > before.edition(key.0, key.1)
+    })
+      and editions.all_changes(before.editions, (key, _, _) => {
+        after.edition(key.0, key.1) > before.edition(key.0, key.1)
+          and not before.builds.has(key)
+          and builds.get(key) is some(build)
+          and before.is_replacement(key, build)
+      })
+
+    kept_editions_follow =
+      tx.keeps_rule("an edition ends just when its unusable build is replaced", editions_follow)
+    proved require kept_editions_follow
+
+    none_revived = hunts.all_changes(before.hunts, (_, was, now) => {
+      now is not some(hunt) or tries_only_current(after, was, hunt)
+    })
+
+    kept_none_revived =
+      tx.keeps_rule("a hunt tries only the latest edition, while it's usable", none_revived)
+    proved require kept_none_revived
+
     if not tx.skips_proof {
       proved require if before.is_valid() { after.is_valid() }
       proved require if before.is_valid() { own_findings and are_backed }
@@ -299,12 +367,21 @@ fn keeps_hunted_builds(before: State, after: State) -> Bool {
 // Verdicts that the hunt already had aren't tested, since they're set aside while they can't count.
 fn judges_only_usable(state: State, was: Hunt?, hunt: Hunt) -> Bool {
   ends = [hunt.opened_with.good, hunt.opened_with.bad]
-  if was is none and ends.any(change => state.is_unusable(hunt.platform, change)) { return false }
+  if was is none and ends.any(change => state.tried_unusable(hunt, change)) { return false }
 
   hunt.reports.all((change, verdict) => {
     verdict is :unusable
       or (was is some(earlier) and earlier.reports.get(change) == verdict)
-      or not state.is_unusable(hunt.platform, change)
+      or not state.tried_unusable(hunt, change)
+  })
+}
+
+fn tries_only_current(state: State, was: Hunt?, hunt: Hunt) -> Bool {
+  hunt.editions.all((change, edition) => {
+    (was is some(earlier) and earlier.edition_tried(change) == edition)
+      or (edition == state.edition(hunt.platform, change)
+        and not state.is_unusable(hunt.platform, change)
+        and (was is none or hunt.reports.has(change)))
   })
 }
 
@@ -312,8 +389,7 @@ fn judges_only_usable(state: State, was: Hunt?, hunt: Hunt) -> Bool {
 fn drops_only_set_aside(state: State, was: Hunt, hunt: Hunt) -> Bool {
   hunt.reports.all((change, verdict) => was.reports.get(change) == verdict)
     or was.reports.all((change, verdict) => {
-      hunt.reports.has(change)
-        or (verdict is not :unusable and state.is_unusable(was.platform, change))
+      hunt.reports.has(change) or (verdict is not :unusable and state.tried_unusable(was, change))
     })
 }
 

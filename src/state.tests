@@ -207,3 +207,55 @@ test "a hunt whose finding was cleared can go on" {
   remove_bos_finding(edit before)
   expect broken_rule(before, "bo", state => report(edit state, "bo's", 5, :good)) is none
 }
+
+// The build of 4 has been deleted. Bo's finding is of a file that held "first".
+fn state_without_4() -> State {
+  var state = first_state()
+  sha256 = copy build_of("first").file.sha256
+  state.findings.put(("linux", 4, "bo's"), Finding { engineer: "bo", sha256 })
+  state.builds.remove(("linux", 4))
+  state
+}
+
+test "an edition ends just when its unusable build is replaced" {
+  contents = each("first", "other")
+  ends_edition = each(false, true)
+  broken = broken_rule(state_without_4(), "ci", state => {
+    state.builds.put(("linux", 4), build_of(contents))
+    if ends_edition { state.editions.put(("linux", 4), 1) }
+  })
+
+  expect (broken is none) == (ends_edition == (contents == "other"))
+  expect breaks("an edition ends", "ci", state => state.editions.put(("linux", 4), 1))
+
+  var before = first_state()
+  before.editions.put(("linux", 4), 1)
+  expect broken_rule(before, "ci", state => state.editions.remove(("linux", 4))) is not none
+}
+
+test "a hunt tries only the latest edition, while it's usable" {
+  var before = first_state()
+  report(edit before, "open", 3, :good)
+  for change in [2, 3] { before.editions.put(("linux", change), 1) }
+  is_usable = each(false, true)
+  if not is_usable {
+    before.findings.put(("linux", 3, "x"), Finding { engineer: "bo" })
+  }
+
+  change: Change = each(2, 3)
+  edition = each(1, 2)
+  broken = broken_rule(before, "ann", state => {
+    _ = state.hunts.update("open", hunt => hunt.set_edition_tried(change, edition))
+  })
+
+  // The hunt was opened with 2, so it can't have tried that since.
+  expect (broken is none) == (is_usable and change == 3 and edition == 1)
+}
+
+test "a new verdict or hunt is never on an earlier edition" {
+  var before = first_state()
+  before.editions.put(("linux", 3), 1)
+  expect broken_rule(before, "ann", state => report(edit state, "open", 3, :good)) is not none
+  expect broken_rule(before, "ann", state => state.hunts.put("new", hunt_of("ann", 3, 9)))
+    is not none
+}

@@ -4,7 +4,7 @@ import server/saved_state { Tx }
 import ./access
 import ./hunt { Hunt, Refusal, Verdict, can_both_hold, max_reports }
 import ./names { Change, Platform }
-import ./state { Finding, State }
+import ./state { Build, Finding, State }
 
 // Gives or corrects a hunt's verdict on a change, and returns the hunt as it's now stored. If it
 // fails, the store discards the whole change.
@@ -16,12 +16,33 @@ pub fn record(edit state: State, tx: Tx, id: Str, change: Change, verdict: Verdi
   // This holds for a repeated report too, even if a maintainer had cleared the first.
   claim if succeeds and verdict is :unusable { state.has_finding(result.platform, change) }
 
+  // The finding is of the file that's stored, if any is.
+  claim if succeeds and verdict is :unusable {
+    state.findings.row((result.platform, change, id)) is some(finding)
+      and finding.sha256 == state.builds.row((result.platform, change))?.file.sha256
+  }
+
+  // A good or bad verdict on a usable build counts, even if it repeats one on an earlier edition.
+  claim if succeeds
+      and verdict is not :unusable
+      and not state.has_finding(result.platform, change) {
+    not state.is_discredited(result, change)
+  }
+
+  // No other verdict is set aside by it, or counts again.
+  claim if succeeds and (old state).hunts.row(id) is some(was) {
+    every other: Change {
+      other == change
+        or state.is_discredited(result, other) == (old state).is_discredited(was, other)
+    }
+  }
+
   // No other verdict is lost, unless it was set aside and can't be true along with the new one.
   claim if succeeds and (old state).hunts.row(id) is some(was) {
     every other, earlier in was.reports {
       other == change
         or result.reports.get(other) == earlier
-        or ((old state).has_finding(was.platform, other)
+        or ((old state).is_discredited(was, other)
           and not can_both_hold(change, verdict, other, earlier))
     }
   }
@@ -34,17 +55,18 @@ pub fn record(edit state: State, tx: Tx, id: Str, change: Change, verdict: Verdi
       and (verdict is :unusable or not (old state).has_finding(was.platform, change))
       and every other, earlier in was.reports {
         other == change
-          or (old state).is_unusable(was.platform, other)
+          or (old state).tried_unusable(was, other)
           or can_both_hold(change, verdict, other, earlier)
       } {
     succeeds
   }
 
-  var hunt = error.found(state.hunts.get(id))
-  access.permit_report(tx, hunt)
-  earlier = copy hunt.reports.get(change)
-  platform = copy hunt.platform
-  hunt.report(change, verdict, other => state.is_unusable(platform, other)) catch refusal {
+  stored = error.found(state.hunts.get(id))
+  access.permit_report(tx, stored)
+  earlier = copy stored.reports.get(change)
+  platform = copy stored.platform
+  var hunt = copy stored
+  hunt.report(change, verdict, other => state.tried_unusable(stored, other)) catch refusal {
     fail explain(refusal)
   }
 
@@ -54,10 +76,13 @@ pub fn record(edit state: State, tx: Tx, id: Str, change: Change, verdict: Verdi
   }
 
   if verdict is :unusable {
-    state.findings.put((platform, change, id), Finding { engineer: tx.user_id })
+    sha256 = copy state.builds.get((platform, change))?.file.sha256
+    state.findings.put((platform, change, id), Finding { engineer: tx.user_id, sha256 })
   } else if earlier != verdict {
     state.findings.remove((platform, change, id))
-    check_usable(state, platform, change)
+    rely_on(state, edit hunt, change)
+  } else if not state.is_unusable(platform, change) {
+    rely_on(state, edit hunt, change)  // The engineer may have tried a later edition.
   }
 
   state.hunts.put(id, hunt)
@@ -88,7 +113,13 @@ pub fn withdraw(edit state: State, tx: Tx, id: Str, change: Change) -> Hunt {
   hunt
 }
 
-// For a build that was reported by mistake, or has been made again. Each hunt keeps its own report.
+// If a new build takes the place of an unusable one, what was said of that never counts again.
+pub fn note_upload(edit state: State, key: (Platform, Change), build: Build) {
+  if state.is_replacement(key, build) { state.editions.put(key, state.edition(key.0, key.1) + 1) }
+}
+
+// For a build that was reported by mistake, or has since been replaced. Each hunt keeps its own
+// report.
 pub fn clear(edit state: State, platform: Platform, change: Change) {
   claim every other: (Platform, Change) {
     state.has_finding(other.0, other.1)
@@ -98,10 +129,13 @@ pub fn clear(edit state: State, platform: Platform, change: Change) {
   _ = state.findings.remove_range(:under((platform, change)))
 }
 
-pub fn check_usable(state: State, platform: Platform, change: Change) {
-  if state.is_unusable(platform, change) {
+// Ties the hunt's word on a change to the latest edition of its build, which has to be usable.
+pub fn rely_on(state: State, edit hunt: Hunt, change: Change) {
+  if state.is_unusable(hunt.platform, change) {
     fail error.conflict("the build of change {change} was found unusable", code: "unusable_build")
   }
+
+  hunt.set_edition_tried(change, state.edition(hunt.platform, change))
 }
 
 fn explain(refusal: Refusal) -> error.Error {

@@ -33,6 +33,7 @@ spec fn has_upload(was: State, upload: BuildKey, now: State) -> Bool {
     and now.builds.differs_only_at(was.builds, upload)
     and identical(now.hunts, was.hunts)
     and identical(now.findings, was.findings)
+    and identical(now.editions, was.editions)
 }
 
 proof fn upload_is_listed(was: State, upload: BuildKey, now: State, holdings: [Holding]) {
