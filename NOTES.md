@@ -1,7 +1,20 @@
 # Notes
 
 ## Open questions
-None.
+1. Should a clearing that comes before the mended file is uploaded vouch for the broken one? Today it
+   does, so verdicts on the broken file count again. The alternative is to set them aside at any
+   later upload of a different file, which would also undo the clearing of a mistaken report.
+2. Should an engineer be able to report unusable a change that their hunt was opened with? Today that
+   gets 409 `outside_range`, so the hunt's answer rests on it until a wider hunt reports it. No hunt
+   can be wider than the archive's newest build, or than change 0.
+3. Should thinning spare small builds when a larger one has to go anyway? Today it doesn't, so 20
+   one-byte builds can go, followed by a 100-byte one that would have made room alone.
+4. Should uploading the same bytes again repair a file that's lost or damaged on the disk? Today that
+   gets 200 and the download still gets 503. The cure is to close the hunts that need the build,
+   delete it and upload it again.
+5. Should the limit of a million builds start thinning, and should closed hunts stop counting toward
+   an engineer's 100,000? Today uploads get 507 until a maintainer deletes builds or lowers the
+   capacity, and that engineer can never open another hunt.
 
 ## Rules that must always hold
 1. A build inside an open hunt's remaining range, including its two ends, is never removed or replaced,
@@ -25,6 +38,8 @@ None.
   number has at most 15 digits. Every number is a change, on one line of history.
 - A build can't be empty, or larger than 16 GiB or the capacity. Uploading the same bytes again gets
   200, and different ones get 409 until a maintainer deletes the build.
+- A download ignores a `Range` header, unless `If-Range` has its ETag.
+- A name is one person, even if it's in both lists of tokens.
 - A hunt is on one platform, which must have a build. Its two ends needn't be stored, but the bad one
   can't be newer than every build in the archive.
 - The suggestion is the usable build farthest from every change that the hunt has tried. A tie goes
@@ -57,8 +72,8 @@ None.
 - If thinning can't make enough room, the upload gets 507 `archive_full` and nothing is removed.
 - Only `CAPACITY` starts thinning, and a lower one takes effect at the next upload. If the disk
   itself fills first, an upload gets 507. So does one that would leave over a million builds.
-- After a very large thinning, an upload waits until the files are deleted, and gets 503 if that takes
-  over 20 seconds.
+- Other writes wait for a thinning, which takes most of a minute if a million builds go. After a very
+  large one, an upload waits until the files are deleted, and gets 503 if that takes over 20 seconds.
 - An engineer may have 100 open hunts and 100,000 in all, each with up to 10,000 reports and a title
   of up to 500 bytes. At that many reports, a first verdict on a change is refused even if it would
   replace set-aside ones.

@@ -14,7 +14,7 @@ an open hunt needs. NOTES.md has the detailed rules.
 
 | Setting | What it is |
 |-|-|
-| `CAPACITY` | The most that the builds may add up to. Leave room on the disk beyond it, since an upload arrives before anything is removed for it |
+| `CAPACITY` | The most that the builds may add up to. `GB` means `GiB`, and so on. Leave room on the disk beyond it, since an upload arrives before anything is removed for it |
 | `ENGINEER_TOKENS` | Comma-separated `name:token` pairs for those who download builds and hunt |
 | `MAINTAINER_TOKENS` | The same for those who may also add and remove builds, such as your CI |
 | `DATA`, `HOST`, `PORT` | Optional: `data`, `127.0.0.1` and `8080`. `HOSTS` lists any names that it's called by |
@@ -124,6 +124,8 @@ These are also checked as each change is saved.
   is only tested, and all that's proved about capacity and room rests on it.
 - The claims on hunts, thinning and deleting are about the functions that the routes call. That a
   route passes them what was asked for, and sends back their result as JSON, is only tested.
+- A build is "usable" unless the archive has been told otherwise. The two changes that a hunt was
+  opened with are taken on its engineer's word, even if they never had a build.
 - The rules trust sign-in for who the caller is.
 
 ## What's only tested
