@@ -1,4 +1,4 @@
-// What becomes of a hunt when someone else finds one of its builds unusable.
+// What becomes of a hunt when a build that it rests on is found unusable.
 import tasks
 import server/scenarios { Reply, kill, start }
 import ./scenes {
@@ -28,7 +28,7 @@ fn expect_answer(id: Str, good: Int, bad: Int, doubtful: Str) {
   expect changes_at(hunt, "answer.changes") == List.filled_by(bad - good, i => good + 1 + i)
   expect suspects(id).body == hunt.json_at("answer")
 
-  listed = client("ann").get("/hunts?engineer=ann")
+  listed = client("ann").get("/hunts?engineer={hunt.text_at("engineer")}")
   expect listed.json_at("hunts.0.remaining") == hunt.json_at("remaining")
 }
 
@@ -249,6 +249,83 @@ test "a closed hunt has no answer while its range has fallen back to an unusable
     expect_no_answer(anns, "[20,30]")
     expect take_back("bo", bos, 20).status() == 200
     expect_answer(anns, 20, 50, "[30]")
+  })
+}
+
+// Ann hunts from 10 to 50, and reports 30 good, 40 good and 50 unusable. Returns her hunt's id.
+fn report_own_end() -> Text {
+  anns = open_hunt("ann", "linux", 10, 50).text_at("id")
+  for (change, verdict) in [(30, "good"), (40, "good"), (50, "unusable")] {
+    expect judge("ann", anns, change, verdict).status() == 200
+  }
+
+  anns
+}
+
+test "an engineer can report their hunt's own end unusable, and take that back" {
+  with_capacity(50, () => {
+    stock("linux", five_builds)
+    anns = report_own_end()
+    if each(false, true) {
+      kill()
+      start([])
+    }
+
+    hunt = show(anns)
+    expect reports_of(hunt) == ["30 good", "40 good", "50 unusable"]
+    expect remaining(hunt) == (40, 50) and hunt.json_at("suggestion") == "null"
+    expect_no_answer(anns, "[50]")
+    expect client("bo").get("/builds/linux").json_at("builds.4.unusable") == "true"
+    expect is_refused(open_hunt("bo", "linux", 10, 50), 409, "unusable_build")
+    expect is_refused(client("ci").delete("/builds/linux/50"), 409, "build_in_use")
+
+    expect take_back("ann", anns, 50).status() == 200
+    expect_answer(anns, 40, 50, "[]")
+    expect show(anns).text_at("answer.changes.9.build") == "stored"
+  })
+}
+
+test "an end that's cleared stays unusable only in the hunt that reports it" {
+  with_capacity(50, () => {
+    stock("linux", five_builds)
+    bos = open_hunt("bo", "linux", 40, 50).text_at("id")
+    anns = report_own_end()
+    expect_no_answer(bos, "[50]")
+
+    expect client("ci").delete("/builds/linux/50/unusable").status() == 204
+    expect_answer(bos, 40, 50, "[]")
+    expect_no_answer(anns, "[50]")
+
+    expect take_back("ann", anns, 50).status() == 200
+    expect_answer(anns, 40, 50, "[]")
+  })
+}
+
+test "a hunt answers once it has moved past the end that it reported unusable" {
+  with_capacity(50, () => {
+    stock("linux", five_builds)
+    anns = open_hunt("ann", "linux", 10, 50).text_at("id")
+    reported = judge("ann", anns, 10, "unusable")
+    expect reported.status() == 200
+    expect reported.json_at("doubtful") == "[10]" and reported.int_at("suggestion.change") == 30
+    expect is_refused(judge("ann", anns, 10, "good"), 409, "outside_range")
+
+    expect judge("ann", anns, 30, "good").status() == 200
+    expect judge("ann", anns, 40, "bad").status() == 200
+    expect_answer(anns, 30, 40, "[]")
+
+    bos = open_hunt("bo", "linux", 15, 50).text_at("id")
+    expect is_refused(judge("bo", bos, 15, "unusable"), 409, "no_build")
+    expect is_refused(judge("bo", bos, 10, "unusable"), 409, "outside_range")
+    expect is_refused(judge("bo", bos, 50, "bad"), 409, "outside_range")
+  })
+}
+
+test "a report on a hunt's own end sets aside other hunts' verdicts" {
+  with_anns_verdicts(50, (anns, _) => {
+    bos = open_hunt("bo", "linux", 10, 40).text_at("id")
+    expect judge("bo", bos, 40, "unusable").status() == 200
+    expect_answer(anns, 30, 50, "[40]")
   })
 }
 
