@@ -53,6 +53,13 @@ pub fn suspects(state: State, hunt: Hunt, from: Change, limit: PageSize) -> Susp
     state.could_blame(hunt, change) or has_alibi(state, hunt, change)
   }
 
+  // The builds on both sides of an answer are usable, for the team and in the hunt's own reports.
+  claim every edge: Change {
+    if result is not none and state.could_blame(hunt, edge) != state.could_blame(hunt, edge + 1) {
+      not state.has_finding(hunt.platform, edge) and hunt.reports.get(edge) != :unusable
+    }
+  }
+
   range = state.remaining(hunt)
   if not state.unusable_ends(hunt, range).is_empty() {
     // Nothing rules out the change on the far side of that end.

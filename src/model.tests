@@ -49,7 +49,9 @@ fn Model.set_aside(self, hunt: ModelHunt) -> List<Int> {
 }
 
 fn Model.tried_unusable(self, hunt: ModelHunt, change: Int) -> Bool {
-  @is_unusable(hunt.platform, change) or hunt.replaced.has(change)
+  @is_unusable(hunt.platform, change)
+    or hunt.replaced.has(change)
+    or hunt.verdicts.has((change, "unusable"))
 }
 
 fn Model.suspects(self, hunt: ModelHunt) -> List<Int> {
@@ -276,10 +278,10 @@ test "the server agrees with a plain model" with scenarios {
   })
 }
 
-// An engineer gives any verdict on any of the hunt's builds, or takes one back.
+// An engineer gives any verdict on any of the hunt's builds, even its ends, or takes one back.
 fn Model.report_anything(edit self, edit rng: random.Rng, at: Int) {
   hunt = copy @hunts[at]
-  change = hunt.good + 1 + rng.below(hunt.bad - hunt.good - 1)
+  change = hunt.good + rng.below(hunt.bad - hunt.good + 1)
   verdict = ["good", "bad", "unusable"][rng.below(3)]
   @hunts[at].forget(change)
   if rng.below(4) == 0 {
@@ -293,7 +295,9 @@ fn Model.report_anything(edit self, edit rng: random.Rng, at: Int) {
   })
 
   is_news = verdict != "unusable" and not hunt.verdicts.has((change, verdict))
-  refusal = if contradicted.any(it => not @set_aside(hunt).has(it.0)) {
+  refusal = if verdict != "unusable" and [hunt.good, hunt.bad].has(change) {
+    "outside_range"
+  } else if contradicted.any(it => not @set_aside(hunt).has(it.0)) {
     "contradiction"
   } else if is_news and @is_unusable(hunt.platform, change) {
     "unusable_build"

@@ -61,6 +61,17 @@ pub fn record(edit state: State, tx: Tx, id: Str, change: Change, verdict: Verdi
     succeeds
   }
 
+  // An engineer can always say that a stored build which their hunt might rest on is unusable.
+  claim if verdict is :unusable
+      and (old state).hunts.row(id) is some(was)
+      and was.engineer == tx.user_id
+      and was.reports.size < max_reports
+      and was.is_open
+      and was.opened_with.good <= change <= was.opened_with.bad
+      and (old state).builds.row((was.platform, change)) is not none {
+    succeeds
+  }
+
   stored = error.found(state.hunts.get(id))
   access.permit_report(tx, stored)
   earlier = copy stored.reports.get(change)
