@@ -4,15 +4,12 @@
 1. Should a clearing that comes before the mended file is uploaded vouch for the broken one? Today it
    does, so verdicts on the broken file count again. The alternative is to set them aside at any
    later upload of a different file, which would also undo the clearing of a mistaken report.
-2. Should an engineer be able to report unusable a change that their hunt was opened with? Today that
-   gets 409 `outside_range`, so the hunt's answer rests on it until a wider hunt reports it. No hunt
-   can be wider than the archive's newest build, or than change 0.
-3. Should thinning spare small builds when a larger one has to go anyway? Today it doesn't, so 20
+2. Should thinning spare small builds when a larger one has to go anyway? Today it doesn't, so 20
    one-byte builds can go, followed by a 100-byte one that would have made room alone.
-4. Should uploading the same bytes again repair a file that's lost or damaged on the disk? Today that
+3. Should uploading the same bytes again repair a file that's lost or damaged on the disk? Today that
    gets 200 and the download still gets 503. The cure is to close the hunts that need the build,
    delete it and upload it again.
-5. Should the limit of a million builds start thinning, and should closed hunts stop counting toward
+4. Should the limit of a million builds start thinning, and should closed hunts stop counting toward
    an engineer's 100,000? Today uploads get 507 until a maintainer deletes builds or lowers the
    capacity, and that engineer can never open another hunt.
 
@@ -20,7 +17,8 @@
 1. A build inside an open hunt's remaining range, including its two ends, is never removed or replaced,
    also after that range has widened.
 2. An unusable build never counts as good or bad, whoever reported it and whenever, so no answer rests
-   on one, even after another file has taken its place. It's never suggested.
+   on one, even after another file has taken its place. Nor does an answer rest on a build that its
+   own hunt reports unusable, even if that was cleared. An unusable build is never suggested.
 3. The answer lists every change that fits the verdicts that count, including those with no stored
    build.
 4. Builds are thinned only to make room for an upload that is then stored, and those whose absence
@@ -47,9 +45,10 @@
 - A hunt stays open once it has an answer, and suggests again if a usable build appears in its range.
 - Hunts don't expire, so a forgotten one can keep the archive full until its engineer or a maintainer
   closes it.
-- A first verdict on a change needs a stored build strictly between the two that the hunt was opened
-  with. One that would put a good change after a bad one is refused, unless all that it contradicts
-  are set aside. Those then leave `reports` for good.
+- A first verdict on a change needs a stored build. `good` and `bad` go strictly between the two
+  changes that the hunt was opened with, and `unusable` may also go on those two. A verdict that
+  would put a good change after a bad one is refused, unless all that it contradicts are set aside.
+  Those then leave `reports` for good.
 - In every hunt, open or closed, a good or bad verdict is set aside for as long as its build is
   unusable on that platform. It stays in `reports`, and its change still counts as tried. The range,
   the suggestion, the suspects and the protected builds follow from the other verdicts.
@@ -62,8 +61,9 @@
 - Correcting, taking back or setting aside a verdict may widen the range to changes whose builds have
   been thinned.
 - After a maintainer clears a build, a hunt that reported it unusable keeps that report. It isn't
-  suggested the build, and its answer still calls it `unusable`. Repeating the report makes the build
-  unusable for the team again.
+  suggested the build, and its answer still calls it `unusable`. If it was opened with that build, it
+  keeps an unusable end until it takes the report back. Repeating the report makes the build unusable
+  for the team again.
 - Thinning takes the build that leaves the narrowest gap between usable builds of its platform.
 - Thinning takes unusable builds first, and they don't count as the edge of a gap. A tie goes to the
   older change, and then by the platform's name. A build's size doesn't affect the order, so a

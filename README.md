@@ -67,6 +67,8 @@ old file stay set aside, since it never worked. Clearing first says that the old
 unusable and is still an end of the remaining range, it's listed under `doubtful`, `answer` is null,
 and `/suspects` gets 409 `unusable_build`. The hunt goes on suggesting and protecting builds. It can
 answer again once a verdict moves that end or that same file is usable. Otherwise, open a wider hunt.
+An engineer may report either of the two `unusable`. In their own hunt it then stays so until they
+take the report back, even if a maintainer clears it.
 
 ## What's proved
 
@@ -98,7 +100,8 @@ These are also checked as each change is saved.
   ones, except on builds that are unusable on its platform, or were replaced while they were.
 - Recording a verdict drops only set-aside ones that it contradicts, and taking one back drops no
   other. While an open hunt has room, its engineer's verdict on a stored, usable build between its
-  opening changes is taken if it fits those that count.
+  opening changes is taken if it fits those that count. So is an unusable report on any stored build
+  from the one to the other, including both.
 - An open hunt is shown with a suggestion whenever a stored, usable build that it hasn't tried
   could narrow its range, and the suggestion is such a build. If it has tried nothing inside that
   range, no other would leave fewer suspects at worst.
@@ -106,7 +109,8 @@ These are also checked as each change is saved.
   no other. Its `count`, and each suspect's `build` and `other_platforms`, are right.
 - An answer is given only if a usable build rules out each change that it leaves out, and
   `/suspects` is withheld for no other reason. A hunt with no suggestion has the first page of
-  `/suspects` as its `answer`.
+  `/suspects` as its `answer`. A build that the hunt itself reports unusable rules nothing out, even
+  once it's cleared.
 - `reports` lists just its verdicts, and `doubtful` just the set-aside ones and any unusable end.
 
 ### Of thinning and deleting

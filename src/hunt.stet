@@ -19,6 +19,11 @@ pub fn Range.surrounds(self, change: Int) -> Bool { @good < change < @bad }
 // Whether a hunt still needs this change's build. It needs both ends, to confirm its answer.
 pub fn Range.includes(self, change: Int) -> Bool { @good <= change <= @bad }
 
+// A hunt's two ends were called good and bad as it was opened, so they can only turn out unusable.
+fn Range.takes(self, change: Change, verdict: Verdict) -> Bool {
+  if verdict is :unusable { @includes(change) } else { @surrounds(change) }
+}
+
 pub type Title = Text where it.size <= 500
 
 pub type Hunt {
@@ -36,12 +41,13 @@ pub type Hunt {
   // All the verdicts agree with each other, so any that are set aside can count again.
   claim @opened_with.good <= @narrowest.good and @narrowest.bad <= @opened_with.bad
   claim every change, verdict in @reports {
-    @opened_with.good < change < @opened_with.bad
+    @opened_with.good <= change <= @opened_with.bad
+      and (verdict is :unusable or @opened_with.good < change < @opened_with.bad)
       and (verdict is not :good or change <= @narrowest.good)
       and (verdict is not :bad or change >= @narrowest.bad)
   }
 
-  // Each end was judged good or bad, so it's never one that this hunt found unusable.
+  // Each end is one that the hunt was opened with, or was judged good or bad.
   claim @narrowest.good == @opened_with.good or @reports.get(@narrowest.good) == :good
   claim @narrowest.bad == @opened_with.bad or @reports.get(@narrowest.bad) == :bad
 
@@ -125,7 +131,7 @@ pub fn Hunt.report(
 
   // A verdict that fits all those that count is always taken, while there's room for it.
   claim if old @is_open
-      and @opened_with.surrounds(change)
+      and @opened_with.takes(change, verdict)
       and (old @reports).size < max_reports
       and every other, earlier in old @reports {
         other == change or is_unusable(other) or can_both_hold(change, verdict, other, earlier)
@@ -134,7 +140,7 @@ pub fn Hunt.report(
   }
 
   if not @is_open { fail Refusal.closed }
-  if not @opened_with.surrounds(change) { fail Refusal.outside_range }
+  if not @opened_with.takes(change, verdict) { fail Refusal.outside_range }
   if @reports.size >= max_reports and not @reports.has(change) { fail Refusal.too_many_reports }
 
   var reports = @reports.filter((other, earlier) => {

@@ -32,7 +32,8 @@ test "a verdict that's refused changes nothing" {
   before = copy hunt
   expect hunt.report(70, :good, _ => false) fails :contradiction
   expect hunt.report(30, :bad, _ => false) fails :contradiction
-  expect hunt.report(each(9, 10, 100, 101), each(Verdict.all), _ => false) fails :outside_range
+  expect hunt.report(each(9, 101), each(Verdict.all), _ => false) fails :outside_range
+  expect hunt.report(each(10, 100), each(:good, :bad), _ => false) fails :outside_range
   expect hunt == before
 }
 
@@ -61,6 +62,7 @@ test "a hunt that has all the reports it may can still correct one" {
   reports = Map.of_pairs(List.filled_by(max_reports, i => (Change(i + 1), Verdict.unusable)))
   var hunt = Hunt { ..hunt_between(0, 20_000), reports }
   expect hunt.report(15_000, :good, _ => false) fails :too_many_reports
+  expect hunt.report(20_000, :unusable, _ => false) fails :too_many_reports
   hunt.report(5, :good, _ => false)
   expect hunt.remaining(_ => false).good == 5
 }

@@ -29,7 +29,8 @@ test "a verdict that can't be right is refused" {
   with_two_hunts((anns, _) => {
     expect judge("ann", anns, 30, "bad").status() == 200
     expect is_refused(judge("ann", anns, 40, "good"), 409, "contradiction")
-    expect is_refused(judge("ann", anns, 10, "unusable"), 409, "outside_range")
+    expect is_refused(judge("ann", anns, 10, "good"), 409, "outside_range")
+    expect is_refused(judge("ann", anns, 9, "unusable"), 409, "outside_range")
     expect is_refused(judge("ann", anns, 25, "good"), 409, "no_build")
     expect judge("ann", anns, 20, "fine").status() == 400
     for other in ["bo", "ci"] {
@@ -39,6 +40,7 @@ test "a verdict that can't be right is refused" {
 
     expect remaining(close_hunt("ann", anns)) == (10, 30)
     expect is_refused(judge("ann", anns, 20, "good"), 409, "hunt_closed")
+    expect is_refused(judge("ann", anns, 50, "unusable"), 409, "hunt_closed")
     expect is_refused(take_back("ann", anns, 30), 409, "hunt_closed")
   })
 }

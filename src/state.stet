@@ -141,18 +141,21 @@ pub fn State.edition(self, platform: Platform, change: Change) -> Edition {
 }
 
 // Whether the build that the hunt called good or bad, or was opened with, is unusable. One that was
-// replaced while it was unusable stays so, whatever becomes of the build that took its place.
+// replaced while it was unusable stays so, whatever becomes of the build that took its place. So
+// does one that the hunt itself reports unusable, even if a maintainer has cleared it.
 pub fn State.tried_unusable(self, hunt: Hunt, change: Change) -> Bool {
   claim result == @is_discredited(hunt, change)
 
   @is_unusable(hunt.platform, change)
     or hunt.edition_tried(change) < @edition(hunt.platform, change)
+    or hunt.calls_unusable(hunt.platform, change)
 }
 
 // What claims mean by a hunt's word that rests on an unusable build.
 pub spec fn State.is_discredited(self, hunt: Hunt, change: Change) -> Bool {
   @has_finding(hunt.platform, change)
     or (hunt.editions.get(change) else 0) < (@editions.row((hunt.platform, change)) else 0)
+    or hunt.reports.get(change) == :unusable
 }
 
 // Whether this build would take the place of an unusable one, and isn't known to be the same file.
