@@ -122,6 +122,41 @@ test "a verdict counts again if the same file was put back, and then cleared" {
   })
 }
 
+test "a build can't be cleared between its deletion and its next upload" {
+  is_same_file = each(false, true)
+  with_40_set_aside(50, (anns, bos) => {
+    expect close_hunt("ann", anns).status() == 200 and close_hunt("bo", bos).status() == 200
+    expect client("ci").delete("/builds/linux/40").status() == 204
+    expect_answer(anns, 30, 50, "[40]")
+
+    refused = client("ci").delete("/builds/linux/40/unusable")
+    expect is_refused(refused, 409, "no_build") and refused.text_at("message").contains("upload")
+    expect client("ci").delete("/builds/linux/45/unusable").status() == 204
+    expect_answer(anns, 30, 50, "[40]")
+
+    uploaded = put_build("linux", 40, if is_same_file { "0000000040" } else { "ten bytes!" })
+    expect uploaded.status() == 201 and uploaded.json_at("build.unusable") == "true"
+    expect_answer(anns, 30, 50, "[40]")
+
+    clear_40()
+    expect client("ann").get("/builds/linux").json_at("builds.3.unusable") == "false"
+    if is_same_file {
+      expect_answer(anns, 30, 40, "[]")
+    } else {
+      expect_answer(anns, 30, 50, "[40]")
+    }
+  })
+}
+
+test "a build that was thinned can't be cleared" {
+  with_40_set_aside(50, (anns, bos) => {
+    expect close_hunt("ann", anns).status() == 200 and close_hunt("bo", bos).status() == 200
+    expect changes_at(put_build("linux", 60, "ten bytes!"), "removed") == [40]
+    expect is_refused(client("ci").delete("/builds/linux/40/unusable"), 409, "no_build")
+    expect_answer(anns, 30, 50, "[40]")
+  })
+}
+
 test "a mended build can be the end of a new hunt, but doesn't stand in for an old one's" {
   with_40_set_aside(50, (anns, bos) => {
     expect take_back("bo", bos, 40).status() == 200
