@@ -73,8 +73,8 @@ fn Team.report(edit self, edit rng: random.Rng, at: Int) {
 }
 
 // Bo reports a build unusable, rightly or not. Unless a hunt needs it, a maintainer may delete it
-// and upload it again, and uploads a new file only for a broken one. If a sound file is then
-// stored, the report may be ended in either way.
+// and upload it again, and uploads a new file only for a broken one. They may try to clear it too
+// soon, in between. If a sound file is then stored, the report may be ended in either way.
 fn Team.doubt(edit self, edit rng: random.Rng) {
   change = 1 + rng.below(last_change - 1)
   opened = open_hunt("bo", "linux", 0, last_change)
@@ -90,6 +90,7 @@ fn Team.doubt(edit self, edit rng: random.Rng) {
 
   deleted = client("ci").delete("/builds/linux/{change}")
   if deleted.status() == 204 {
+    if rng.below(2) == 0 { _ = client("ci").delete("/builds/linux/{change}/unusable") }
     if is_broken(@files[change]) and rng.below(4) > 0 { @files[change] = new_file(edit rng) }
     expect put_build("linux", change, @files[change]).status() == 201
   } else {

@@ -177,7 +177,13 @@ fn Model.add_verdict(edit self, at: Int, change: Int, verdict: Str) {
 fn Model.clear(edit self, edit rng: random.Rng) {
   reported = @hunts.flat_map(hunt => hunt.verdicts.map(it => (hunt.platform, it.0)))
   (platform, change) = rng.choice(reported) else return
-  expect client("ci").delete("/builds/{platform}/{change}/unusable").status() == 204
+  reply = client("ci").delete("/builds/{platform}/{change}/unusable")
+  if @is_unusable(platform, change) and not @held(platform).has(change) {
+    expect is_refused(reply, 409, "no_build")
+    return
+  }
+
+  expect reply.status() == 204
   for edit hunt in @hunts {
     if hunt.platform == platform and hunt.verdicts.has((change, "unusable")) {
       hunt.cleared.push_unique(change)

@@ -288,6 +288,14 @@ pub State is saved_state.Stored {
       tx.keeps_rule("a finding goes only with its report, or when it's cleared", findings_last)
     proved require kept_findings_last
 
+    // A clearing vouches for the stored file, so there has to be one.
+    clears_stored = findings.all_changes(before.findings, (key, _, now) => {
+      now is not none or not after.is_reported(key) or builds.has((key.0, key.1))
+    })
+
+    kept_clears_stored = tx.keeps_rule("a build is cleared only while it's stored", clears_stored)
+    proved require kept_clears_stored
+
     // This can be broken by adding a build, or by changing an edition.
     editions_follow = builds.all_changes(before.builds, (key, _, now) => {
       now is not some(build)

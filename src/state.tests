@@ -217,6 +217,18 @@ fn state_without_4() -> State {
   state
 }
 
+test "a build is cleared only while it's stored, though its report can always be taken back" {
+  broken = broken_rule(state_without_4(), "ci", state => remove_bos_finding(edit state))
+  expect broken is some(rule) and rule.contains("cleared only while it's stored")
+
+  taken_back = broken_rule(state_without_4(), "bo", state => {
+    withdraw(edit state, "bo's", 4)
+    remove_bos_finding(edit state)
+  })
+
+  expect taken_back is none
+}
+
 test "an edition ends just when its unusable build is replaced" {
   contents = each("first", "other")
   ends_edition = each(false, true)
