@@ -1,15 +1,12 @@
 # Notes
 
 ## Open questions
-1. Should a clearing that comes before the mended file is uploaded vouch for the broken one? Today it
-   does, so verdicts on the broken file count again. The alternative is to set them aside at any
-   later upload of a different file, which would also undo the clearing of a mistaken report.
-2. Should thinning spare small builds when a larger one has to go anyway? Today it doesn't, so 20
+1. Should thinning spare small builds when a larger one has to go anyway? Today it doesn't, so 20
    one-byte builds can go, followed by a 100-byte one that would have made room alone.
-3. Should uploading the same bytes again repair a file that's lost or damaged on the disk? Today that
+2. Should uploading the same bytes again repair a file that's lost or damaged on the disk? Today that
    gets 200 and the download still gets 503. The cure is to close the hunts that need the build,
    delete it and upload it again.
-4. Should the limit of a million builds start thinning, and should closed hunts stop counting toward
+3. Should the limit of a million builds start thinning, and should closed hunts stop counting toward
    an engineer's 100,000? Today uploads get 507 until a maintainer deletes builds or lowers the
    capacity, and that engineer can never open another hunt.
 
@@ -27,8 +24,8 @@
 5. Nobody else can change my hunt's reports, and a closed hunt's never change.
 6. Only maintainers add or remove builds, and I download exactly what they uploaded.
 7. A build is unusable for the whole team, on that platform, from when a hunt reports it so until
-   every hunt that did takes that back or a maintainer clears it. That outlasts deleting the build
-   and uploading it again.
+   every hunt that did takes that back or a maintainer clears it while it has a stored file. That
+   outlasts deleting the build and uploading it again.
 8. A new verdict drops no other, except set-aside ones that it contradicts.
 
 ## Other rules
@@ -60,6 +57,8 @@
   remaining range that the hunt was opened with and that's unusable.
 - Correcting, taking back or setting aside a verdict may widen the range to changes whose builds have
   been thinned.
+- Clearing a change that isn't unusable gets 204, whether or not it has a build. A build whose file
+  is lost or damaged on the disk still counts as stored, and can be cleared.
 - After a maintainer clears a build, a hunt that reported it unusable keeps that report. It isn't
   suggested the build, and its answer still calls it `unusable`. If it was opened with that build, it
   keeps an unusable end until it takes the report back. Repeating the report makes the build unusable

@@ -39,7 +39,7 @@ In another shell, upload some builds and hunt through them:
 |-|-|-|
 | `PUT /builds/:platform/:change` | maintainer | Stores the body as a build, and lists those `removed` for it |
 | `DELETE /builds/:platform/:change` | maintainer | Removes a build that no open hunt needs |
-| `DELETE /builds/:platform/:change/unusable` | maintainer | Says that a build is usable after all |
+| `DELETE /builds/:platform/:change/unusable` | maintainer | Says that a stored build is usable after all |
 | `GET /builds/:platform/:change` | team | Downloads a build |
 | `GET /builds/:platform` | team | Lists builds, with their sizes and SHA-256 hashes |
 | `GET /archive` | team | Shows the space in use |
@@ -61,7 +61,10 @@ and listed under `doubtful`. So a hunt's range can widen, even after it's closed
 that contradicts only set-aside ones takes their place.
 
 To mend a broken build, delete it, upload the new file, and **only then** clear it. Verdicts on the
-old file stay set aside, since it never worked. Clearing first says that the old file was fine.
+old file stay set aside, since it never worked. Clearing an unusable build that was deleted or thinned
+gets 409 `no_build`. But **clearing while the reported file is still stored vouches for that file**,
+and so does taking the report back before the new one is uploaded. Its verdicts then count again,
+even if it's replaced afterwards.
 
 **Nothing can stand in for the two changes that a hunt was opened with.** While one of them is
 unusable and is still an end of the remaining range, it's listed under `doubtful`, `answer` is null,
@@ -86,8 +89,8 @@ These are also checked as each change is saved.
 - Nobody newly calls a build good or bad while it's known to be unusable.
 - A new verdict drops no other, except set-aside ones.
 - A new unusable report records a *finding*, which makes its build unusable for the whole team.
-- A finding goes only with its report, or when a maintainer clears that build. Removing the build
-  or closing the hunt doesn't end it.
+- A finding goes only with its report, or when a maintainer clears that build while it's stored.
+  Removing the build or closing the hunt doesn't end it.
 - When a different file takes an unusable build's place, verdicts on the old one stay set aside. No
   clearing can make one count again, and nor can anyone but its engineer.
 - A finding stands only while its report does, and nobody but its engineer or a maintainer takes it

@@ -132,9 +132,17 @@ pub fn note_upload(edit state: State, key: (Platform, Change), build: Build) {
 // For a build that was reported by mistake, or has since been replaced. Each hunt keeps its own
 // report.
 pub fn clear(edit state: State, platform: Platform, change: Change) {
+  claim fails
+    == ((old state).has_finding(platform, change)
+      and (old state).builds.row((platform, change)) is none)
   claim every other: (Platform, Change) {
     state.has_finding(other.0, other.1)
-      == (other != (platform, change) and (old state).has_finding(other.0, other.1))
+      == ((fails or other != (platform, change)) and (old state).has_finding(other.0, other.1))
+  }
+
+  // Without its findings, the next upload couldn't be told from the file that was reported.
+  if state.is_unusable(platform, change) and not state.builds.has((platform, change)) {
+    fail error.conflict("this build has no stored file, so upload one first", code: "no_build")
   }
 
   _ = state.findings.remove_range(:under((platform, change)))
