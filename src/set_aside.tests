@@ -157,6 +157,19 @@ test "a build that was thinned can't be cleared" {
   })
 }
 
+test "the same bytes for a stored build change no verdict, and thin nothing" {
+  with_40_set_aside(50, (anns, _) => {
+    start(["CAPACITY=30"])
+    uploaded = put_build("linux", 40, "0000000040")
+    expect uploaded.status() == 200 and uploaded.json_at("build.unusable") == "true"
+    expect stored("linux") == five_builds
+    expect_answer(anns, 30, 50, "[40]")
+
+    clear_40()
+    expect_answer(anns, 30, 40, "[]")
+  })
+}
+
 test "a mended build can be the end of a new hunt, but doesn't stand in for an old one's" {
   with_40_set_aside(50, (anns, bos) => {
     expect take_back("bo", bos, 40).status() == 200

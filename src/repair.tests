@@ -1,0 +1,91 @@
+// Uploading a build's bytes again, which repairs a file that's lost or damaged on the disk.
+import io
+import server/scenarios {
+  becomes_true, power_loss, read_file_bytes, remove_file, send_sigterm, start, wait, write_file,
+}
+import ./scenes { client, is_refused, open_hunt, put_build, stock, stored, with_capacity }
+
+with scenarios
+
+type Damage = lost | cut_short | altered
+
+// The store keeps each upload in a file of its own, which begins with the upload's bytes.
+fn files_on_disk() -> List<Text> {
+  names = io.list_names("data/blobs") catch _ { panic("the server has made this folder") }
+  names.filter(name => not name.starts_with("-")).map(name => "data/blobs/{name}")
+}
+
+fn damage_file(contents: Str, damage: Damage) {
+  for path in files_on_disk() {
+    var bytes = read_file_bytes(path) else continue
+    if not bytes.starts_with(contents) { continue }
+    match damage {
+      :lost => remove_file(path)
+      :cut_short => write_file(path, bytes[..contents.size / 2])
+      :altered => {
+        bytes[0] ^= 1
+        write_file(path, bytes)
+      }
+    }
+  }
+}
+
+fn downloads(change: Int, contents: Str) -> Bool {
+  reply = client("ann").get("/builds/linux/{change}")
+  reply.end is :status(200) and reply.body == contents
+}
+
+test "the same bytes repair a lost or damaged file, even inside an open hunt's range" {
+  damage = each(Damage.all)
+  with_capacity(50, () => {
+    stock("linux", [10, 20, 30, 40, 50])
+    expect open_hunt("ann", "linux", 10, 50).status() == 201
+    listed = client("ann").get("/builds/linux")
+    damage_file("0000000030", damage)
+    expect client("ann").get("/builds/linux/30").status() == 503
+    expect is_refused(put_build("linux", 30, "ten bytes!"), 409, "build_exists")
+
+    wait(1s)
+    repaired = put_build("linux", 30, "0000000030")
+    expect repaired.status() == 200 and repaired.json_at("removed") == "[]"
+    expect repaired.json_at("build") == listed.json_at("builds.2")
+    expect downloads(30, "0000000030")
+
+    power_loss()
+    start([])
+    expect downloads(30, "0000000030")
+    expect client("ann").get("/builds/linux").body == listed.body
+    expect client("ann").get("/archive").int_at("bytes_used") == 50
+    expect becomes_true(1m, () => files_on_disk().size == 5)
+  })
+}
+
+test "a build can be repaired even if it's larger than a lowered capacity" {
+  with_capacity(50, () => {
+    stock("linux", [10, 20])
+    damage_file("0000000020", :lost)
+    send_sigterm()
+    start(["CAPACITY=5"])
+
+    expect put_build("linux", 20, "0000000020").status() == 200
+    expect downloads(20, "0000000020") and stored("linux") == [10, 20]
+    expect is_refused(put_build("linux", 20, "ten bytes!"), 409, "build_exists")
+    expect put_build("linux", 30, "0000000030").status() == 413
+  })
+}
+
+test "an upload that repeats an idempotency key is stored like any other" {
+  with_capacity(50, () => {
+    ci = client("ci").with_header("idempotency-key", "linux-30-0123456789")
+    expect ci.call_with_bytes("PUT", "/builds/linux/30", "0000000030").status() == 201
+    is_deleted = each(false, true)
+    if is_deleted {
+      expect client("ci").delete("/builds/linux/30").status() == 204
+    } else {
+      damage_file("0000000030", :lost)
+    }
+
+    again = ci.call_with_bytes("PUT", "/builds/linux/30", "0000000030")
+    expect downloads(30, "0000000030") and again.status() == if is_deleted { 201 } else { 200 }
+  })
+}
