@@ -1,9 +1,13 @@
 // Uploading a build's bytes again, which repairs a file that's lost or damaged on the disk.
 import io
+import random
 import server/scenarios {
   becomes_true, power_loss, read_file_bytes, remove_file, send_sigterm, start, wait, write_file,
 }
-import ./scenes { client, is_refused, open_hunt, put_build, stock, stored, with_capacity }
+import ./scenes {
+  changes_at, client, close_hunt, judge, is_refused, open_hunt, put_build, stock, stored,
+  with_capacity,
+}
 
 with scenarios
 
@@ -87,5 +91,88 @@ test "an upload that repeats an idempotency key is stored like any other" {
 
     again = ci.call_with_bytes("PUT", "/builds/linux/30", "0000000030")
     expect downloads(30, "0000000030") and again.status() == if is_deleted { 201 } else { 200 }
+  })
+}
+
+// What the archive has taken for a change, and whether the disk has harmed it since.
+data Kept { contents: Text, is_damaged: Bool = false }
+
+// All that the team can see, apart from the builds' bytes.
+fn overview(hunts: [Text]) -> List<Text> {
+  paths: List<Text> = ["/archive", "/builds/linux"]
+  (paths + hunts.map(id => "/hunts/{id}")).map(path => client("ann").get(path).body)
+}
+
+// CI uploads one of a change's two possible files, perhaps under the key that it used before.
+fn upload_any(edit rng: random.Rng, edit kept: Map<Int, Kept>, hunts: [Text], change: Int) {
+  version = rng.below(2)
+  contents = "build {change}.{version};"
+  var ci = client("ci")
+  if rng.below(2) == 0 {
+    ci = ci.with_header("idempotency-key", "linux-{change}-{version}")
+  }
+
+  before = overview(hunts)
+  reply = ci.call_with_bytes("PUT", "/builds/linux/{change}", contents)
+
+  if kept.get(change) is some(earlier) {
+    expect overview(hunts) == before
+    if earlier.contents != contents {
+      expect is_refused(reply, 409, "build_exists")
+      return
+    }
+
+    expect reply.status() == 200 and reply.json_at("removed") == "[]"
+  } else if reply.status() != 201 {
+    expect is_refused(reply, 507, "archive_full")
+    return
+  }
+
+  removed = changes_at(reply, "removed")
+  kept.retain((other, _) => not removed.has(other))
+  kept[change] = Kept { contents }
+}
+
+// Ann opens a hunt that ends at the change, and gives one verdict. Either may be refused.
+fn hunt_any(edit rng: random.Rng, edit hunts: List<Text>, change: Int) {
+  opened = open_hunt("ann", "linux", rng.below(change + 1), change)
+  if opened.status() != 201 { return }
+  id = opened.text_at("id")
+  hunts.push(id)
+  _ = judge("ann", id, change - rng.below(2), ["good", "bad", "unusable"][rng.below(3)])
+  if rng.below(4) > 0 { expect close_hunt("ann", id).status() == 200 }
+}
+
+test "whatever became of its file, a build downloads whole from its latest successful upload" {
+  set_time_limit(120s)
+  var rng = random.new(each(0..10)), kept = Map<Int, Kept>(), hunts = List<Text>()
+  with_capacity(50, () => {
+    for _ in 0..80 {
+      change = rng.below(6)
+      match rng.below(20) {
+        0..=9 => upload_any(edit rng, edit kept, hunts, change)
+        10..=13 => if edit kept.get(change) is some(build) {
+          damage_file(build.contents, Damage.all[rng.below(3)])
+          build.is_damaged = true
+        }
+        14..=16 => hunt_any(edit rng, edit hunts, change)
+        17 | 18 => if client("ci").delete("/builds/linux/{change}").status() == 204 {
+          _ = kept.swap_remove(change)
+        }
+        else => {
+          power_loss()
+          start(["CAPACITY={30 + 10 * rng.below(3)}"])
+        }
+      }
+
+      expect stored("linux") == kept.keys().sorted()
+      for held, build in kept { expect build.is_damaged or downloads(held, build.contents) }
+    }
+
+    for change, build in kept {
+      expect put_build("linux", change, build.contents).status() == 200
+    }
+
+    expect becomes_true(1m, () => files_on_disk().size == kept.size)
   })
 }
