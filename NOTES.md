@@ -3,15 +3,12 @@
 ## Open questions
 1. Should thinning spare small builds when a larger one has to go anyway? Today it doesn't, so 20
    one-byte builds can go, followed by a 100-byte one that would have made room alone.
-2. Should uploading the same bytes again repair a file that's lost or damaged on the disk? Today that
-   gets 200 and the download still gets 503. The cure is to close the hunts that need the build,
-   delete it and upload it again.
-3. Should the limit of a million builds start thinning, and should closed hunts stop counting toward
+2. Should the limit of a million builds start thinning, and should closed hunts stop counting toward
    an engineer's 100,000? Today uploads get 507 until a maintainer deletes builds or lowers the
    capacity, and that engineer can never open another hunt.
 
 ## Rules that must always hold
-1. A build inside an open hunt's remaining range, including its two ends, is never removed or replaced,
+1. A build inside an open hunt's remaining range, including its two ends, is never removed,
    also after that range has widened.
 2. An unusable build never counts as good or bad, whoever reported it and whenever, so no answer rests
    on one, even after another file has taken its place. Nor does an answer rest on a build that its
@@ -22,7 +19,8 @@
    widens the gaps least go first. Thinning stops as soon as the archive is within its capacity, and
    an upload gets `archive_full` only if no thinning could make enough.
 5. Nobody else can change my hunt's reports, and a closed hunt's never change.
-6. Only maintainers add or remove builds, and I download exactly what they uploaded.
+6. Only maintainers add or remove builds. When an upload succeeds, I can download exactly those
+   bytes, and a stored build's bytes never change.
 7. A build is unusable for the whole team, on that platform, from when a hunt reports it so until
    every hunt that did takes that back or a maintainer clears it while it has a stored file. That
    outlasts deleting the build and uploading it again.
@@ -31,9 +29,15 @@
 ## Other rules
 - A platform's name is 1 to 64 lower-case letters, digits, hyphens or underscores, and a change's
   number has at most 15 digits. Every number is a change, on one line of history.
-- A build can't be empty, or larger than 16 GiB or the capacity. Uploading the same bytes again gets
-  200, and different ones get 409 until a maintainer deletes the build.
-- A download ignores a `Range` header, unless `If-Range` has its ETag.
+- A new build can't be empty, or larger than 16 GiB or the capacity. Different bytes for a stored
+  one get 409 until a maintainer deletes it.
+- The same bytes for a stored build get 200, even if the capacity is now below its size. They take
+  the old file's place, whether or not that was damaged, and it's freed. No build is removed, and
+  `uploaded_at`, the space in use, the verdicts and whether the build is unusable stay as they were.
+- An upload ignores `Idempotency-Key`. So a retry gets 200 with nothing `removed`, or 201 if the build
+  has gone since.
+- A download ignores a `Range` header, unless `If-Range` has its ETag. Uploading the same bytes again
+  changes the ETag, so a download that's under way finishes, but one that's resumed starts over.
 - A name is one person, even if it's in both lists of tokens.
 - A hunt is on one platform, which must have a build. Its two ends needn't be stored, but the bad one
   can't be newer than every build in the archive.

@@ -37,7 +37,7 @@ In another shell, upload some builds and hunt through them:
 
 | Route | Who | What it does |
 |-|-|-|
-| `PUT /builds/:platform/:change` | maintainer | Stores the body as a build, and lists those `removed` for it |
+| `PUT /builds/:platform/:change` | maintainer | Stores the body as a build, and lists those `removed` for it. The same bytes again repair it |
 | `DELETE /builds/:platform/:change` | maintainer | Removes a build that no open hunt needs |
 | `DELETE /builds/:platform/:change/unusable` | maintainer | Says that a stored build is usable after all |
 | `GET /builds/:platform/:change` | team | Downloads a build |
@@ -66,6 +66,9 @@ gets 409 `no_build`. But **clearing while the reported file is still stored vouc
 and so does taking the report back before the new one is uploaded. Its verdicts then count again,
 even if it's replaced afterwards.
 
+If a build's file is lost or damaged on the disk, its download gets 503 or is cut off. Upload the same
+bytes again to repair it, which works even while a hunt needs the build.
+
 **Nothing can stand in for the two changes that a hunt was opened with.** While one of them is
 unusable and is still an end of the remaining range, it's listed under `doubtful`, `answer` is null,
 and `/suspects` gets 409 `unusable_build`. The hunt goes on suggesting and protecting builds. It can
@@ -82,7 +85,8 @@ would fail one request and save nothing.
 
 These are also checked as each change is saved.
 
-- Only maintainers add or remove builds, and no build is replaced.
+- Only maintainers add, repair or remove builds. A stored build's SHA-256 hash, size and
+  `uploaded_at` never change.
 - No build inside an open hunt's remaining range is removed, however that range has widened.
 - A change that adds a build leaves the archive within its capacity.
 - Only its engineer changes a hunt, though a maintainer may close it. A closed hunt never changes.
@@ -116,9 +120,11 @@ These are also checked as each change is saved.
   once it's cleared.
 - `reports` lists just its verdicts, and `doubtful` just the set-aside ones and any unusable end.
 
-### Of thinning and deleting
+### Of uploading, thinning and deleting
 
-- An upload that succeeds is stored, and removes just the builds that it lists.
+- An upload for a stored build succeeds just when it has the same hash and size. The build then has
+  the new file, and no other build, no verdict and no finding changes.
+- An upload of a new build that succeeds is stored, and removes just the builds that it lists.
 - It removes nothing while there's room, and stops as soon as there is.
 - Each build that goes leaves the narrowest gap at its turn, with unusable builds and ties in the
   order that NOTES.md gives. A platform's oldest and newest usable builds stay.
@@ -129,7 +135,7 @@ These are also checked as each change is saved.
 
 - The space in use comes from a total that the store keeps. That it's the sum of the builds' sizes
   is only tested, and all that's proved about capacity and room rests on it.
-- The claims on hunts, thinning and deleting are about the functions that the routes call. That a
+- The claims on hunts, uploads and deleting are about the functions that the routes call. That a
   route passes them what was asked for, and sends back their result as JSON, is only tested.
 - A build is "usable" unless the archive has been told otherwise. The two changes that a hunt was
   opened with are taken on its engineer's word, even if they never had a build.
@@ -137,7 +143,8 @@ These are also checked as each change is saved.
 
 ## What's only tested
 
-- That a download has the bytes that were uploaded, and that a removed build's file is freed.
+- That a download has the bytes that were uploaded, also after a repair or during one, and that a
+  removed or repaired build's old file is freed.
 - That suggestions move away from runs of unusable builds, and how they break ties.
 - Opening, closing and listing hunts, listing builds, sign-in, and the routes' other refusals.
 - The limits on an engineer's hunts and on the number of builds. The gate reaches low ones, and

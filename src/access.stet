@@ -28,6 +28,10 @@ pub fn Team.sign_in(self, request: http.SignInRequest) -> auth.SignIn<Text> {
 
 pub fn is_maintainer(tx: Tx) -> Bool { tx.role >= maintainer_role }
 
+pub fn permit_upload(tx: Tx) {
+  if not is_maintainer(tx) { fail error.forbidden() }
+}
+
 pub fn owns(tx: Tx, hunt: Hunt) -> Bool { hunt.engineer == tx.user_id }
 
 pub fn permit_report(tx: Tx, hunt: Hunt) {

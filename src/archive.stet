@@ -1,7 +1,8 @@
-// Adding and removing builds, within the archive's capacity.
+// Adding, repairing and removing builds, within the archive's capacity.
 part proofs/archive
 
 import error
+import server/attachments
 import ./names { Change, Platform }
 import ./state { Build, Capacity, State }
 import ./thinning { Holding }
@@ -205,6 +206,31 @@ fn list_holdings(state: State, new_key: BuildKey) -> List<Holding> {
   }
 
   holdings
+}
+
+// Gives a stored build a fresh copy of its bytes, in case the disk has lost or damaged the old one,
+// which the store then frees. Returns the build as it's now stored.
+pub fn repair(edit state: State, key: BuildKey, file: attachments.File) -> Build {
+  claim succeeds
+    == ((old state).builds.row(key) is some(was)
+      and was.file.sha256 == file.sha256
+      and was.size() == file.blob.size)
+  claim if succeeds {
+    identical(state.builds.row(key), some(result)) and identical(result.file, file)
+  }
+
+  // No other build, and no hunt, finding or edition, is touched.
+  claim state.builds.differs_only_at((old state).builds, key)
+  claim identical(state, State { ..old state, builds: state.builds })
+
+  stored = error.found(state.builds.get(key))
+  repaired = Build { ..stored, file }
+  if not repaired.is_same_as(stored) {
+    fail error.conflict("a different build is stored for this change", code: "build_exists")
+  }
+
+  state.builds.put(key, repaired)
+  repaired
 }
 
 pub fn remove(edit state: State, platform: Platform, change: Change) {

@@ -3,7 +3,9 @@ import error
 import json { Json }
 import server/attachments
 import server/http { Created, Request, Response, SignedIn, Staff }
+import server/rules
 import server/verbs { Verbs }
+import ./access
 import ./archive
 import ./names { Change, PageSize, Platform }
 import ./state { capacity, database, Build, State }
@@ -75,16 +77,25 @@ fn download(
   platform: Platform,
   change: Change,
 ) {
-  build = error.found(database.state().builds.get((platform, change)))
   name = "{platform}-{change}"
-  attachments.send(
-    request,
-    database.upload_folder(),
-    build.file,
-    "application/octet-stream",
-    name,
-    edit out,
-  )
+  loop {
+    build = error.found(database.state().builds.get((platform, change)))
+    attachments.send(
+      request,
+      database.upload_folder(),
+      build.file,
+      "application/octet-stream",
+      name,
+      edit out,
+    ) catch failure {
+      // A repair may have freed the file before it was opened.
+      has_changed = database.state().builds.get((platform, change)) != some(build)
+      if has_changed and out.status() == 0 { continue }
+      fail failure
+    }
+
+    return
+  }
 }
 
 data BuildName { platform: Platform, change: Change }
@@ -97,23 +108,24 @@ fn upload(
   platform: Platform,
   change: Change,
 ) {
+  // A stored build can be repaired even if the capacity has since been lowered below its size.
+  stored_size = database.state().builds.get((platform, change))?.size() else 0
   attachments.receive(
     request,
-    caller,
+    // A repeat has to store its bytes too, since the first one's may have gone.
+    rules.staff(caller).ignore_idempotency_key(),
     database.upload_folder(),
-    min(max_build_bytes, capacity().bytes),
+    min(max_build_bytes, max(capacity().bytes, stored_size)),
     edit out,
     database,
     (_, _) => "archive",  // The files belong to the team, whoever uploads them.
     (state, tx, file) => {
+      access.permit_upload(tx)  // A proof can't tell the caller's role from `rules.staff`.
       error.check(file.blob.size > 0, "a build can't be empty", code: "empty_build")
-      if state.builds.get((platform, change)) is some(stored) {
-        if stored.file.sha256 != file.sha256 {
-          fail error.conflict("a different build is stored for this change", code: "build_exists")
-        }
-
+      if state.builds.has((platform, change)) {
+        repaired = archive.repair(edit state, (platform, change), file)
         return http.json_of(200, Uploaded {
-          build: view(state, platform, change, stored),
+          build: view(state, platform, change, repaired),
           removed: [],
         })
       }

@@ -4,6 +4,8 @@
 // checked as each change is saved.
 // - Someone other than a maintainer adds or removes a build, or a build's bytes change.
 //   `State.rules` refuses that.
+// - An upload succeeds, but its build can't be downloaded. The claims on `archive.add` and
+//   `archive.repair` say that its file is kept, and repair.tests harms the files on the disk.
 // - A build in an open hunt's range is removed, or an upload goes over the capacity. `State.rules`
 //   refuses that too.
 // - Someone changes the reports of another's hunt, or of a closed one, or a new verdict drops one

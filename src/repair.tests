@@ -1,8 +1,10 @@
 // Uploading a build's bytes again, which repairs a file that's lost or damaged on the disk.
 import io
 import random
+import tasks
 import server/scenarios {
-  becomes_true, power_loss, read_file_bytes, remove_file, send_sigterm, start, wait, write_file,
+  becomes_true, power_loss, read_file_bytes, remove_file, send_sigterm, set_disk_fault, start, wait,
+  write_file,
 }
 import ./scenes {
   changes_at, client, close_hunt, judge, is_refused, open_hunt, put_build, stock, stored,
@@ -174,5 +176,54 @@ test "whatever became of its file, a build downloads whole from its latest succe
     }
 
     expect becomes_true(1m, () => files_on_disk().size == kept.size)
+  })
+}
+
+test "a download that begins as its build is uploaded again gets the whole build" {
+  with_capacity(50, () => {
+    stock("linux", [30])
+    results = simulate(only: [], () => tasks.map_index(4, i => {
+      if i < 2 {
+        put_build("linux", 30, "0000000030").status() == 200
+      } else {
+        every _ in 0..5 { downloads(30, "0000000030") }
+      }
+    }))
+
+    expect results.all(it => it)
+    expect becomes_true(1m, () => files_on_disk().size == 1)
+  })
+}
+
+test "a download whose file fails it gets the one that has since taken its place" {
+  with_capacity(50, () => {
+    stock("linux", [30])
+    damage_file("0000000030", each(:cut_short, :altered))
+    set_disk_fault(:stalled(files_on_disk()[0]))
+    (is_whole, _) = tasks.all(
+      () => downloads(30, "0000000030"),
+      () => {
+        wait(1s)
+        expect put_build("linux", 30, "0000000030").status() == 200
+        wait(5s)
+        set_disk_fault(:ok)
+      },
+    )
+
+    expect is_whole
+  })
+}
+
+test "whatever fails during an upload of the same bytes, the build stays whole" {
+  with_capacity(50, () => {
+    stock("linux", [30])
+    is_lost = each(false, true)
+    if is_lost { damage_file("0000000030", :lost) }
+    reply = simulate(() => put_build("linux", 30, "0000000030"))
+    expect downloads(30, "0000000030") or (is_lost and reply.end is not :status(200))
+
+    // The store frees the file of an upload that panicked only when it next starts.
+    if reply.end is not :status(200) { start([]) }
+    expect becomes_true(1m, () => files_on_disk().size <= 1)
   })
 }

@@ -11,6 +11,13 @@ pub data Build { file: attachments.File, uploaded_at: Moment }
 
 pub fn Build.size(self) -> Size { @file.blob.size }
 
+// Whether the two differ only in which copy of the same bytes they have.
+pub fn Build.is_same_as(self, other: Build) -> Bool {
+  @file.sha256 == other.file.sha256
+    and @size() == other.size()
+    and @uploaded_at == other.uploaded_at
+}
+
 // The most that the builds may add up to.
 pub data Capacity { bytes: Size }
 
@@ -208,9 +215,12 @@ pub State is saved_state.Stored {
     kept_by_maintainer = tx.keeps_rule("only maintainers add or remove builds", by_maintainer)
     proved require kept_by_maintainer
 
-    never_replaced = builds.all_changes(before.builds, (_, was, now) => was is none or now is none)
-    kept_never_replaced = tx.keeps_rule("a stored build is never replaced", never_replaced)
-    proved require kept_never_replaced
+    same_bytes = builds.all_changes(before.builds, (_, was, now) => {
+      was is not some(earlier) or now is not some(build) or build.is_same_as(earlier)
+    })
+
+    kept_same_bytes = tx.keeps_rule("a stored build's bytes never change", same_bytes)
+    proved require kept_same_bytes
 
     hunted_stay = keeps_hunted_builds(before, after)
     kept_hunted_stay =
@@ -218,7 +228,7 @@ pub State is saved_state.Stored {
     proved require kept_hunted_stay
 
     // A change that adds no build is let off, since the capacity may have been lowered.
-    fits = builds.all_changes(before.builds, (_, _, now) => now is none)
+    fits = builds.all_changes(before.builds, (_, was, now) => was is not none or now is none)
       or after.is_within(capacity(), before)
     kept_fits = tx.keeps_rule("a new build leaves the archive within its capacity", fits)
     proved require kept_fits
@@ -297,8 +307,9 @@ pub State is saved_state.Stored {
     proved require kept_clears_stored
 
     // This can be broken by adding a build, or by changing an edition.
-    editions_follow = builds.all_changes(before.builds, (key, _, now) => {
-      now is not some(build)
+    editions_follow = builds.all_changes(before.builds, (key, was, now) => {
+      was is not none
+        or now is not some(build)
         or not before.is_replacement(key, build)
         or after.edition(key.0, key.1) > before.edition(key.0, key.1)
     })
@@ -367,7 +378,7 @@ fn has_no_stale_findings(state: State, id: Str, was: Hunt, now: Hunt?) -> Bool {
 
 fn keeps_hunted_builds(before: State, after: State) -> Bool {
   // Most changes remove nothing, and needn't read the hunts.
-  if after.builds.all_old_rows(before.builds, _ => false) { return true }
+  if after.builds.all_changes(before.builds, (_, _, now) => now is not none) { return true }
 
   protection = before.protection()
   after.builds.all_changes(before.builds, ((platform, change), _, now) => {

@@ -69,6 +69,17 @@ test "only maintainers add or remove builds, and nobody replaces one" {
   expect not is_allowed(user, state => state.builds.put(("linux", 9), build_of("second")))
 }
 
+test "a stored build may get a fresh copy of its bytes, and nothing else" {
+  var before = first_state()
+  before.builds.insert(("mac", 1), build_of("a".repeat(50)))  // It's now over its capacity.
+  key: (Platform, Change) = ("linux", 4)  // This is hunted, and its finding has no hash.
+  expect broken_rule(before, "ci", state => state.builds.put(key, build_of("first"))) is none
+
+  later = Build { ..build_of("first"), uploaded_at: Moment.epoch() + 1s }
+  broken = broken_rule(before, "ci", state => state.builds.put(key, each(build_of("other"), later)))
+  expect broken is some(rule) and rule.contains("bytes never change")
+}
+
 test "a new build leaves the archive within its capacity" {
   expect is_allowed("ci", state => state.builds.put(("mac", 9), build_of("fifth")))
   expect breaks("capacity", "ci", state => state.builds.put(("mac", 9), build_of("eighth")))

@@ -3,6 +3,7 @@
 
 BUILDS, REPORTS and LARGE_MIB raise the sizes, for a run by hand. REPORTS must stay below BUILDS - 2.
 """
+import contextlib
 import hashlib
 import http.client
 import json
@@ -55,6 +56,15 @@ def call(who, method, path, body=None):
     reply = json.load(send(connect(), who, method, path, body))
     print(f"{time.monotonic() - began:7.3f}s {method} {path}")
     return reply
+
+
+def large_files():
+    found = set()
+    for entry in os.scandir(os.path.join(os.environ.get("DATA", "data"), "blobs")):
+        with contextlib.suppress(FileNotFoundError):  # The server may be freeing it.
+            if entry.is_file() and entry.stat().st_size >= LARGE_SIZE:
+                found.add(entry.name)
+    return found
 
 
 def upload_small_builds(first):
@@ -126,6 +136,18 @@ try:
     for _ in range(LARGE_MIB):
         sent.update(MEBIBYTE)
     download = send(connect(), "ann", "GET", f"/builds/linux/{BUILDS}")
+    received.update(download.read(1000))
+
+    # The same bytes take that file's place while it's being downloaded.
+    replaced = large_files()
+    repaired = call("ci", "PUT", f"/builds/linux/{BUILDS}", (MEBIBYTE for _ in range(LARGE_MIB)))
+    assert repaired == {"build": uploaded["build"], "removed": []}
+    deadline = time.monotonic() + 60
+    while replaced <= large_files():
+        assert time.monotonic() < deadline, "a spare copy stayed on the disk"
+        time.sleep(0.1)
+    assert len(large_files()) == 1
+
     while chunk := download.read(1 << 20):
         received.update(chunk)
     assert received.hexdigest() == sent.hexdigest() == uploaded["build"]["sha256"]
