@@ -1,11 +1,9 @@
 # Notes
 
 ## Open questions
-1. Should thinning spare small builds when a larger one has to go anyway? Today it doesn't, so 20
-   one-byte builds can go, followed by a 100-byte one that would have made room alone.
-2. Should the limit of a million builds start thinning, and should closed hunts stop counting toward
-   an engineer's 100,000? Today uploads get 507 until a maintainer deletes builds or lowers the
-   capacity, and that engineer can never open another hunt.
+1. Is it all right that uploads ignore `Idempotency-Key`? A repeated key would get its first reply and
+   store nothing, so it couldn't repair a build, which breaks rule 6. The cost is that a retry after
+   a lost reply isn't told what was `removed`.
 
 ## Rules that must always hold
 1. A build inside an open hunt's remaining range, including its two ends, is never removed,
@@ -77,6 +75,6 @@
   itself fills first, an upload gets 507. So does one that would leave over a million builds.
 - Other writes wait for a thinning, which takes most of a minute if a million builds go. After a very
   large one, an upload waits until the files are deleted, and gets 503 if that takes over 20 seconds.
-- An engineer may have 100 open hunts and 100,000 in all, each with up to 10,000 reports and a title
-  of up to 500 bytes. At that many reports, a first verdict on a change is refused even if it would
-  replace set-aside ones.
+- An engineer may have 100 open hunts and 100,000 in all, including closed ones, each with up to
+  10,000 reports and a title of up to 500 bytes. At that many reports, a first verdict on a change is
+  refused even if it would replace set-aside ones.
