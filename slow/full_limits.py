@@ -61,6 +61,7 @@ def check_limits():
 
     newest = f"/builds/linux/{BUILDS}"
     assert call(connect(), "ci", "PUT", newest, b"x", 507)["error"] == "too_many_files"
+    assert call(connect(), "ci", "PUT", "/builds/linux/1", b"x", 200)["removed"] == []
 
     # This is a byte over the capacity, so it takes another build's place.
     began = time.monotonic()
