@@ -1,9 +1,7 @@
 # Notes
 
 ## Open questions
-1. Is it all right that uploads ignore `Idempotency-Key`? A repeated key would get its first reply and
-   store nothing, so it couldn't repair a build, which breaks rule 6. The cost is that a retry after
-   a lost reply isn't told what was `removed`.
+None.
 
 ## Rules that must always hold
 1. A build inside an open hunt's remaining range, including its two ends, is never removed,
@@ -23,6 +21,11 @@
    every hunt that did takes that back or a maintainer clears it while it has a stored file. That
    outlasts deleting the build and uploading it again.
 8. A new verdict drops no other, except set-aside ones that it contradicts.
+9. CI is asked only for builds that help. Once a listed change is uploaded, it's the suggestion of
+   every hunt that was waiting for it.
+10. My open hunt with rebuilding on has a suggestion or is on CI's list, unless no change is buildable
+    for it. A mark never takes a suspect out of my answer.
+11. No two claims on one platform's change run at once, even if workers ask together.
 
 ## Other rules
 - A platform's name is 1 to 64 lower-case letters, digits, hyphens or underscores, and a change's
@@ -78,3 +81,23 @@
 - An engineer may have 100 open hunts and 100,000 in all, including closed ones, each with up to
   10,000 reports and a title of up to 500 bytes. At that many reports, a first verdict on a change is
   refused even if it would replace set-aside ones.
+- A hunt begins with rebuilding off. Only its engineer turns that on or off, while the hunt is open.
+  `rebuild` and `waiting_for` are shown with one hunt, as its suggestion is, and not in `GET /hunts`.
+- A hunt waits only while it's open, has rebuilding on and has no suggestion, even if an end is
+  unusable. Waiting doesn't withhold its answer.
+- A change is buildable for a hunt if it's strictly inside the remaining range, isn't in its `reports`,
+  and on that platform has no stored build and is neither unusable nor unbuildable.
+- A hunt waits for the buildable change that's farthest from the nearest one that isn't, counting the
+  range's ends. Ties go as for suggestions. That follows every verdict, upload and mark at once.
+- CI's list has each awaited change once, in ascending order, with its hunts, oldest first.
+- A claim is for 1 to 86,400 seconds. Of the listed changes with no running claim, it takes the one
+  with the most hunts, and on a tie the newer.
+- A claim ends when the server's clock reaches `claimed_until`, or its change is stored or marked, and
+  in no other way. It has no owner, and never stands in the way of an upload.
+- A claim that repeats an `Idempotency-Key` gets its first reply and claims nothing, so each poll
+  needs a new key, or none.
+- Any change with no stored build can be marked unbuildable, on any platform, with a reason of 1 to
+  500 bytes. Marking it again replaces the reason. Unmarking it or storing its build ends the mark
+  for good.
+- A marked suspect is `unbuildable` in place of `missing`, even if it's also unusable, and only it has
+  a `reason`. A mark sets no verdict aside, and doesn't stop a hunt from opening with that change.
