@@ -1,13 +1,20 @@
 // A hunt's answer: every change that could be responsible, whether or not it has a build.
 import json { Json }
 import ./hunt { Hunt, Range }
-import ./names { Change, PageSize, Platform }
+import ./names { Change, PageSize, Platform, Reason }
 import ./state { State }
 
-pub type BuildStatus = stored | unusable | missing
+pub type BuildStatus = stored | unusable | missing | unbuildable
 
 // `other_platforms` have a usable build of the change, so a hunt there may get further.
-pub data Suspect { change: Change, build: BuildStatus, other_platforms: List<Platform> }
+pub data Suspect {
+  change: Change,
+  build: BuildStatus,
+  other_platforms: List<Platform>,
+  reason: Reason?,  // This is left out unless the change is unbuildable.
+}
+
+pub Suspect is Json
 
 // A range may hold any number of changes, so they come in pages. `count` covers all of the pages,
 // and `next` is the `from` of the next one.
@@ -108,7 +115,11 @@ spec fn has_alibi(state: State, hunt: Hunt, change: Int) -> Bool {
 // it.
 spec fn is_described(state: State, hunt: Hunt, suspect: Suspect) -> Bool {
   change = suspect.change
-  (suspect.build is :missing) == (state.builds.row((hunt.platform, change)) is none)
+  is_stored = state.builds.row((hunt.platform, change)) is not none
+  mark = state.marks.row((hunt.platform, change))
+  (suspect.build is :missing) == (not is_stored and mark is none)
+    and (suspect.build is :unbuildable) == (not is_stored and mark is not none)
+    and suspect.reason == (if is_stored { none } else { mark })
     and (suspect.build is :stored)
       == (state.has_usable_build(hunt.platform, change) and hunt.reports.get(change) != :unusable)
     and every other: Platform {
@@ -128,8 +139,10 @@ fn describe(state: State, hunt: Hunt, change: Change) -> Suspect {
     platforms.has(platform) == (state.builds.row((platform, change)) is not none)
   }
 
-  build: BuildStatus = if not platforms.has(hunt.platform) {
-    :missing
+  is_stored = platforms.has(hunt.platform)
+  reason = if is_stored { none } else { state.marks.get((hunt.platform, change)) }
+  build: BuildStatus = if not is_stored {
+    if reason is none { :missing } else { :unbuildable }
   } else if state.is_unusable(hunt.platform, change) or hunt.reports.get(change) == :unusable {
     :unusable
   } else {
@@ -138,5 +151,5 @@ fn describe(state: State, hunt: Hunt, change: Change) -> Suspect {
 
   others =
     platforms.filter(other => other != hunt.platform and not state.is_unusable(other, change))
-  Suspect { change, build, other_platforms: others }
+  Suspect { change, build, other_platforms: others, reason }
 }

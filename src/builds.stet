@@ -8,6 +8,7 @@ import server/verbs { Verbs }
 import ./access
 import ./archive
 import ./names { Change, PageSize, Platform }
+import ./queue
 import ./state { capacity, database, Build, State }
 import ./verdicts
 
@@ -133,6 +134,7 @@ fn upload(
       build = Build { file, uploaded_at: tx.now }
       removed = archive.add(edit state, (platform, change), build, capacity())
       verdicts.note_upload(edit state, (platform, change), build)
+      queue.note_upload(edit state, (platform, change))
       Created(Uploaded {
         build: view(state, platform, change, build),
         removed: removed.map(key => BuildName { platform: key.0, change: key.1 }),

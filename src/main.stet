@@ -30,6 +30,7 @@ import server/saved_state
 import ./access
 import ./builds
 import ./hunts { Quota }
+import ./rebuilds
 import ./reports
 import ./state { database, Capacity }
 
@@ -40,6 +41,7 @@ fn add_routes(edit router: http.Router<Text>) {
   builds.add_routes(edit router)
   hunts.add_routes(edit router)
   reports.add_routes(edit router)
+  rebuilds.add_routes(edit router)
   router.health("/healthz", () => true)
 }
 

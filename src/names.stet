@@ -7,6 +7,9 @@ pub type Change = Int where 0 <= it <= 999_999_999_999_999
 // place of one that's unusable.
 pub type Edition = Int where it >= 0
 
+// Why a change won't build.
+pub type Reason = Text where 1 <= it.size <= 500
+
 pub const max_page_size = 1000
 pub type PageSize = Int where 1 <= it <= max_page_size
 

@@ -1,16 +1,16 @@
 // Helpers for tests that run the real server on a simulated network, disk and clock.
 import json
-import server/scenarios { Reply, TestClient, as_user }
+import server/scenarios { Reply, TestClient, as_user, kill, start }
 import ./hunts { Quota }
 import ./main
 
 fn token(name: Str) -> Text { "{name}-0123456789abcdef" }
 
-// Ann and Bo are engineers, and "ci" is a maintainer.
+// Ann, Bo and Cy are engineers, and "ci" is a maintainer.
 fn settings_for(capacity: Int) -> List<Text> {
   [
     "CAPACITY={capacity}",
-    "ENGINEER_TOKENS=ann:{token("ann")},bo:{token("bo")}",
+    "ENGINEER_TOKENS=ann:{token("ann")},bo:{token("bo")},cy:{token("cy")}",
     "MAINTAINER_TOKENS=ci:{token("ci")}",
   ]
 }
@@ -76,4 +76,28 @@ pub fn judge(name: Str, id: Str, change: Int, verdict: Str) -> Reply {
 
 pub fn take_back(name: Str, id: Str, change: Int) -> Reply {
   client(name).delete("/hunts/{id}/reports/{change}")
+}
+
+pub fn mark(platform: Str, change: Int, reason: Str) -> Reply {
+  body = json.object().put("reason", reason).finish()
+  client("ci").put("/builds/{platform}/{change}/unbuildable", body)
+}
+
+pub fn unmark(platform: Str, change: Int) -> Reply {
+  client("ci").delete("/builds/{platform}/{change}/unbuildable")
+}
+
+// Linux has five builds of ten bytes, from 10 to 50.
+pub fn with_five_builds(scene: fn(), capacity: Int = 100) {
+  with_capacity(capacity, () => {
+    stock("linux", [10, 20, 30, 40, 50])
+    scene()
+  })
+}
+
+pub fn show_hunt(id: Str) -> Reply { client("ann").get("/hunts/{id}") }
+
+pub fn restart() {
+  kill()
+  start([])
 }

@@ -5,7 +5,7 @@ import server/saved_state { Tx }
 import server/store
 import ./access
 import ./hunt { Hunt, Range }
-import ./names { Change, Edition, Platform }
+import ./names { Change, Edition, Platform, Reason }
 
 pub data Build { file: attachments.File, uploaded_at: Moment }
 
@@ -54,6 +54,8 @@ pub type State {
   pub findings: store.Table<(Platform, Change, Text), Finding> = store.Table(),
   // The latest edition of each change's build, unless that's 0. It too outlasts the build.
   pub editions: store.Table<(Platform, Change), Edition> = store.Table(),
+  // The changes that are marked unbuildable.
+  pub marks: store.Table<(Platform, Change), Reason> = store.Table(),
 }
 
 pub State is store.Tables
@@ -209,7 +211,7 @@ pub State is saved_state.Stored {
 
   fn rules(before: State, after: State, edit tx: Tx) {
     // A new table won't compile until it's listed here.
-    State { builds, hunts, findings, editions } = after
+    State { builds, hunts, findings, editions, marks } = after
 
     by_maintainer = builds.all_changes(before.builds, (_, _, _) => access.is_maintainer(tx))
     kept_by_maintainer = tx.keeps_rule("only maintainers add or remove builds", by_maintainer)
@@ -288,6 +290,7 @@ pub State is saved_state.Stored {
     may_clear = access.is_maintainer(tx)
       and builds.all_changes(before.builds, (_, _, _) => false)
       and hunts.all_changes(before.hunts, (_, _, _) => false)
+      and marks.all_changes(before.marks, (_, _, _) => false)
     findings_last = findings.all_changes(before.findings, (key, _, now) => {
       now is not none
         or not after.is_reported(key)
@@ -331,6 +334,19 @@ pub State is saved_state.Stored {
     kept_none_revived =
       tx.keeps_rule("a hunt tries only the latest edition, while it's usable", none_revived)
     proved require kept_none_revived
+
+    maintainer_marks = marks.all_changes(before.marks, (_, _, _) => access.is_maintainer(tx))
+    kept_maintainer_marks = tx.keeps_rule("only maintainers mark or unmark", maintainer_marks)
+    proved require kept_maintainer_marks
+
+    // This can be broken by saving a mark, or by adding a build.
+    only_missing = marks.all_changes(
+      before.marks,
+      (key, _, now) => now is none or not builds.has(key),
+    ) and builds.all_changes(before.builds, (key, was, _) => was is not none or not marks.has(key))
+
+    kept_only_missing = tx.keeps_rule("a stored build is never marked unbuildable", only_missing)
+    proved require kept_only_missing
 
     if not tx.skips_proof {
       proved require if before.is_valid() { after.is_valid() }

@@ -282,3 +282,33 @@ test "a new verdict or hunt is never on an earlier edition" {
   expect broken_rule(before, "ann", state => state.hunts.put("new", hunt_of("ann", 3, 9)))
     is not none
 }
+
+test "only maintainers mark or unmark" {
+  user = each("ann", "ci")
+  var before = first_state()
+  before.marks.put(("mac", 1), "link error")
+  expect is_allowed(user, state => state.marks.put(("mac", 1), "link error")) == (user == "ci")
+  expect (broken_rule(before, user, state => state.marks.remove(("mac", 1))) is none)
+    == (user == "ci")
+}
+
+test "a stored build is never marked unbuildable" {
+  expect breaks("never marked", "ci", state => state.marks.put(("linux", 1), "link error"))
+
+  var before = first_state()
+  before.marks.put(("mac", 1), "link error")
+  ends_mark = each(false, true)
+  broken = broken_rule(before, "ci", state => {
+    state.builds.put(("mac", 1), build_of("new"))
+    if ends_mark { state.marks.remove(("mac", 1)) }
+  })
+
+  expect (broken is none) == ends_mark
+}
+
+test "a change to a mark can't pass for a clearing" {
+  expect breaks("a finding goes only with its report", "ci", state => {
+    remove_bos_finding(edit state)
+    state.marks.put(("mac", 1), "link error")
+  })
+}
