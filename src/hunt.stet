@@ -37,6 +37,8 @@ pub type Hunt {
   pub readonly is_open: Bool,
   // The edition of each build that it called good or bad, or was opened with, unless that's 0.
   pub readonly editions: Map<Change, Edition> = Map(),
+  // Whether it asks CI for a build when it has none to try.
+  pub readonly wants_rebuilds: Bool = false,
 }
   // All the verdicts agree with each other, so any that are set aside can count again.
   claim @opened_with.good <= @narrowest.good and @narrowest.bad <= @opened_with.bad
@@ -182,6 +184,11 @@ pub fn Hunt.withdraw(edit self, change: Change) {
   _ = reports.swap_remove(change)
   @narrowest = narrowed(@opened_with, reports)
   @reports = reports
+}
+
+pub fn Hunt.set_rebuilding(edit self, is_on: Bool) {
+  if not @is_open { fail Refusal.closed }
+  @wants_rebuilds = is_on
 }
 
 pub fn Hunt.close(edit self) { @is_open = false }

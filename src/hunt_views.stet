@@ -6,6 +6,7 @@ import ./hunt { Hunt, Range, Verdict }
 import ./names { Change, Platform, max_page_size }
 import ./state { State }
 import ./suggestion { most_left }
+import ./waiting
 
 pub data Summary is Json {
   id: Text,
@@ -43,6 +44,8 @@ pub data HuntView {
   doubtful: List<Change>,
   suggestion: Suggestion?,
   answer: Suspects?,  // There's none while there's a suggestion, or an end is unusable.
+  rebuild: Bool,
+  waiting_for: Change?,
 }
 
 pub HuntView is Json { writes_null = true }
@@ -93,6 +96,8 @@ pub fn view(state: State, id: Str, hunt: Hunt) -> HuntView {
       download: "/builds/{hunt.platform}/{change}",
     }),
     answer: if next is none { answer.suspects(state, hunt, 0, max_page_size) } else { none },
+    rebuild: hunt.wants_rebuilds,
+    waiting_for: waiting.awaited(state, hunt),
   }
 }
 

@@ -4,8 +4,8 @@ import server/access_test { Customer }
 import server/request_search
 import server/scenarios
 import ./scenes {
-  changes_at, client, close_hunt, judge, mark, unmark, open_hunt, put_build, remaining, stock,
-  stored, take_back, with_capacity, with_server,
+  changes_at, client, close_hunt, judge, mark, unmark, open_hunt, put_build, rebuild_off,
+  rebuild_on, remaining, stock, stored, take_back, with_capacity, with_server,
 }
 
 with scenarios
@@ -95,6 +95,7 @@ fn set_up_team(name: Str) -> Customer {
   expect judge("ann", id, 1, "good").status() == 200
   expect take_back("ann", id, 1).status() == 200
   expect close_hunt("bo", open_hunt("bo", name, 1, 4).text_at("id")).status() == 200
+  expect rebuild_off("ann", id).status() == 200 and rebuild_on("ann", id).status() == 200
   expect mark(name, 6, "link error").status() == 204 and unmark(name, 7).status() == 204
   Customer {
     people: [client("ci"), client("ann"), client("bo")],

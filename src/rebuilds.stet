@@ -1,14 +1,38 @@
 // The routes for having CI build changes again.
+import error
 import json { Json }
-import server/http { Request, Response, Staff }
+import server/http { Request, Response, SignedIn, Staff }
 import server/verbs { Verbs }
+import ./access
+import ./hunt_views
 import ./names { Change, Platform, Reason }
 import ./queue
 import ./state { database }
+import ./verdicts
 
 pub fn add_routes(edit router: http.Router<Text>) {
+  router.write("PUT /hunts/:id/rebuild", turn_on)
+  router.write("DELETE /hunts/:id/rebuild", turn_off)
   router.write("PUT /builds/:platform/:change/unbuildable", mark)
   router.write("DELETE /builds/:platform/:change/unbuildable", unmark)
+}
+
+fn turn_on(caller: SignedIn<Text>, request: Request, id: Str) -> Response {
+  set_rebuilding(caller, request, id, is_on: true)
+}
+
+fn turn_off(caller: SignedIn<Text>, request: Request, id: Str) -> Response {
+  set_rebuilding(caller, request, id, is_on: false)
+}
+
+fn set_rebuilding(caller: SignedIn<Text>, request: Request, id: Str, is_on: Bool) -> Response {
+  database.write(request, caller, (state, tx) => {
+    var hunt = error.found(state.hunts.get(id))
+    access.permit_report(tx, hunt)
+    hunt.set_rebuilding(is_on) catch refusal { fail verdicts.explain(refusal) }
+    state.hunts.put(id, hunt)
+    http.json_of(200, hunt_views.view(state, id, hunt))
+  })
 }
 
 data NewMark is Json { reason: Reason }

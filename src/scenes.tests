@@ -101,3 +101,18 @@ pub fn restart() {
   kill()
   start([])
 }
+
+pub fn rebuild_on(name: Str, id: Str) -> Reply { client(name).put("/hunts/{id}/rebuild", "") }
+
+pub fn rebuild_off(name: Str, id: Str) -> Reply { client(name).delete("/hunts/{id}/rebuild") }
+
+// Opens a hunt with rebuilding on, and returns its id.
+pub fn ask(name: Str, platform: Str, good: Int, bad: Int) -> Text {
+  id = open_hunt(name, platform, good, bad).text_at("id")
+  expect rebuild_on(name, id).status() == 200
+  id
+}
+
+pub fn waiting_for(hunt: Reply) -> Int? {
+  if hunt.json_at("waiting_for") == "null" { none } else { hunt.int_at("waiting_for") }
+}

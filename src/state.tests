@@ -60,6 +60,10 @@ fn find_unusable(edit state: State, id: Str, change: Change) {
   state.findings.put(("linux", change, id), Finding { engineer: hunt.engineer })
 }
 
+fn turn_rebuilding_on(edit state: State, id: Str) {
+  _ = state.hunts.update(id, hunt => hunt.set_rebuilding(true)) catch _ { panic("it's refused") }
+}
+
 fn remove_bos_finding(edit state: State) { state.findings.remove(("linux", 4, "bo's")) }
 
 test "only maintainers add or remove builds, and nobody replaces one" {
@@ -126,6 +130,7 @@ test "only its engineer changes a hunt, though a maintainer may close it" {
   expect is_allowed(user, state => state.hunts.put("new", hunt_of("ann", 1, 2))) == (user == "ann")
   expect is_allowed(user, state => _ = state.hunts.update("open", it => it.close()))
     == (user != "bo")
+  expect is_allowed(user, state => turn_rebuilding_on(edit state, "open")) == (user == "ann")
   expect not is_allowed(user, state => state.hunts.put("open", hunt_of("bo", 2, 6)))
   expect not is_allowed(user, state => state.hunts.remove("open"))
 }

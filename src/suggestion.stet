@@ -28,8 +28,13 @@ pub fn best(hunt: Hunt, range: Range, usable: [Change]) -> Change? {
       at = tried.partition_point(other => other < change)
       below = tried.get(at - 1) else range.good
       above = tried.get(at) else range.bad
-      (-min(change - below, above - change), max(change - range.good, range.bad - change), change)
+      rank(range, below, change, above)
     })
+}
+
+// The lowest rank wins. `below` and `above` are the nearest changes to keep away from.
+pub fn rank(range: Range, below: Change, change: Change, above: Change) -> (Int, Int, Change) {
+  (-min(change - below, above - change), max(change - range.good, range.bad - change), change)
 }
 
 spec fn is_worth_trying(hunt: Hunt, range: Range, change: Change) -> Bool {

@@ -157,7 +157,7 @@ pub fn rely_on(state: State, edit hunt: Hunt, change: Change) {
   hunt.set_edition_tried(change, state.edition(hunt.platform, change))
 }
 
-fn explain(refusal: Refusal) -> error.Error {
+pub fn explain(refusal: Refusal) -> error.Error {
   match refusal {
     :closed => error.conflict("the hunt is closed", code: "hunt_closed")
     :outside_range => error.conflict(
