@@ -5,14 +5,15 @@ import server/http { Request, Response, SignedIn, Staff }
 import server/verbs { Verbs }
 import ./access
 import ./hunt_views
-import ./names { Change, Platform, Reason }
-import ./queue
+import ./names { Change, PageSize, Platform, Reason }
+import ./queue { Rebuild }
 import ./state { database }
 import ./verdicts
 
 pub fn add_routes(edit router: http.Router<Text>) {
   router.write("PUT /hunts/:id/rebuild", turn_on)
   router.write("DELETE /hunts/:id/rebuild", turn_off)
+  router.read("GET /rebuilds/:platform", list)
   router.write("PUT /builds/:platform/:change/unbuildable", mark)
   router.write("DELETE /builds/:platform/:change/unbuildable", unmark)
 }
@@ -32,6 +33,19 @@ fn set_rebuilding(caller: SignedIn<Text>, request: Request, id: Str, is_on: Bool
     hunt.set_rebuilding(is_on) catch refusal { fail verdicts.explain(refusal) }
     state.hunts.put(id, hunt)
     http.json_of(200, hunt_views.view(state, id, hunt))
+  })
+}
+
+data Wanted is http.Query { from: Change = 0, limit: PageSize = 100 }
+
+// `next` is the `from` of the next page.
+data RebuildPage { rebuilds: List<Rebuild>, next: Change? }
+RebuildPage is Json { writes_null = true }
+
+fn list(_: SignedIn<Text>, request: Request, platform: Platform, wanted: Wanted) -> RebuildPage {
+  database.read(request, state => {
+    rest = queue.list(state, platform).filter(it => it.change >= wanted.from)
+    RebuildPage { rebuilds: rest.first_items(wanted.limit), next: rest.get(wanted.limit)?.change }
   })
 }
 

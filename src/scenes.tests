@@ -116,3 +116,7 @@ pub fn ask(name: Str, platform: Str, good: Int, bad: Int) -> Text {
 pub fn waiting_for(hunt: Reply) -> Int? {
   if hunt.json_at("waiting_for") == "null" { none } else { hunt.int_at("waiting_for") }
 }
+
+pub fn awaited(platform: Str) -> List<Int> {
+  changes_at(client("ann").get("/rebuilds/{platform}?limit=1000"), "rebuilds")
+}

@@ -34,12 +34,17 @@ pub BuildIndexes is store.Indexes<(Platform, Change), Build> {
   }
 }
 
-pub data HuntIndexes { engineer: store.Index<Text>, open_by_engineer: store.Index<Text> }
+pub data HuntIndexes {
+  engineer: store.Index<Text>,
+  open_by_engineer: store.Index<Text>,
+  rebuilding_by_platform: store.Index<Platform>,
+}
 
 pub HuntIndexes is store.Indexes<Text, Hunt> {
   fn add_keys(edit self, _id: Text, hunt: Hunt) {
     @engineer.add(hunt.engineer)
     if hunt.is_open { @open_by_engineer.add(hunt.engineer) }
+    if hunt.is_open and hunt.wants_rebuilds { @rebuilding_by_platform.add(hunt.platform) }
   }
 }
 
