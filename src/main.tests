@@ -4,8 +4,8 @@ import server/access_test { Customer }
 import server/request_search
 import server/scenarios
 import ./scenes {
-  changes_at, client, close_hunt, judge, mark, unmark, open_hunt, put_build, rebuild_off,
-  rebuild_on, remaining, stock, stored, take_back, with_capacity, with_server,
+  awaited, changes_at, claim_for, client, close_hunt, judge, mark, unmark, open_hunt, put_build,
+  rebuild_off, rebuild_on, remaining, stock, stored, take_back, with_capacity, with_server,
 }
 
 with scenarios
@@ -97,9 +97,10 @@ fn set_up_team(name: Str) -> Customer {
   expect close_hunt("bo", open_hunt("bo", name, 1, 4).text_at("id")).status() == 200
   expect rebuild_off("ann", id).status() == 200 and rebuild_on("ann", id).status() == 200
   expect mark(name, 6, "link error").status() == 204 and unmark(name, 7).status() == 204
+  expect awaited(name) == [] and claim_for(name, 60).status() == 204
   Customer {
     people: [client("ci"), client("ann"), client("bo")],
-    refused: [(client("ann"), "PUT DELETE /builds/*")],
+    refused: [(client("ann"), "PUT DELETE /builds/*"), (client("ann"), "POST /rebuilds/*")],
   }
 }
 

@@ -10,10 +10,17 @@ import ./queue { Rebuild }
 import ./state { database }
 import ./verdicts
 
+// The list works out the range of every hunt that asks, as a deletion does for every open one.
+const queue_limits = http.Options { cpu: 60s }
+
 pub fn add_routes(edit router: http.Router<Text>) {
   router.write("PUT /hunts/:id/rebuild", turn_on)
   router.write("DELETE /hunts/:id/rebuild", turn_off)
-  router.read("GET /rebuilds/:platform", list)
+  router.with(queue_limits, group => {
+    group.read("GET /rebuilds/:platform", list)
+    group.write("POST /rebuilds/:platform/claim", claim_next)
+  })
+
   router.write("PUT /builds/:platform/:change/unbuildable", mark)
   router.write("DELETE /builds/:platform/:change/unbuildable", unmark)
 }
@@ -43,9 +50,26 @@ data RebuildPage { rebuilds: List<Rebuild>, next: Change? }
 RebuildPage is Json { writes_null = true }
 
 fn list(_: SignedIn<Text>, request: Request, platform: Platform, wanted: Wanted) -> RebuildPage {
+  now = Clock.now()
   database.read(request, state => {
-    rest = queue.list(state, platform).filter(it => it.change >= wanted.from)
+    rest = queue.list(state, platform, now).filter(it => it.change >= wanted.from)
     RebuildPage { rebuilds: rest.first_items(wanted.limit), next: rest.get(wanted.limit)?.change }
+  })
+}
+
+type ClaimSeconds = Int where 1 <= it <= 86_400
+data NewClaim is Json { seconds: ClaimSeconds }
+
+fn claim_next(
+  caller: Staff<Text>,
+  request: Request,
+  platform: Platform,
+  new: NewClaim,
+) -> Response {
+  database.write(request, caller, (state, tx) => {
+    claimed = queue.claim_next(edit state, platform, tx.now, Duration.from_seconds(new.seconds))
+      else return http.empty(204)
+    http.json_of(200, claimed)
   })
 }
 

@@ -120,3 +120,7 @@ pub fn waiting_for(hunt: Reply) -> Int? {
 pub fn awaited(platform: Str) -> List<Int> {
   changes_at(client("ann").get("/rebuilds/{platform}?limit=1000"), "rebuilds")
 }
+
+pub fn claim_for(platform: Str, seconds: Int) -> Reply {
+  client("ci").post("/rebuilds/{platform}/claim", json.object().put("seconds", seconds).finish())
+}

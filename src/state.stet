@@ -61,6 +61,8 @@ pub type State {
   pub editions: store.Table<(Platform, Change), Edition> = store.Table(),
   // The changes that are marked unbuildable.
   pub marks: store.Table<(Platform, Change), Reason> = store.Table(),
+  // When the latest claim on each change is up. The row stays after that, so use `claimed_until`.
+  pub claims: store.Table<(Platform, Change), Moment> = store.Table(),
 }
 
 pub State is store.Tables
@@ -211,12 +213,18 @@ pub fn State.usable_builds(self, platform: Platform, first: Change, last: Change
   changes.filter(change => not @is_unusable(platform, change))
 }
 
+// Returns none unless a claim on the change is running.
+pub fn State.claimed_until(self, key: (Platform, Change), now: Moment) -> Moment? {
+  until = try @claims.get(key)
+  if now < until { until } else { none }
+}
+
 pub State is saved_state.Stored {
   keeps_files = true
 
   fn rules(before: State, after: State, edit tx: Tx) {
     // A new table won't compile until it's listed here.
-    State { builds, hunts, findings, editions, marks } = after
+    State { builds, hunts, findings, editions, marks, claims } = after
 
     by_maintainer = builds.all_changes(before.builds, (_, _, _) => access.is_maintainer(tx))
     kept_by_maintainer = tx.keeps_rule("only maintainers add or remove builds", by_maintainer)
@@ -296,6 +304,7 @@ pub State is saved_state.Stored {
       and builds.all_changes(before.builds, (_, _, _) => false)
       and hunts.all_changes(before.hunts, (_, _, _) => false)
       and marks.all_changes(before.marks, (_, _, _) => false)
+      and claims.all_changes(before.claims, (_, _, _) => false)
     findings_last = findings.all_changes(before.findings, (key, _, now) => {
       now is not none
         or not after.is_reported(key)
@@ -352,6 +361,31 @@ pub State is saved_state.Stored {
 
     kept_only_missing = tx.keeps_rule("a stored build is never marked unbuildable", only_missing)
     proved require kept_only_missing
+
+    maintainer_claims = claims.all_changes(before.claims, (_, _, _) => access.is_maintainer(tx))
+    kept_maintainer_claims = tx.keeps_rule("only maintainers claim", maintainer_claims)
+    proved require kept_maintainer_claims
+
+    // A change has one row, so this is what keeps two of its claims from running at once.
+    claims_last = claims.all_changes(before.claims, (key, was, now) => {
+      was is not some(until)
+        or until <= tx.now
+        or (now is none and (builds.has(key) or marks.has(key)))
+    })
+
+    kept_claims_last =
+      tx.keeps_rule("a claim runs until its time is up, or it's stored or marked", claims_last)
+    proved require kept_claims_last
+
+    // This can be broken by saving a claim or a mark, or by adding a build.
+    only_unsettled = claims.all_changes(before.claims, (key, _, now) => {
+      now is none or not (builds.has(key) or marks.has(key))
+    })
+      and marks.all_changes(before.marks, (key, _, now) => now is none or not claims.has(key))
+      and builds.all_changes(before.builds, (key, was, _) => was is not none or not claims.has(key))
+
+    kept_only_unsettled = tx.keeps_rule("a stored or marked change has no claim", only_unsettled)
+    proved require kept_only_unsettled
 
     if not tx.skips_proof {
       proved require if before.is_valid() { after.is_valid() }

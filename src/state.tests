@@ -311,9 +311,52 @@ test "a stored build is never marked unbuildable" {
   expect (broken is none) == ends_mark
 }
 
-test "a change to a mark can't pass for a clearing" {
+test "a change to a mark or a claim can't pass for a clearing" {
   expect breaks("a finding goes only with its report", "ci", state => {
     remove_bos_finding(edit state)
-    state.marks.put(("mac", 1), "link error")
+    if each(false, true) {
+      state.marks.put(("mac", 1), "link error")
+    } else {
+      add_claim(edit state, 1h)
+    }
   })
+}
+
+// The tests' changes are all made at the epoch.
+fn add_claim(edit state: State, left: Duration) {
+  state.claims.put(("mac", 1), Moment.epoch() + left)
+}
+
+test "only maintainers claim" {
+  user = each("ann", "ci")
+  expect is_allowed(user, state => add_claim(edit state, 1h)) == (user == "ci")
+}
+
+test "a claim is neither replaced nor dropped until its time is up" {
+  left = each(0s, 1ms)
+  var before = first_state()
+  add_claim(edit before, left)
+  broken = broken_rule(before, "ci", state => {
+    if each(false, true) { add_claim(edit state, 1h) } else { state.claims.remove(("mac", 1)) }
+  })
+
+  expect (broken is none) == (left == 0s)
+}
+
+test "a stored or marked change has no claim" {
+  var before = first_state()
+  if each(false, true) { add_claim(edit before, 1h) }
+  keeps_claim = each(false, true)
+  broken = broken_rule(before, "ci", state => {
+    if each(false, true) {
+      state.builds.put(("mac", 1), build_of("new"))
+    } else {
+      state.marks.put(("mac", 1), "link error")
+    }
+
+    if keeps_claim { add_claim(edit state, 1h) } else { state.claims.remove(("mac", 1)) }
+  })
+
+  expect (broken is none) == not keeps_claim
+  expect breaks("has no claim", "ci", state => state.claims.put(("linux", 1), Moment.epoch() + 1h))
 }
