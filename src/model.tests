@@ -2,10 +2,10 @@
 // from SPEC.md and NOTES.md and calls none of the server's code.
 import json
 import random
-import server/scenarios { kill, start }
+import server/scenarios { kill, start, wait }
 import ./scenes {
-  changes_at, client, close_hunt, is_refused, judge, open_hunt, put_build, remaining, take_back,
-  with_capacity,
+  changes_at, claim_for, client, close_hunt, is_refused, judge, mark, open_hunt, put_build,
+  rebuild_off, rebuild_on, remaining, restart, take_back, unmark, waiting_for, with_capacity,
 }
 
 const platforms: List<Text> = ["linux", "mac"]
@@ -24,6 +24,7 @@ data ModelHunt {
   cleared: List<Int> = [],  // the changes that it found unusable, until a maintainer said otherwise
   replaced: List<Int> = [],  // the changes whose unusable builds were replaced since it tried them
   is_open: Bool = true,
+  rebuild: Bool = false,
 }
 
 data ModelBuild { platform: Text, change: Int, size: Int }
@@ -33,6 +34,8 @@ type Model {
   builds: List<ModelBuild> = [],
   hunts: List<ModelHunt> = [],
   last_sizes: Map<(Text, Int), Int> = Map(),
+  marks: Map<(Text, Int), Text> = Map(),
+  hours_claimed: Map<(Text, Int), Int> = Map(),  // what's left of each running claim
 }
 
 fn ModelHunt.forget(edit self, change: Int) {
@@ -115,9 +118,43 @@ fn Model.suggestion(self, hunt: ModelHunt) -> Int? {
   })
 }
 
+fn Model.is_buildable(self, hunt: ModelHunt, change: Int) -> Bool {
+  suspects = @suspects(hunt)
+  suspects.has(change)
+    and suspects.has(change + 1)
+    and not hunt.verdicts.any(it => it.0 == change)
+    and not @held(hunt.platform).has(change)
+    and not @is_unusable(hunt.platform, change)
+    and not @marks.has((hunt.platform, change))
+}
+
+fn Model.waiting_for(self, hunt: ModelHunt) -> Int? {
+  if not hunt.is_open or not hunt.rebuild or @suggestion(hunt) is not none { return none }
+  suspects = @suspects(hunt)
+  buildable = suspects.filter(change => @is_buildable(hunt, change))
+  buildable.min_by(change => {
+    var distance = 1
+    while buildable.has(change - distance) and buildable.has(change + distance) { distance += 1 }
+    (-distance, max(suspects.count(it => it <= change), suspects.count(it => it > change)))
+  })
+}
+
+// Each awaited change, with the ids of its hunts.
+fn Model.rebuilds(self, platform: Str) -> List<(Int, List<Text>)> {
+  waits = @hunts.filter(it => it.platform == platform).map(it => (@waiting_for(it), it.id))
+  List
+    .filled_by(last_change, change => {
+      (Int(change), waits.filter(it => it.0 == change).map(it => it.1))
+    })
+    .filter(it => not it.1.is_empty())
+}
+
 // What the hunt's answer should say about a suspect.
 fn Model.describe(self, hunt: ModelHunt, change: Int) -> Text {
-  build = if not @held(hunt.platform).has(change) {
+  reason = @marks.get((hunt.platform, change))
+  build = if reason is not none {
+    "unbuildable"
+  } else if not @held(hunt.platform).has(change) {
     "missing"
   } else if @is_unusable(hunt.platform, change) or hunt.cleared.has(change) {
     "unusable"
@@ -126,7 +163,8 @@ fn Model.describe(self, hunt: ModelHunt, change: Int) -> Text {
   }
 
   others = platforms.filter(other => other != hunt.platform and @usable(other).has(change))
-  json.object().put("change", change).put("build", build).put("other_platforms", others).finish()
+  fields = json.object().put("change", change).put("build", build).put("other_platforms", others)
+  if reason is some(text) { fields.put("reason", text).finish() } else { fields.finish() }
 }
 
 fn Model.upload(edit self, platform: Str, change: Int, size: Int) {
@@ -163,6 +201,8 @@ fn Model.upload(edit self, platform: Str, change: Int, size: Int) {
   }
 
   @last_sizes[(platform, change)] = size
+  _ = @marks.swap_remove((platform, change))
+  _ = @hours_claimed.swap_remove((platform, change))
 }
 
 // A verdict that's given while its build is usable is on the file that's stored now.
@@ -241,6 +281,7 @@ fn Model.compare(self) {
     suspects = @suspects(hunt)
     unusable_ends = @unusable_ends(hunt)
     expect remaining(shown) == (suspects[0] - 1, suspects[suspects.size - 1])
+    expect shown.json_at("rebuild") == "{hunt.rebuild}" and waiting_for(shown) == @waiting_for(hunt)
     expect changes_at(shown, "reports") == hunt.verdicts.map(it => it.0).sorted()
     expect shown.json_at("doubtful") == json.encode((@set_aside(hunt) + unusable_ends).sorted())
 
@@ -343,6 +384,109 @@ test "the server agrees with the model when hunts disagree about their builds" w
       if rng.below(5) == 0 { model.clear(edit rng) }
       model.replace_build(rng.below(10), 1 + rng.below(max_size))
       model.compare()
+    }
+  })
+}
+
+fn Model.set_rebuild(edit self, at: Int, is_on: Bool) {
+  hunt = copy @hunts[at]
+  reply = if is_on {
+    rebuild_on(hunt.engineer, hunt.id)
+  } else {
+    rebuild_off(hunt.engineer, hunt.id)
+  }
+
+  expect reply.status() == if hunt.is_open { 200 } else { 409 }
+  if hunt.is_open { @hunts[at].rebuild = is_on }
+}
+
+fn Model.mark(edit self, platform: Str, change: Int, reason: Str) {
+  is_stored = @held(platform).has(change)
+  expect mark(platform, change, reason).status() == if is_stored { 409 } else { 204 }
+  if is_stored { return }
+  @marks[(platform, change)] = reason
+  _ = @hours_claimed.swap_remove((platform, change))
+}
+
+fn Model.claim_for(edit self, platform: Str, hours: Int) {
+  reply = claim_for(platform, hours * 3600)
+  unclaimed = @rebuilds(platform).filter(it => not @hours_claimed.has((platform, it.0)))
+  (_, change) = unclaimed.map(it => (it.1.size, it.0)).max() else {
+    expect reply.status() == 204
+    return
+  }
+
+  expect reply.int_at("change") == change
+  @hours_claimed[(platform, change)] = hours
+}
+
+// CI uploads a listed change, which has to help every hunt that was waiting for it.
+fn Model.rebuild(edit self, platform: Str, change: Int, hunts: [Text]) {
+  @upload(platform, change, 1)
+  if not @held(platform).has(change) { return }
+  for id in hunts {
+    expect client("ann").get("/hunts/{id}").int_at("suggestion.change") == change
+  }
+}
+
+fn Model.compare_rebuilds(self, platform: Str) {
+  listed = client("ann").get("/rebuilds/{platform}")
+  rebuilds = @rebuilds(platform)
+  expect changes_at(listed, "rebuilds") == rebuilds.map(it => it.0)
+  for i, (change, hunts) in rebuilds {
+    expect listed.json_at("rebuilds.{i}.hunts") == json.encode(hunts)
+    expect (listed.json_at("rebuilds.{i}.claimed_until") != "null")
+      == @hours_claimed.has((platform, change))
+  }
+}
+
+test "the server agrees with the model while CI rebuilds changes" with scenarios {
+  set_time_limit(120s)
+  var rng = random.new(each(0..20)), model = Model { capacity: 10 }
+  with_capacity(model.capacity, () => {
+    for platform in platforms {
+      for change in [0, last_change / 2, last_change] { model.upload(platform, change, 1) }
+    }
+
+    for step in 0..120 {
+      platform = platforms[rng.below(4) / 3]
+      listed = rng.choice(model.rebuilds(platform))
+      recent = model.hunts.size - 1 - rng.below(4)
+      match rng.below(20) {
+        0..=2 => {
+          count = model.hunts.size
+          model.open(edit rng, platform)
+          if model.hunts.size > count { model.set_rebuild(count, true) }
+        }
+        3 => if recent >= 0 { model.set_rebuild(recent, rng.below(2) == 0) }
+        4..=6 => if listed is some((change, hunts)) { model.rebuild(platform, change, hunts) }
+        7 => model.mark(platform, rng.below(last_change + 1), "step {step}")
+        8 => if listed is some((change, _)) { model.mark(platform, change, "step {step}") }
+        9 => if rng.choice(model.marks.keys()) is some((marked_on, change)) {
+          expect unmark(marked_on, change).status() == 204
+          _ = model.marks.swap_remove((marked_on, change))
+        }
+        10..=11 => model.claim_for(platform, 1 + rng.below(2))
+        12 => {
+          if rng.below(2) == 0 { restart() }
+          wait(1h)
+          model.hours_claimed = Map.of_pairs(
+            model.hours_claimed.filter_map((key, hours) => if hours > 1 {
+              (key, hours - 1)
+            } else {
+              none
+            })
+          )
+        }
+        13 => model.upload(platform, rng.below(last_change + 1), 1)
+        14 => model.clear(edit rng)
+        else => if not model.hunts.is_empty() {
+          model.work_on(edit rng, rng.below(model.hunts.size))
+        }
+      }
+
+      model.compare()
+      for each_platform in platforms { model.compare_rebuilds(each_platform) }
     }
   })
 }
