@@ -51,12 +51,30 @@ def open_and_close_hunts(worker):
         call(connection, "ann", "POST", f"/hunts/{hunt['id']}/close", expected=200)
 
 
+def ask_over_every_build():
+    """Hunts that have builds to try mustn't slow CI's polls."""
+    connection, paths = connect(), []
+    for _ in range(10):
+        hunt = call(connection, "ci", "POST", "/hunts", NEW_HUNT | {"bad": BUILDS - 1})
+        paths.append(f"/hunts/{hunt['id']}")
+        hunt = call(connection, "ci", "PUT", f"{paths[-1]}/rebuild", expected=200)
+        assert hunt["suggestion"] and hunt["waiting_for"] is None
+
+    began = time.monotonic()
+    assert call(connection, "ci", "GET", "/rebuilds/linux", expected=200)["rebuilds"] == []
+    call(connection, "ci", "POST", "/rebuilds/linux/claim", {"seconds": 1}, 204)
+    print(f"listing and claiming among a million builds took {time.monotonic() - began:.3f}s")
+    for path in paths:
+        call(connection, "ci", "POST", f"{path}/close", expected=200)
+
+
 def check_limits():
     with ProcessPoolExecutor(WORKERS) as pool:
         list(pool.map(upload_builds, range(WORKERS)))
         list(pool.map(open_and_close_hunts, range(WORKERS)))
 
     assert call(connect(), "ann", "POST", "/hunts", NEW_HUNT, 409)["error"] == "too_many_hunts"
+    ask_over_every_build()
     call(connect(), "ci", "POST", "/hunts", NEW_HUNT)
 
     newest = f"/builds/linux/{BUILDS}"

@@ -1,7 +1,8 @@
 #!/usr/bin/env python3
 """Runs the built server with many builds and one large one, on real sockets and files.
 
-BUILDS, REPORTS and LARGE_MIB raise the sizes, for a run by hand. REPORTS must stay below BUILDS - 2.
+BUILDS, REPORTS, MARKS and LARGE_MIB raise the sizes, for a run by hand. REPORTS must stay below
+BUILDS - 2.
 """
 import contextlib
 import hashlib
@@ -14,12 +15,15 @@ from concurrent.futures import ThreadPoolExecutor
 
 BUILDS = int(os.environ.get("BUILDS", 5000))
 REPORTS = int(os.environ.get("REPORTS", 500))
+MARKS = int(os.environ.get("MARKS", 2000))
 LARGE_MIB = int(os.environ.get("LARGE_MIB", 128))
 TOKENS = {"ann": "ann-0123456789abcdef", "ci": "ci-0123456789abcdef"}
 MEBIBYTE = os.urandom(1 << 20)
 LARGE_SIZE = LARGE_MIB << 20
 SMALL_SIZE = 10
 UPLOADERS = 16
+OPEN_HUNTS = 100
+LAST_CHANGE = 999_999_999_999_999
 
 
 def start():
@@ -114,10 +118,58 @@ def set_many_verdicts_aside():
         call("ci", "POST", f"{path}/close")
 
 
+def mark_changes(first):
+    connection = connect()
+    for change in range(first + 1, MARKS + 1, UPLOADERS):
+        path = f"/builds/mac/{change}/unbuildable"
+        send(connection, "ci", "PUT", path, {"reason": "x" * 500}, expected=[204]).read()
+
+
+def claim_all(_worker):
+    connection, claimed = connect(), []
+    while True:
+        body = {"seconds": 86_400}
+        reply = send(connection, "ci", "POST", "/rebuilds/mac/claim", body, [200, 204]).read()
+        if not reply:
+            return claimed
+        claimed.append(json.loads(reply)["change"])
+
+
+def rebuild_in_widest_ranges(pool):
+    """Leaves no build on mac, and no hunt open."""
+    call("ci", "PUT", f"/builds/mac/{LAST_CHANGE}", b"x")
+    list(pool.map(mark_changes, range(UPLOADERS)))
+
+    connection, paths, awaited = connect(), [], []
+    for bad in range(LAST_CHANGE, LAST_CHANGE - 2 * OPEN_HUNTS, -2):
+        new_hunt = {"platform": "mac", "good": 0, "bad": bad}
+        hunt = json.load(send(connection, "ann", "POST", "/hunts", new_hunt))
+        paths.append(f"/hunts/{hunt['id']}")
+        hunt = json.load(send(connection, "ann", "PUT", f"{paths[-1]}/rebuild"))
+        assert hunt["waiting_for"] == (MARKS + bad) // 2
+        awaited.append(hunt["waiting_for"])
+
+    assert call("ann", "PUT", f"{paths[0]}/rebuild")["answer"]["changes"][0]["reason"] == "x" * 500
+    listed = call("ann", "GET", "/rebuilds/mac")["rebuilds"]
+    assert [entry["change"] for entry in listed] == sorted(awaited)
+    assert call("ci", "POST", "/rebuilds/mac/claim", {"seconds": 86_400})["change"] == awaited[0]
+    assert sorted(sum(pool.map(claim_all, range(4)), [])) == sorted(awaited[1:])
+
+    call("ci", "PUT", f"/builds/mac/{awaited[0]}", b"x")
+    assert call("ann", "GET", paths[0])["suggestion"]["change"] == awaited[0]
+    assert call("ann", "GET", "/rebuilds/mac")["rebuilds"] == []
+
+    for path in paths:
+        send(connection, "ann", "POST", f"{path}/close").read()
+    for change in [awaited[0], LAST_CHANGE]:
+        send(connection, "ci", "DELETE", f"/builds/mac/{change}", expected=[204]).read()
+
+
 server = start()
 try:
     with ThreadPoolExecutor(UPLOADERS) as pool:
         list(pool.map(upload_small_builds, range(UPLOADERS)))
+        rebuild_in_widest_ranges(pool)
 
     set_many_verdicts_aside()
 
