@@ -79,6 +79,7 @@ pub fn view(state: State, id: Str, hunt: Hunt) -> HuntView {
     result.doubtful.has(change) == is_doubtful(state, hunt, change)
   }
 
+  claim result.rebuild == hunt.wants_rebuilds and result.waiting_for == waiting.awaited(state, hunt)
   claim result.doubtful.is_sorted()
   claim every change: Change, verdict: Verdict {
     result.reports.has(Report { change, verdict }) == (hunt.reports.get(change) == verdict)
@@ -102,7 +103,7 @@ pub fn view(state: State, id: Str, hunt: Hunt) -> HuntView {
 }
 
 // Whether the change has a usable build that the hunt hasn't tried, with suspects on both sides.
-spec fn could_narrow(state: State, hunt: Hunt, change: Change) -> Bool {
+pub spec fn could_narrow(state: State, hunt: Hunt, change: Change) -> Bool {
   state.has_usable_build(hunt.platform, change)
     and not hunt.reports.has(change)
     and state.could_blame(hunt, change)

@@ -51,12 +51,22 @@ pub HuntIndexes is store.Indexes<Text, Hunt> {
 // An engineer found a build unusable. `sha256` is its file's, if that's known.
 pub data Finding { engineer: Text, sha256: Text? = none }
 
+// This has the same order as the table's own keys, whose order a proof can't follow.
+pub data FindingIndexes { build: store.Index<(Platform, Change)> }
+
+pub FindingIndexes is store.Indexes<(Platform, Change, Text), Finding> {
+  fn add_keys(edit self, key: (Platform, Change, Text), _finding: Finding) {
+    @build.add((key.0, key.1))
+  }
+}
+
 pub type State {
   pub builds: store.Table<(Platform, Change), Build, store.InMemory, BuildIndexes> = store.Table(),
   pub hunts: store.Table<Text, Hunt, store.InMemory, HuntIndexes> = store.Table(),
   // By platform, change and hunt. A finding outlasts both its hunt's closing and its build's
   // removal.
-  pub findings: store.Table<(Platform, Change, Text), Finding> = store.Table(),
+  pub findings: store.Table<(Platform, Change, Text), Finding, store.InMemory, FindingIndexes> =
+    store.Table(),
   // The latest edition of each change's build, unless that's 0. It too outlasts the build.
   pub editions: store.Table<(Platform, Change), Edition> = store.Table(),
   // The changes that are marked unbuildable.

@@ -1,19 +1,87 @@
 // Which change a hunt waits for CI to build.
 import ./hunt { Hunt, Range }
-import ./names { Change }
+import ./hunt_views { could_narrow }
+import ./names { Change, Platform }
 import ./state { State }
-import ./suggestion
+import ./suggestion { most_left }
 
 // This is worked out each time, since any verdict, upload or mark can change it.
 pub fn awaited(state: State, hunt: Hunt) -> Change? {
+  // An asking hunt with nothing to try waits whenever a change is buildable, and for such a change.
+  claim (result is not none)
+    == (hunt.is_open
+      and hunt.wants_rebuilds
+      and (every change: Change { not could_narrow(state, hunt, change) })
+      and any change: Change { is_buildable(state, hunt, change) })
+  claim if result is some(change) { is_buildable(state, hunt, change) }
+
+  // No other is farther from the changes that aren't buildable, or is as far and wins the tie.
+  claim every other: Change, distance: Int {
+    if result is some(chosen) and distance >= 1 and has_room(state, hunt, other, distance) {
+      has_room(
+        state,
+        hunt,
+        chosen,
+        if wins_tie(state.remaining(hunt), chosen, other) { distance } else { distance + 1 },
+      )
+    }
+  }
+
   if not hunt.is_open or not hunt.wants_rebuilds { return none }
   range = state.remaining(hunt)
   if has_build_to_try(state, hunt, range) { return none }
-  farthest(range, obstacles(state, hunt, range))
+  blocked = obstacles(state, hunt, range)
+  prove every change: Change {
+    is_buildable(state, hunt, change) == (range.surrounds(change) and not blocked.has(change))
+  }
+
+  prove every change: Change {
+    is_buildable(state, hunt, change) == is_clear(range, blocked, change, 1)
+  }
+
+  prove every change: Change, distance: Int {
+    if distance >= 1 {
+      has_room(state, hunt, change, distance) == is_clear(range, blocked, change, distance)
+    }
+  } by {
+    prove not is_buildable(state, hunt, range.good) and not is_buildable(state, hunt, range.bad)
+    prove if has_room(state, hunt, change, distance) { is_buildable(state, hunt, change) }
+    prove every other in blocked { not is_buildable(state, hunt, other) }
+  }
+
+  farthest(range, blocked)
+}
+
+pub spec fn is_buildable(state: State, hunt: Hunt, change: Change) -> Bool {
+  state.could_blame(hunt, change)
+    and state.could_blame(hunt, change + 1)
+    and not hunt.reports.has(change)
+    and state.builds.row((hunt.platform, change)) is none
+    and not state.has_finding(hunt.platform, change)
+    and state.marks.row((hunt.platform, change)) is none
+}
+
+// Whether every change that isn't buildable is at least `distance` from this one.
+spec fn has_room(state: State, hunt: Hunt, change: Change, distance: Int) -> Bool {
+  every near: Change {
+    if change - distance < near < change + distance { is_buildable(state, hunt, near) }
+  }
+}
+
+// A tie goes to the change that's nearer the middle, and then to the older one.
+spec fn wins_tie(range: Range, change: Change, other: Change) -> Bool {
+  most_left(range, change) < most_left(range, other)
+    or (most_left(range, change) == most_left(range, other) and change <= other)
 }
 
 // CI's list asks this of many hunts, so it stops at the first build, and doesn't look for the best.
 fn has_build_to_try(state: State, hunt: Hunt, range: Range) -> Bool {
+  claim result == any change: Change {
+    range.surrounds(change)
+      and not hunt.reports.has(change)
+      and state.has_usable_build(hunt.platform, change)
+  }
+
   platform = hunt.platform
   for row in state.builds.all().after((platform, range.good)).before((platform, range.bad)) {
     (_, change) = row.key()
@@ -26,21 +94,105 @@ fn has_build_to_try(state: State, hunt: Hunt, range: Range) -> Bool {
 // The changes inside the range that aren't buildable, for a hunt that has no build to try. Any
 // stored build there is either reported or unusable, so the builds needn't be read.
 fn obstacles(state: State, hunt: Hunt, range: Range) -> List<Change> {
-  good = (hunt.platform, range.good)
-  bad = (hunt.platform, range.bad)
-  reported = hunt.reports.keys().filter(change => range.surrounds(change))
-  unusable = state.findings.all().after(good).before(bad).keys().map(key => key.1)
-  marked = state.marks.all().after(good).before(bad).keys().map(key => key.1)
-  reported + unusable + marked
+  claim every change: Change {
+    result.has(change)
+      == (range.surrounds(change)
+        and (hunt.reports.has(change)
+          or state.has_finding(hunt.platform, change)
+          or state.marks.row((hunt.platform, change)) is not none))
+  }
+
+  hunt.reports.keys().filter(change => range.surrounds(change))
+    + unusable_inside(state, hunt.platform, range)
+    + marked_inside(state, hunt.platform, range)
+}
+
+fn unusable_inside(state: State, platform: Platform, range: Range) -> List<Change> {
+  claim every change: Change {
+    result.has(change) == (range.surrounds(change) and state.has_finding(platform, change))
+  }
+
+  by_build = state.findings.all_by(it => it.build)
+  keys = by_build.after((platform, range.good)).before((platform, range.bad)).keys()
+  prove every key in keys { state.findings.row(key) is not none }
+  prove every key in keys { key.0 == platform }
+  prove every key in keys { range.surrounds(key.1) }
+  prove every change: Change, id: Text {
+    if range.surrounds(change) and state.findings.row((platform, change, id)) is not none {
+      keys.has((platform, change, id))
+    }
+  }
+
+  keys.map(key => key.1)
+}
+
+fn marked_inside(state: State, platform: Platform, range: Range) -> List<Change> {
+  claim every change: Change {
+    result.has(change)
+      == (range.surrounds(change) and state.marks.row((platform, change)) is not none)
+  }
+
+  keys = state.marks.all().after((platform, range.good)).before((platform, range.bad)).keys()
+  prove every key in keys { state.marks.row(key) is not none }
+  prove every key in keys { key.0 == platform }
+  prove every key in keys { range.surrounds(key.1) }
+  prove every change: Change {
+    if range.surrounds(change) and state.marks.row((platform, change)) is not none {
+      keys.has((platform, change))
+    }
+  }
+
+  keys.map(key => key.1)
 }
 
 // Returns the change inside the range that's farthest from its ends and from every obstacle. That's
 // in the middle of a gap between two of those, so the range's width doesn't matter.
 fn farthest(range: Range, obstacles: [Change]) -> Change? {
+  proved require every change in obstacles { range.surrounds(change) }
+  claim if result is some(chosen) { is_clear(range, obstacles, chosen, 1) }
+  claim every other: Change, distance: Int {
+    if distance >= 1 and is_clear(range, obstacles, other, distance) {
+      result is some(chosen)
+        and is_clear(
+          range,
+          obstacles,
+          chosen,
+          if wins_tie(range, chosen, other) { distance } else { distance + 1 },
+        )
+    }
+  }
+
   walls = (obstacles + [range.good, range.bad]).sorted()
+  prove every wall in walls {
+    wall == range.good or wall == range.bad or obstacles.has(wall)
+  }
+
+  prove every change in obstacles { walls.has(change) }
+  prove walls.has(range.good) and walls.has(range.bad)
+  prove walls[0] == range.good and walls[walls.size - 1] == range.bad
   var best: (Int, Int, Change)? = none
   for at in 1..walls.size {
+    invariant if best is some(lowest) {
+      lowest.0 < 0
+        and lowest.1 == most_left(range, lowest.2)
+        and is_clear(range, obstacles, lowest.2, -lowest.0)
+    }
+
+    invariant every other: Change, distance: Int {
+      if distance >= 1 and is_clear(range, obstacles, other, distance) and other <= walls[at - 1] {
+        best is some(lowest)
+          and (distance < -lowest.0 or (distance == -lowest.0 and wins_tie(range, lowest.2, other)))
+      }
+    }
+
     (below, above) = (walls[at - 1], walls[at])
+    prove every change in obstacles { change <= below or above <= change }
+    prove every other: Change, distance: Int {
+      if is_clear(range, obstacles, other, distance) and below < other <= above {
+        distance <= other - below and distance <= above - other
+      }
+    }
+
     if above - below < 2 { continue }
     half = (above - below) / 2
     rank = min(
@@ -52,4 +204,11 @@ fn farthest(range: Range, obstacles: [Change]) -> Change? {
   }
 
   best?.2
+}
+
+// Whether the change is inside the range, and at least `distance` from its ends and every obstacle.
+spec fn is_clear(range: Range, obstacles: [Change], change: Change, distance: Int) -> Bool {
+  range.good <= change - distance
+    and change + distance <= range.bad
+    and every other in obstacles { other <= change - distance or change + distance <= other }
 }
