@@ -7,9 +7,10 @@ import server/rules
 import server/verbs { Verbs }
 import ./access
 import ./archive
+import ./hunt_views { could_narrow }
 import ./names { Change, PageSize, Platform }
 import ./queue
-import ./state { capacity, database, Build, State }
+import ./state { capacity, database, Build, Capacity, State }
 import ./verdicts
 
 const max_build_bytes = 16 << 30
@@ -132,15 +133,36 @@ fn upload(
       }
 
       build = Build { file, uploaded_at: tx.now }
-      removed = archive.add(edit state, (platform, change), build, capacity())
-      verdicts.note_upload(edit state, (platform, change), build)
-      queue.note_upload(edit state, (platform, change))
+      removed = store_new(edit state, (platform, change), build, capacity())
       Created(Uploaded {
         build: view(state, platform, change, build),
         removed: removed.map(key => BuildName { platform: key.0, change: key.1 }),
       }).respond()
     },
   )
+}
+
+// Returns the keys of the builds that were removed to make room.
+fn store_new(
+  edit state: State,
+  key: (Platform, Change),
+  build: Build,
+  room: Capacity,
+) -> List<(Platform, Change)> {
+  // It becomes the one build that could narrow each hunt that was waiting for it, and so is
+  // suggested.
+  claim every id: Text, change: Change {
+    if succeeds and queue.awaited_by(old state, key.0, id) == key.1 {
+      state.hunts.row(id) is some(hunt)
+        and hunt.is_open
+        and could_narrow(state, hunt, change) == (change == key.1)
+    }
+  }
+
+  removed = archive.add(edit state, key, build, room)
+  verdicts.note_upload(edit state, key, build)
+  queue.note_upload(edit state, key)
+  removed
 }
 
 fn delete(caller: Staff<Text>, request: Request, platform: Platform, change: Change) -> Response {
