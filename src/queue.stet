@@ -40,10 +40,6 @@ pub fn list(state: State, platform: Platform, now: Moment) -> List<Rebuild> {
       (any change: Change { could_narrow(state, hunt, change) })
         or any entry in result { entry.hunts.has(id) }
     }
-  } by {
-    if state.hunts.row(id) is some(hunt) and hunt.platform == platform {
-      prove awaited_by(state, platform, id) == waiting.awaited(state, hunt)
-    }
   }
 
   // CI is never asked for a build that's stored, unusable or marked.

@@ -44,8 +44,6 @@ pub fn awaited(state: State, hunt: Hunt) -> Change? {
       has_room(state, hunt, change, distance) == is_clear(range, blocked, change, distance)
     }
   } by {
-    prove not is_buildable(state, hunt, range.good) and not is_buildable(state, hunt, range.bad)
-    prove if has_room(state, hunt, change, distance) { is_buildable(state, hunt, change) }
     prove every other in blocked { not is_buildable(state, hunt, other) }
   }
 
@@ -163,13 +161,6 @@ fn farthest(range: Range, obstacles: [Change]) -> Change? {
   }
 
   walls = (obstacles + [range.good, range.bad]).sorted()
-  prove every wall in walls {
-    wall == range.good or wall == range.bad or obstacles.has(wall)
-  }
-
-  prove every change in obstacles { walls.has(change) }
-  prove walls.has(range.good) and walls.has(range.bad)
-  prove walls[0] == range.good and walls[walls.size - 1] == range.bad
   var best: (Int, Int, Change)? = none
   for at in 1..walls.size {
     invariant if best is some(lowest) {
@@ -186,13 +177,6 @@ fn farthest(range: Range, obstacles: [Change]) -> Change? {
     }
 
     (below, above) = (walls[at - 1], walls[at])
-    prove every change in obstacles { change <= below or above <= change }
-    prove every other: Change, distance: Int {
-      if is_clear(range, obstacles, other, distance) and below < other <= above {
-        distance <= other - below and distance <= above - other
-      }
-    }
-
     if above - below < 2 { continue }
     half = (above - below) / 2
     rank = min(
