@@ -3,7 +3,8 @@
 An HTTP archive of compiler builds, written in Stet. An engineer opens a hunt with a good and a bad
 build, and tries the builds that it suggests until it can say which changes could have begun the
 bug. When the archive is full, it removes the builds that will be missed least, and never one that
-an open hunt needs. NOTES.md has the detailed rules.
+an open hunt needs. A hunt that runs out of builds can ask CI for more. NOTES.md has the detailed
+rules.
 
 ## Running it
 
@@ -40,6 +41,8 @@ In another shell, upload some builds and hunt through them:
 | `PUT /builds/:platform/:change` | maintainer | Stores the body as a build, and lists those `removed` for it. The same bytes again repair it |
 | `DELETE /builds/:platform/:change` | maintainer | Removes a build that no open hunt needs |
 | `DELETE /builds/:platform/:change/unusable` | maintainer | Says that a stored build is usable after all |
+| `PUT /builds/:platform/:change/unbuildable` | maintainer | Marks a change that won't build, with a `reason` of 1 to 500 bytes |
+| `DELETE /builds/:platform/:change/unbuildable` | maintainer | Ends any such mark |
 | `GET /builds/:platform/:change` | team | Downloads a build |
 | `GET /builds/:platform` | team | Lists builds, with their sizes and SHA-256 hashes |
 | `GET /archive` | team | Shows the space in use |
@@ -49,7 +52,11 @@ In another shell, upload some builds and hunt through them:
 | `GET /hunts/:id/suspects` | team | Lists the changes that could be responsible so far |
 | `PUT /hunts/:id/reports/:change` | its engineer | Gives or corrects a `verdict`: `good`, `bad` or `unusable` |
 | `DELETE /hunts/:id/reports/:change` | its engineer | Takes a verdict back |
+| `PUT /hunts/:id/rebuild` | its engineer | Turns `rebuild` on, so that the hunt asks CI when it has no suggestion |
+| `DELETE /hunts/:id/rebuild` | its engineer | Turns it off |
 | `POST /hunts/:id/close` | its engineer, maintainer | Ends the hunt |
+| `GET /rebuilds/:platform` | team | Lists the changes that hunts are waiting for |
+| `POST /rebuilds/:platform/claim` | maintainer | Claims the most wanted one for 1 to 86,400 `seconds`, or gives 204 |
 | `GET /healthz` | anyone | Says whether it's ready |
 
 Lists take a `limit` of up to 1,000, and a `from`, which is the previous page's `next`. An `answer`
@@ -76,6 +83,23 @@ answer again once a verdict moves that end or that same file is usable. Otherwis
 An engineer may report either of the two `unusable`. In their own hunt it then stays so until they
 take the report back, even if a maintainer clears it.
 
+## Rebuilding
+
+A hunt with `rebuild` on and no suggestion shows the change that it's `waiting_for`. A CI worker
+claims such a change, and then uploads its build as usual, or marks it unbuildable:
+
+    id=$(ann $at/hunts --json '{"platform":"linux","good":104,"bad":107}' | cut -d'"' -f4)
+    ann -X PUT $at/hunts/$id/rebuild                         # waits for 105
+    ci $at/rebuilds/linux/claim --json '{"seconds":7200}'    # claims 105
+    ci -X PUT $at/builds/linux/105/unbuildable --json '{"reason":"link error"}'
+    ci $at/rebuilds/linux/claim --json '{"seconds":7200}'    # claims 106
+    echo "compiler 106" | ci -T - $at/builds/linux/106
+    ann $at/hunts/$id                                        # suggests 106
+
+A claim can't be extended or given back, so ask for longer than a build takes. If a worker dies, its
+change can be claimed again once the time is up. An upload that gets `archive_full` leaves the change
+listed and claimed, and can be tried again.
+
 ## What's proved
 
 The proofs take the store's word for how its tables behave. They don't rule out a panic, which
@@ -97,6 +121,10 @@ These are also checked as each change is saved.
   Removing the build or closing the hunt doesn't end it.
 - When a different file takes an unusable build's place, verdicts on the old one stay set aside. No
   clearing can make one count again, and nor can anyone but its engineer.
+- Only maintainers mark, unmark and claim. Nothing leaves a stored build marked, or a stored or
+  marked change claimed.
+- A running claim is never replaced or shortened, and goes only when its change is stored or marked.
+  So no two on one change run at once, by the server's clock.
 - A finding stands only while its report does, and nobody but its engineer or a maintainer takes it
   back. This one is proved from an empty archive onward. Rows that earlier releases saved are taken
   to fit it.
@@ -113,7 +141,7 @@ These are also checked as each change is saved.
   could narrow its range, and the suggestion is such a build. If it has tried nothing inside that
   range, no other would leave fewer suspects at worst.
 - A page of the answer has every change in its span that fits, whether or not it has a build, and
-  no other. Its `count`, and each suspect's `build` and `other_platforms`, are right.
+  no other. Its `count`, and each suspect's `build`, `reason` and `other_platforms`, are right.
 - An answer is given only if a usable build rules out each change that it leaves out, and
   `/suspects` is withheld for no other reason. A hunt with no suggestion has the first page of
   `/suspects` as its `answer`. A build that the hunt itself reports unusable rules nothing out, even
@@ -131,12 +159,26 @@ These are also checked as each change is saved.
 - It gets `archive_full` only if removing all the builds that may go wouldn't make room.
 - A stored build can be deleted unless an open hunt needs it, and no other goes with it.
 
+### Of rebuilding
+
+- A hunt waits just when it's open, has rebuilding on, has no suggestion and has a buildable change.
+  It waits for the one that's farthest from any that isn't, with ties as NOTES.md gives them.
+- CI's list has each awaited change once, in ascending order, with just the hunts that wait for it,
+  and any running claim's time. So an open hunt with rebuilding on has a suggestion or is listed,
+  unless no change is buildable for it.
+- Once a listed change is stored, it's the suggestion of every hunt that was waiting for it.
+- A claim takes a listed change whenever one has no running claim. Of those, it takes the one with
+  the most hunts, and on a tie the newer. It's saved for the time that was asked for.
+- Marking is refused just for a stored build. It changes no hunt's range or suspects, other than how
+  they're described.
+
 ### Where the proofs stop
 
 - The space in use comes from a total that the store keeps. That it's the sum of the builds' sizes
   is only tested, and all that's proved about capacity and room rests on it.
-- The claims on hunts, uploads and deleting are about the functions that the routes call. That a
-  route passes them what was asked for, and sends back their result as JSON, is only tested.
+- What's proved of hunts, uploads, deleting and rebuilding is about the functions that the routes
+  call. That a route passes them what was asked for, and sends back their result as JSON, is only
+  tested.
 - A build is "usable" unless the archive has been told otherwise. The two changes that a hunt was
   opened with are taken on its engineer's word, even if they never had a build.
 - The rules trust sign-in for who the caller is.
@@ -147,11 +189,13 @@ These are also checked as each change is saved.
   removed or repaired build's old file is freed.
 - That suggestions move away from runs of unusable builds, and how they break ties.
 - Opening, closing and listing hunts, listing builds, sign-in, and the routes' other refusals.
+- Turning rebuilding on and off, unmarking, the pages of CI's list, and that an entry has each of its
+  hunts once, oldest first.
 - The limits on an engineer's hunts and on the number of builds. The gate reaches low ones, and
   slow/full_limits.py reaches the real ones.
 - That answers keep the real culprit while broken files fool engineers, and are reported and mended.
 - Simultaneous requests, crashes and disk faults.
-- The whole server against a plain model, with builds of unequal size, hunts that disagree and
-  maintainers' clearings.
-- The built server with thousands of builds, hundreds of set-aside verdicts and a large upload, in
-  test/large_archive.py.
+- The whole server against a plain model, with builds of unequal size, hunts that disagree,
+  maintainers' clearings, and CI's claims, marks and rebuilds.
+- The built server with thousands of builds and marks, hundreds of set-aside verdicts, a hundred
+  waiting hunts and a large upload, in test/large_archive.py.

@@ -19,6 +19,9 @@
 //   out.
 // - Thinning goes on once there's room, or passes over a build that would be missed less. The
 //   claims on `archive.add` rule that out.
+// - CI is asked for a build that wouldn't help, or isn't asked for one that would. The claims on
+//   `builds.store_new`, `waiting.awaited` and `queue.list` rule that out.
+// - Two workers hold a claim on one change at once. `State.rules` refuses that.
 
 import cores
 import settings

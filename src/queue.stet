@@ -26,7 +26,10 @@ pub fn list(state: State, platform: Platform, now: Moment) -> List<Rebuild> {
 
   claim every at in 1..result.size { result[at - 1].change < result[at].change }
   claim every entry in result {
-    entry.claimed_until == state.claimed_until((platform, entry.change), now)
+    match state.claims.row((platform, entry.change)) {
+      some(until) if now < until => entry.claimed_until == until
+      else => entry.claimed_until is none
+    }
   }
 
   // A hunt that asks is never left with nothing to try and no request, while a build could help it.
