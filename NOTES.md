@@ -1,7 +1,9 @@
 # Notes
 
 ## Open questions
-None.
+- Should a copy's inherited `unusable` report keep the build unusable for the team? The ticket doesn't
+  say. By rule 7 it does, so the first reporter's taking it back is no longer enough: each copy has
+  to as well, or a maintainer has to clear the build.
 
 ## Rules that must always hold
 1. A build inside an open hunt's remaining range, including its two ends, is never removed,
@@ -26,6 +28,9 @@ None.
 10. My open hunt with rebuilding on has a suggestion or is on CI's list, unless no change is buildable
     for it. A mark never takes a suspect out of my answer.
 11. No two claims on one platform's change run at once, even if workers ask together.
+12. Copying my hunt leaves it as it was: mine, open or closed as before, and with the same reports.
+13. Giving, correcting or taking back a verdict in a hunt or its copy never changes the other's
+    reports.
 
 ## Other rules
 - A platform's name is 1 to 64 lower-case letters, digits, hyphens or underscores, and a change's
@@ -40,8 +45,9 @@ None.
 - A download ignores a `Range` header, unless `If-Range` has its ETag. Uploading the same bytes again
   changes the ETag, so a download that's under way finishes, but one that's resumed starts over.
 - A name is one person, even if it's in both lists of tokens.
-- A hunt is on one platform, which must have a build. Its two ends needn't be stored, but the bad one
-  can't be newer than every build in the archive.
+- A hunt is on one platform. Unless it's a copy, that platform must have a build, and the hunt's two
+  ends needn't be stored, but must be usable, and the bad one can't be newer than every build in the
+  archive.
 - The suggestion is the usable build farthest from every change that the hunt has tried. A tie goes
   to the one nearer the middle of the range, and then to the older.
 - A hunt stays open once it has an answer, and suggests again if a usable build appears in its range.
@@ -81,6 +87,14 @@ None.
 - An engineer may have 100 open hunts and 100,000 in all, including closed ones, each with up to
   10,000 reports and a title of up to 500 bytes. At that many reports, a first verdict on a change is
   refused even if it would replace set-aside ones.
+- Anyone on the team may copy any hunt, whatever has become of its builds, even if an end is unusable.
+  A copy counts toward the caller's limits on hunts, and an unknown id gets 404 even at those limits.
+- A copy is the caller's, is open, and has the original's platform, title, `opened_with` and verdicts.
+  `copied_from` is the id of the hunt that it was made from, and isn't shown in `GET /hunts`.
+- A copy's verdicts and ends are of the files that the original tried. So what's set aside or unusable
+  there is in the copy too, and counts again on the same terms.
+- Copying makes no build usable or unusable. A copy counts as a hunt that reported each of its
+  `unusable` builds, and of the same file, but a report that was cleared stays cleared.
 - A hunt begins with rebuilding off. Only its engineer turns that on or off, while the hunt is open.
   `rebuild` and `waiting_for` are shown with one hunt, as its suggestion is, and not in `GET /hunts`.
 - A hunt waits only while it's open, has rebuilding on and has no suggestion, even if an end is
