@@ -39,6 +39,8 @@ pub type Hunt {
   pub readonly editions: Map<Change, Edition> = Map(),
   // Whether it asks CI for a build when it has none to try.
   pub readonly wants_rebuilds: Bool = false,
+  // The id of the hunt that it began as a copy of.
+  pub readonly copied_from: Text? = none,
 }
   // All the verdicts agree with each other, so any that are set aside can count again.
   claim @opened_with.good <= @narrowest.good and @narrowest.bad <= @opened_with.bad
@@ -106,6 +108,11 @@ pub fn Hunt.new(engineer: Str, platform: Platform, title: Title, range: Range) -
     narrowest: range,
     is_open: true,
   }
+}
+
+// Returns a copy for `engineer` to carry on with. `id` is this hunt's own.
+pub fn Hunt.copy_for(self, engineer: Str, id: Str) -> Hunt {
+  Hunt { ..self, engineer, is_open: true, wants_rebuilds: false, copied_from: id }
 }
 
 // Records a verdict, in place of any earlier one on that change, and of any set-aside ones that it

@@ -39,6 +39,7 @@ data Suggestion { change: Change, download: Text }
 pub data HuntView {
   summary: format.Flat<Summary>,
   opened_with: Range,
+  copied_from: Text?,
   reports: List<Report>,
   // The changes whose verdicts are set aside, and any end of the remaining range that's unusable.
   doubtful: List<Change>,
@@ -90,6 +91,7 @@ pub fn view(state: State, id: Str, hunt: Hunt) -> HuntView {
   HuntView {
     summary: format.Flat(summary(state, id, hunt)),
     opened_with: hunt.opened_with,
+    copied_from: hunt.copied_from,
     reports: list_reports(hunt),
     doubtful: list_doubtful(state, hunt, range),
     suggestion: next.map(change => Suggestion {

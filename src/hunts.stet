@@ -6,6 +6,7 @@ import server/http { Created, Request, Response, SignedIn }
 import server/verbs { Verbs }
 import ./access
 import ./answer { Suspects }
+import ./copies
 import ./hunt { Hunt, Range, Title }
 import ./hunt_views { HuntView, Summary }
 import ./names { Change, PageSize, Platform, max_page_size }
@@ -20,6 +21,7 @@ pub fn add_routes(edit router: http.Router<Text>) {
   router.read("GET /hunts", list)
   router.read("GET /hunts/:id", show)
   router.read("GET /hunts/:id/suspects", list_suspects)
+  router.write("POST /hunts/:id/copy", open_copy)
   router.write("POST /hunts/:id/close", close)
 }
 
@@ -37,6 +39,16 @@ fn open(caller: SignedIn<Text>, request: Request, new: NewHunt) -> Response {
     id = tx.new_id()
     state.hunts.insert(id, hunt)
     Created(hunt_views.view(state, id, hunt)).respond()
+  })
+}
+
+fn open_copy(caller: SignedIn<Text>, request: Request, id: Str) -> Response {
+  database.write(request, caller, (state, tx) => {
+    _ = error.found(state.hunts.get(id))
+    check_quota(state, tx.user_id)
+    new_id = tx.new_id()
+    hunt = copies.add(edit state, tx.user_id, id, new_id)
+    Created(hunt_views.view(state, new_id, hunt)).respond()
   })
 }
 

@@ -2,7 +2,8 @@
 import tasks
 import server/scenarios { becomes_true, count_files_containing, kill, start }
 import ./scenes {
-  changes_at, client, close_hunt, is_refused, open_hunt, put_build, stock, stored, with_low_limits,
+  changes_at, client, close_hunt, copy_hunt, is_refused, open_hunt, put_build, stock, stored,
+  with_low_limits,
 }
 
 with scenarios
@@ -31,6 +32,31 @@ test "of two hunts that race for an engineer's last, only one is opened" {
     for _ in 0..2 { open_and_close("ann") }
     statuses =
       simulate(only: [], () => tasks.map_index(2, _ => open_hunt("ann", "linux", 10, 20).status()))
+    expect statuses.sorted() == [201, 409]
+  })
+}
+
+test "a copy counts toward its caller's limits, and not those of the original's engineer" {
+  with_low_limits(1000, () => {
+    stock("linux", [10, 20])
+    anns = open_hunt("ann", "linux", 10, 20).text_at("id")
+    copies = List.filled_by(2, _ => copy_hunt("bo", anns).text_at("id"))
+    expect is_refused(copy_hunt("bo", anns), 409, "too_many_open_hunts")
+    expect is_refused(open_hunt("bo", "linux", 10, 20), 409, "too_many_open_hunts")
+
+    for id in copies { expect close_hunt("bo", id).status() == 200 }
+    open_and_close("bo")
+    expect is_refused(copy_hunt("bo", anns), 409, "too_many_hunts")
+    expect copy_hunt("bo", "nothing").status() == 404
+    expect copy_hunt("ann", anns).status() == 201
+  })
+}
+
+test "of two copies that race for an engineer's last hunt, only one is made" {
+  with_low_limits(1000, () => {
+    stock("linux", [10, 20])
+    id = open_hunt("ann", "linux", 10, 20).text_at("id")
+    statuses = simulate(only: [], () => tasks.map_index(2, _ => copy_hunt("ann", id).status()))
     expect statuses.sorted() == [201, 409]
   })
 }

@@ -4,8 +4,9 @@ import server/access_test { Customer }
 import server/request_search
 import server/scenarios
 import ./scenes {
-  awaited, changes_at, claim_for, client, close_hunt, judge, mark, unmark, open_hunt, put_build,
-  rebuild_off, rebuild_on, remaining, stock, stored, take_back, with_capacity, with_server,
+  awaited, changes_at, claim_for, client, close_hunt, copy_hunt, judge, mark, unmark, open_hunt,
+  put_build, rebuild_off, rebuild_on, remaining, stock, stored, take_back, with_capacity,
+  with_server,
 }
 
 with scenarios
@@ -90,6 +91,7 @@ fn set_up_team(name: Str) -> Customer {
   stock(name, [0, 1, 2, 3, 4, 5, 6])
   expect client("ci").delete("/builds/{name}/6").status() == 204
   id = open_hunt("ann", name, 0, 5).text_at("id")
+  expect copy_hunt("bo", id).status() == 201
   expect judge("ann", id, 2, "unusable").status() == 200
   expect client("ci").delete("/builds/{name}/2/unusable").status() == 204
   expect judge("ann", id, 1, "good").status() == 200

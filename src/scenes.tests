@@ -66,6 +66,14 @@ pub fn open_hunt(name: Str, platform: Str, good: Int, bad: Int) -> Reply {
 
 pub fn close_hunt(name: Str, id: Str) -> Reply { client(name).post("/hunts/{id}/close", "") }
 
+pub fn copy_hunt(name: Str, id: Str) -> Reply { client(name).post("/hunts/{id}/copy", "") }
+
+pub fn reports_of(hunt: Reply) -> List<Text> {
+  List.filled_by(hunt.int_at("reports.size"), i => {
+    "{hunt.int_at("reports.{i}.change")} {hunt.text_at("reports.{i}.verdict")}"
+  })
+}
+
 pub fn remaining(hunt: Reply) -> (Int, Int) {
   (hunt.int_at("remaining.good"), hunt.int_at("remaining.bad"))
 }

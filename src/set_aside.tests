@@ -2,8 +2,8 @@
 import tasks
 import server/scenarios { Reply, kill, start }
 import ./scenes {
-  changes_at, client, close_hunt, is_refused, judge, open_hunt, put_build, remaining, stock, stored,
-  take_back, with_capacity,
+  changes_at, client, close_hunt, is_refused, judge, open_hunt, put_build, remaining, reports_of,
+  stock, stored, take_back, with_capacity,
 }
 
 with scenarios
@@ -13,12 +13,6 @@ const five_builds: List<Int> = [10, 20, 30, 40, 50]
 fn show(id: Str) -> Reply { client("ann").get("/hunts/{id}") }
 
 fn suspects(id: Str) -> Reply { client("ann").get("/hunts/{id}/suspects") }
-
-fn reports_of(hunt: Reply) -> List<Text> {
-  List.filled_by(hunt.int_at("reports.size"), i => {
-    "{hunt.int_at("reports.{i}.change")} {hunt.text_at("reports.{i}.verdict")}"
-  })
-}
 
 // Expects that range everywhere that it's shown, and an answer of every change in it.
 fn expect_answer(id: Str, good: Int, bad: Int, doubtful: Str) {

@@ -269,8 +269,16 @@ pub State is saved_state.Stored {
     )
     proved require kept_by_engineer
 
+    // A new copy has tried nothing itself, so this rule stands in for those on what a hunt tries.
+    are_faithful = hunts.all_changes(before.hunts, (id, was, now) => {
+      now is not some(hunt) or not is_new_copy(was, hunt) or is_faithful(before, after, id, hunt)
+    })
+
+    kept_are_faithful = tx.keeps_rule("a copy begins just as its original stands", are_faithful)
+    proved require kept_are_faithful
+
     only_usable = hunts.all_changes(before.hunts, (_, was, now) => {
-      now is not some(hunt) or judges_only_usable(after, was, hunt)
+      now is not some(hunt) or is_new_copy(was, hunt) or judges_only_usable(after, was, hunt)
     })
 
     kept_only_usable = tx.keeps_rule("an unusable build is never called good or bad", only_usable)
@@ -293,7 +301,7 @@ pub State is saved_state.Stored {
     tx.guard_rule("only its engineer or a maintainer takes back a finding", own_findings)
 
     are_shared = hunts.all_changes(before.hunts, (id, was, now) => {
-      now is not some(hunt) or has_new_findings(after, id, was, hunt)
+      now is not some(hunt) or is_new_copy(was, hunt) or has_new_findings(after, id, was, hunt)
     })
 
     kept_are_shared = tx.keeps_rule("an unusable report makes its build unusable", are_shared)
@@ -352,7 +360,7 @@ pub State is saved_state.Stored {
     proved require kept_editions_follow
 
     none_revived = hunts.all_changes(before.hunts, (_, was, now) => {
-      now is not some(hunt) or tries_only_current(after, was, hunt)
+      now is not some(hunt) or is_new_copy(was, hunt) or tries_only_current(after, was, hunt)
     })
 
     kept_none_revived =
@@ -422,6 +430,27 @@ pub proof fn new_state_is_valid() { claim State {}.is_valid() }
 fn State.is_reported(self, key: (Platform, Change, Text)) -> Bool {
   (platform, change, id) = key
   @hunts.get(id) is some(hunt) and hunt.calls_unusable(platform, change)
+}
+
+fn is_new_copy(was: Hunt?, hunt: Hunt) -> Bool { was is none and hunt.copied_from is not none }
+
+// Whether a new copy has its original's verdicts and findings, on the same files.
+fn is_faithful(before: State, after: State, id: Str, hunt: Hunt) -> Bool {
+  from = hunt.copied_from else return false
+  original = before.hunts.get(from) else return false
+  hunt.platform == original.platform
+    and hunt.opened_with == original.opened_with
+    and hunt.reports == original.reports
+    and hunt.editions == original.editions
+    and hunt.reports.all((change, verdict) => {
+      key = (hunt.platform, change, id)
+      verdict is not :unusable
+        or if before.findings.get((hunt.platform, change, from)) is some(found) {
+          after.findings.get(key) is some(copied) and copied.sha256 == found.sha256
+        } else {
+          after.findings.has(key) == before.findings.has(key)
+        }
+    })
 }
 
 // The reports that the hunt already had aren't tested, since a maintainer may have cleared them.

@@ -288,6 +288,65 @@ test "a new verdict or hunt is never on an earlier edition" {
     is not none
 }
 
+fn copy_for_cy(edit state: State, from: Str) {
+  original = state.hunts.get(from) else panic("there's such a hunt")
+  state.hunts.insert("cy's", original.copy_for("cy", from))
+}
+
+const faithful = "a copy begins just as its original stands"
+
+test "a copy has its original's verdicts, on the same files" {
+  var before = first_state()
+  report(edit before, "open", 4, :good)  // This is set aside.
+  _ = before.hunts.update("open", hunt => hunt.set_edition_tried(2, 1))
+  before.editions.put(("linux", 2), 2)
+  expect broken_rule(before, "cy", state => copy_for_cy(edit state, "open")) is none
+
+  broken = broken_rule(before, "cy", state => {
+    copy_for_cy(edit state, "open")
+    match each(0..3) {
+      0 => report(edit state, "cy's", 5, :bad)
+      1 => withdraw(edit state, "cy's", 4)
+      else => _ = state.hunts.update("cy's", hunt => hunt.set_edition_tried(2, 2))
+    }
+  })
+
+  expect broken is some(rule) and rule.contains(faithful)
+}
+
+test "a hunt can't pass for a copy of another" {
+  forged = each(
+    hunt_of("ann", 2, 6).copy_for("cy", "nothing"),
+    hunt_of("ann", 4, 6).copy_for("cy", "open"),
+    Hunt("ann", "mac", "", Range { good: 2, bad: 6 }).copy_for("cy", "open"),
+  )
+
+  expect breaks(faithful, "cy", state => state.hunts.insert("cy's", forged))
+}
+
+test "a copy has just its original's findings, of the same files" {
+  var before = state_without_4()
+  is_cleared = each(false, true)
+  if is_cleared { remove_bos_finding(edit before) }
+
+  contents = each("", "first", "other")  // There's no finding for "".
+  broken = broken_rule(before, "cy", state => {
+    copy_for_cy(edit state, "bo's")
+    finding = Finding { engineer: "cy", sha256: build_of(contents).file.sha256 }
+    if contents != "" { state.findings.put(("linux", 4, "cy's"), finding) }
+  })
+
+  expect (broken is none) == (contents == if is_cleared { "" } else { "first" })
+}
+
+test "a copy's own verdicts are held to the rules, as any hunt's are" {
+  var before = first_state()
+  copy_for_cy(edit before, "open")
+  expect broken_rule(before, "cy", state => report(edit state, "cy's", 5, :good)) is none
+  expect broken_rule(before, "cy", state => report(edit state, "cy's", 4, each(Verdict.all)))
+    is not none
+}
+
 test "only maintainers mark or unmark" {
   user = each("ann", "ci")
   var before = first_state()
