@@ -2,8 +2,8 @@
 import json
 import server/scenarios { Reply, anonymous }
 import ./scenes {
-  awaited, changes_at, client, close_hunt, copy_hunt, is_refused, judge, open_hunt, rebuild_on,
-  remaining, reports_of, restart, show_hunt, take_back, with_five_builds,
+  awaited, changes_at, client, close_hunt, copy_hunt, is_refused, judge, open_hunt, put_build,
+  rebuild_on, remaining, reports_of, restart, show_hunt, take_back, with_five_builds,
 }
 
 with scenarios
@@ -122,5 +122,113 @@ test "a hunt can be copied and corrected once all of its platform's builds have 
     expect copied.status() == 201 and answers_31_to_40(copied)
     expect remaining(judge("bo", copied.text_at("id"), 40, "good")) == (40, 50)
     expect remaining(take_back("bo", copied.text_at("id"), 40)) == (30, 50)
+  })
+}
+
+fn is_unusable(change: Int) -> Bool {
+  client("ci").get("/builds/linux?from={change}").json_at("builds.0.unusable") == "true"
+}
+
+fn clear(change: Int) {
+  expect client("ci").delete("/builds/linux/{change}/unusable").status() == 204
+}
+
+// Cy reports a build unusable, in a hunt that's then closed.
+fn find_unusable(change: Int) {
+  id = open_hunt("cy", "linux", 10, 50).text_at("id")
+  expect judge("cy", id, change, "unusable").status() == 200
+  expect close_hunt("cy", id).status() == 200
+}
+
+fn replace_build(change: Int, contents: Str) {
+  expect delete_build(change) == 204 and put_build("linux", change, contents).status() == 201
+}
+
+test "a verdict that's set aside is copied so, and counts again once its build is cleared" {
+  with_five_builds(() => {
+    anns = anns_hunt([(30, "good"), (40, "bad")])
+    find_unusable(40)
+    copied = copy_hunt("bo", anns)
+    expect reports_of(copied) == ["30 good", "40 bad"]
+    expect remaining(copied) == (30, 50) and copied.json_at("doubtful") == "[40]"
+
+    clear(40)
+    expect answers_31_to_40(show_hunt(copied.text_at("id")))
+  })
+}
+
+test "a copy rests on a mended build only if its original tried that file" {
+  with_five_builds(() => {
+    on_broken = anns_hunt([(30, "good"), (40, "bad")])
+    expect close_hunt("ann", on_broken).status() == 200
+    find_unusable(40)
+    replace_build(40, "mended")
+    clear(40)
+    expect answers_31_to_40(copy_hunt("bo", anns_hunt([(30, "good"), (40, "bad")])))
+
+    copied = copy_hunt("bo", on_broken)
+    expect remaining(copied) == (30, 50) and copied.json_at("doubtful") == "[40]"
+    expect answers_31_to_40(judge("bo", copied.text_at("id"), 40, "bad"))
+    expect remaining(show_hunt(on_broken)) == (30, 50)
+  })
+}
+
+test "a hunt with an unusable end can be copied, and the copy has no answer either" {
+  with_five_builds(() => {
+    anns = anns_hunt([(20, "bad")])
+    expect close_hunt("ann", anns).status() == 200
+    find_unusable(10)
+    if each(false, true) {
+      replace_build(10, "mended")
+      clear(10)
+    }
+
+    copied = copy_hunt("bo", anns)
+    expect copied.status() == 201 and copied.json_at("doubtful") == "[10]"
+    expect copied.json_at("answer") == "null"
+    expect is_refused(
+      client("bo").get("/hunts/{copied.text_at("id")}/suspects"),
+      409,
+      "unusable_build",
+    )
+  })
+}
+
+test "a build stays unusable until both a hunt and its copy take the report back" {
+  with_five_builds(() => {
+    anns = anns_hunt([(30, "unusable")])
+    hunts = [("ann", copy anns), ("bo", copy_hunt("bo", anns).text_at("id"))]
+    first = each(0, 1)
+    expect reports_of(take_back(hunts[first].0, hunts[first].1, 30)) == []
+    restart()
+    (name, id) = hunts[1 - first]
+    expect is_unusable(30) and reports_of(show_hunt(id)) == ["30 unusable"]
+    expect take_back(name, id, 30).status() == 200 and not is_unusable(30)
+  })
+}
+
+test "copying doesn't undo a maintainer's clearing, though repeating the report does" {
+  with_five_builds(() => {
+    anns = anns_hunt([(30, "unusable")])
+    clear(30)
+    copied = copy_hunt("bo", anns)
+    expect reports_of(copied) == ["30 unusable"] and copied.int_at("suggestion.change") == 20
+    expect not is_unusable(30)
+    expect judge("bo", copied.text_at("id"), 30, "unusable").status() == 200 and is_unusable(30)
+  })
+}
+
+test "a copied report is of the file that was reported, though that has gone" {
+  with_five_builds(() => {
+    witness = anns_hunt([(30, "good"), (40, "bad")])
+    expect close_hunt("ann", witness).status() == 200
+    anns = anns_hunt([(40, "unusable"), (30, "bad")])
+    expect delete_build(40) == 204
+    expect copy_hunt("bo", anns).status() == 201 and take_back("ann", anns, 40).status() == 200
+
+    contents = each("0000000040", "mended")
+    expect put_build("linux", 40, contents).status() == 201 and is_unusable(40)
+    clear(40)
+    expect remaining(show_hunt(witness)) == (30, if contents == "mended" { 50 } else { 40 })
   })
 }
