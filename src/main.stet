@@ -10,6 +10,8 @@
 //   refuses that too.
 // - Someone changes the reports of another's hunt, or of a closed one, or a new verdict drops one
 //   that counts. `State.rules` refuses that too.
+// - Making a copy changes the original, or a verdict in one of the two changes the other, or a copy
+//   rests on a file that its original didn't try. `State.rules` refuses that too.
 // - A build that was reported unusable is called good or bad, or becomes usable again unasked, or
 //   is cleared with no file to vouch for. `State.rules` refuses that too.
 // - A verdict on an unusable build counts again because another file has taken its place.

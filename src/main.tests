@@ -5,7 +5,7 @@ import server/request_search
 import server/scenarios
 import ./scenes {
   awaited, changes_at, claim_for, client, close_hunt, copy_hunt, judge, mark, unmark, open_hunt,
-  put_build, rebuild_off, rebuild_on, remaining, stock, stored, take_back, with_capacity,
+  put_build, rebuild_off, rebuild_on, remaining, show_hunt, stock, stored, take_back, with_capacity,
   with_server,
 }
 
@@ -55,6 +55,44 @@ test "of two verdicts that contradict each other, only one is taken" {
 
     expect [bad, good].sorted() == [200, 409]
     expect remaining(client("ann").get("/hunts/{id}")) == if bad == 200 { (0, 1) } else { (2, 3) }
+  })
+}
+
+test "a copy that's made during a verdict and a clearing is of one moment" {
+  with_server(() => {
+    stock("linux", [0, 1, 2, 3])
+    id = open_hunt("ann", "linux", 0, 3).text_at("id")
+    expect judge("ann", id, 1, "unusable").status() == 200
+    (copied, judged, cleared) = simulate(
+      only: [],
+      () => tasks.all(
+        () => copy_hunt("bo", id),
+        () => judge("ann", id, 2, "bad"),
+        () => client("ci").delete("/builds/linux/1/unusable"),
+      ),
+    )
+
+    expect copied.status() == 201 and judged.status() == 200 and cleared.status() == 204
+    expect (changes_at(copied, "reports"), remaining(copied)) is ([1], (0, 3)) | ([1, 2], (0, 2))
+    expect show_hunt(copied.text_at("id")).json_at("reports") == copied.json_at("reports")
+    expect changes_at(show_hunt(id), "reports") == [1, 2]
+    expect client("bo").get("/builds/linux").json_at("builds.1.unusable") == "false"
+  })
+}
+
+test "whatever fails, a copy that's retried is made once, with its findings" {
+  with_server(() => {
+    stock("linux", [0, 10, 20])
+    id = open_hunt("ann", "linux", 0, 20).text_at("id")
+    expect judge("ann", id, 10, "unusable").status() == 200
+    bo = client("bo").with_header("idempotency-key", "k")
+    first = simulate(() => bo.post("/hunts/{id}/copy", ""))
+
+    retried = bo.post("/hunts/{id}/copy", "")
+    expect retried.status() == 201 and (first.end is not :status(201) or first.body == retried.body)
+    expect client("bo").get("/hunts?engineer=bo").int_at("hunts.size") == 1
+    expect take_back("ann", id, 10).status() == 200
+    expect client("bo").get("/builds/linux").json_at("builds.1.unusable") == "true"
   })
 }
 

@@ -277,6 +277,16 @@ pub State is saved_state.Stored {
     kept_are_faithful = tx.keeps_rule("a copy begins just as its original stands", are_faithful)
     proved require kept_are_faithful
 
+    // Making a copy is a change to it too.
+    stay_apart = hunts.all_changes(before.hunts, (_, _, now) => {
+      now is not some(hunt)
+        or hunt.copied_from is not some(from)
+        or hunts.all_changes(before.hunts, (other, _, _) => other != from)
+    })
+
+    kept_stay_apart = tx.keeps_rule("a hunt and its copy never change together", stay_apart)
+    proved require kept_stay_apart
+
     only_usable = hunts.all_changes(before.hunts, (_, was, now) => {
       now is not some(hunt) or is_new_copy(was, hunt) or judges_only_usable(after, was, hunt)
     })

@@ -339,6 +339,26 @@ test "a copy has just its original's findings, of the same files" {
   expect (broken is none) == (contents == if is_cleared { "" } else { "first" })
 }
 
+test "a hunt and its copy never change together" {
+  rule = "a hunt and its copy never change together"
+  var before = first_state()
+  before.hunts.insert("cy's own", hunt_of("cy", 2, 6))
+  copied = broken_rule(before, "cy", state => {
+    copy_for_cy(edit state, "cy's own")
+    _ = state.hunts.update("cy's own", it => it.close())
+  })
+
+  expect copied is some(broken) and broken.contains(rule)
+
+  copy_for_cy(edit before, "cy's own")
+  ids: List<Text> = each(["cy's"], ["cy's own"], ["cy's", "cy's own"])
+  reported = broken_rule(before, "cy", state => {
+    for id in ids { report(edit state, id, 3, :good) }
+  })
+
+  expect (reported is none) == (ids.size == 1)
+}
+
 test "a copy's own verdicts are held to the rules, as any hunt's are" {
   var before = first_state()
   copy_for_cy(edit before, "open")
