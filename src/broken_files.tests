@@ -3,7 +3,8 @@
 import random
 import server/scenarios { kill, start }
 import ./scenes {
-  changes_at, client, close_hunt, is_refused, judge, open_hunt, put_build, take_back, with_server,
+  changes_at, client, close_hunt, copy_hunt, is_refused, judge, open_hunt, put_build, take_back,
+  with_server,
 }
 
 const last_change = 7
@@ -50,6 +51,16 @@ fn Team.open(edit self, edit rng: random.Rng) {
   } else {
     @hunts.push(TeamHunt { id: reply.text_at("id"), good, bad, beliefs })
   }
+}
+
+// Whoever copies a hunt takes on what its engineer believed, and tries nothing again.
+fn Team.carry_on(edit self, edit rng: random.Rng) {
+  original = copy rng.choice(@hunts) else return
+  @hunts.push(TeamHunt {
+    ..original,
+    id: copy_hunt("ann", original.id).text_at("id"),
+    is_open: true,
+  })
 }
 
 // An engineer tries any of a hunt's builds, perhaps again. Nobody is fooled by an exposed file.
@@ -130,6 +141,7 @@ fn Team.check_answers(self) {
 
 test "no answer leaves out the culprit on the word of a file that was found broken" with scenarios {
   set_time_limit(120s)
+  makes_copies = each(false, true)
   var rng = random.new(each(0..20))
   files = List.filled_by(last_change + 1, _ => new_file(edit rng))
   var team = Team { culprit: 1 + rng.below(last_change), files }
@@ -138,7 +150,14 @@ test "no answer leaves out the culprit on the word of a file that was found brok
     for _ in 0..60 {
       roll = rng.below(20)
       at = team.hunts.find_where(hunt => hunt.is_open) else {
-        if roll < 6 { team.doubt(edit rng) } else { team.open(edit rng) }
+        if roll < 6 {
+          team.doubt(edit rng)
+        } else if roll < 12 and makes_copies {
+          team.carry_on(edit rng)
+        } else {
+          team.open(edit rng)
+        }
+
         team.check_answers()
         continue
       }

@@ -4,8 +4,9 @@ import json
 import random
 import server/scenarios { kill, start, wait }
 import ./scenes {
-  changes_at, claim_for, client, close_hunt, is_refused, judge, mark, open_hunt, put_build,
-  rebuild_off, rebuild_on, remaining, restart, take_back, unmark, waiting_for, with_capacity,
+  changes_at, claim_for, client, close_hunt, copy_hunt, is_refused, judge, mark, open_hunt,
+  put_build, rebuild_off, rebuild_on, remaining, restart, take_back, unmark, waiting_for,
+  with_capacity,
 }
 
 const platforms: List<Text> = ["linux", "mac"]
@@ -25,6 +26,7 @@ data ModelHunt {
   replaced: List<Int> = [],  // the changes whose unusable builds were replaced since it tried them
   is_open: Bool = true,
   rebuild: Bool = false,
+  copied_from: Text? = none,
 }
 
 data ModelBuild { platform: Text, change: Int, size: Int }
@@ -247,6 +249,22 @@ fn Model.open(edit self, edit rng: random.Rng, platform: Str) {
   @hunts.push(ModelHunt { id: reply.text_at("id"), engineer, platform, good, bad, culprit })
 }
 
+// Someone carries on from any hunt, open or closed.
+fn Model.carry_on(edit self, edit rng: random.Rng) {
+  original = copy rng.choice(@hunts) else return
+  engineer = engineers[rng.below(2)]
+  reply = copy_hunt(engineer, original.id)
+  expect reply.status() == 201
+  @hunts.push(ModelHunt {
+    ..original,
+    id: reply.text_at("id"),
+    engineer,
+    is_open: true,
+    rebuild: false,
+    copied_from: original.id,
+  })
+}
+
 // An engineer who never gives a wrong verdict takes a step in the hunt.
 fn Model.work_on(edit self, edit rng: random.Rng, at: Int) {
   hunt = copy @hunts[at]
@@ -266,7 +284,7 @@ fn Model.work_on(edit self, edit rng: random.Rng, at: Int) {
   }
 }
 
-fn Model.compare(self) {
+fn Model.compare(self, newest_hunts: Size = 3) {
   expect client("ann").get("/archive").int_at("bytes_used") == @bytes_used()
   for platform in platforms {
     listed = client("ann").get("/builds/{platform}")
@@ -276,12 +294,13 @@ fn Model.compare(self) {
     }
   }
 
-  for hunt in @hunts.last_items(3) {
+  for hunt in @hunts.last_items(newest_hunts) {
     shown = client("ann").get("/hunts/{hunt.id}")
     suspects = @suspects(hunt)
     unusable_ends = @unusable_ends(hunt)
     expect remaining(shown) == (suspects[0] - 1, suspects[suspects.size - 1])
     expect shown.json_at("rebuild") == "{hunt.rebuild}" and waiting_for(shown) == @waiting_for(hunt)
+    expect shown.json_at("copied_from") == json.encode(hunt.copied_from)
     expect changes_at(shown, "reports") == hunt.verdicts.map(it => it.0).sorted()
     expect shown.json_at("doubtful") == json.encode((@set_aside(hunt) + unusable_ends).sorted())
 
@@ -388,6 +407,40 @@ test "the server agrees with the model when hunts disagree about their builds" w
   })
 }
 
+test "the server agrees with the model when hunts are copied, and then disagree" with scenarios {
+  set_time_limit(120s)
+  var rng = random.new(each(0..20)), model = Model { capacity: 2 * room }
+  with_capacity(model.capacity, () => {
+    for change in 0..10 { model.upload("linux", change, 1) }
+    for (good, bad) in [(0, 9), (2, 7)] {
+      id = open_hunt("ann", "linux", good, bad).text_at("id")
+      model.hunts.push(ModelHunt {
+        id,
+        engineer: "ann",
+        platform: "linux",
+        good,
+        bad,
+        culprit: none,
+      })
+    }
+
+    // Only the newest two hunts are open, so that builds can be replaced.
+    for step in 1..=60 {
+      if step % 8 == 0 {
+        model.carry_on(edit rng)
+        edit oldest = model.hunts[model.hunts.size - 3]
+        expect close_hunt(oldest.engineer, oldest.id).status() == 200
+        oldest.is_open = false
+      }
+
+      model.report_anything(edit rng, model.hunts.size - 1 - rng.below(2))
+      if rng.below(4) == 0 { model.clear(edit rng) }
+      model.replace_build(rng.below(10), 1 + rng.below(2))
+      model.compare(model.hunts.size)
+    }
+  })
+}
+
 fn Model.set_rebuild(edit self, at: Int, is_on: Bool) {
   hunt = copy @hunts[at]
   reply = if is_on {
@@ -452,7 +505,7 @@ test "the server agrees with the model while CI rebuilds changes" with scenarios
       platform = platforms[rng.below(4) / 3]
       listed = rng.choice(model.rebuilds(platform))
       recent = model.hunts.size - 1 - rng.below(4)
-      match rng.below(20) {
+      match rng.below(21) {
         0..=2 => {
           count = model.hunts.size
           model.open(edit rng, platform)
@@ -480,6 +533,7 @@ test "the server agrees with the model while CI rebuilds changes" with scenarios
         }
         13 => model.upload(platform, rng.below(last_change + 1), 1)
         14 => model.clear(edit rng)
+        15 => model.carry_on(edit rng)
         else => if not model.hunts.is_empty() {
           model.work_on(edit rng, rng.below(model.hunts.size))
         }
