@@ -75,7 +75,9 @@ def check_limits():
 
     assert call(connect(), "ann", "POST", "/hunts", NEW_HUNT, 409)["error"] == "too_many_hunts"
     ask_over_every_build()
-    call(connect(), "ci", "POST", "/hunts", NEW_HUNT)
+    path = f"/hunts/{call(connect(), 'ci', 'POST', '/hunts', NEW_HUNT)['id']}/copy"
+    assert call(connect(), "ann", "POST", path, expected=409)["error"] == "too_many_hunts"
+    call(connect(), "ci", "POST", path)
 
     newest = f"/builds/linux/{BUILDS}"
     assert call(connect(), "ci", "PUT", newest, b"x", 507)["error"] == "too_many_files"

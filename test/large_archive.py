@@ -98,6 +98,12 @@ def report_on_many(who, verdict):
     return path
 
 
+def copy_and_close(path):
+    original, copied = call("ann", "GET", path), call("ann", "POST", f"{path}/copy")
+    assert copied == original | {"id": copied["id"], "engineer": "ann", "copied_from": original["id"]}
+    call("ann", "POST", f"/hunts/{copied['id']}/close")
+
+
 def set_many_verdicts_aside():
     """Leaves every build usable again, and no hunt open."""
     anns, others = report_on_many("ann", "bad"), report_on_many("ci", "unusable")
@@ -105,6 +111,9 @@ def set_many_verdicts_aside():
     assert widened["doubtful"] == list(range(1, REPORTS + 1))
     assert call("ann", "GET", f"{anns}/suspects")["count"] == REPORTS + 2
     assert call("ann", "GET", "/hunts?engineer=ann")["hunts"][0]["remaining"] == widened["remaining"]
+
+    for path in [anns, others]:
+        copy_and_close(path)
 
     # This makes room for one more report, which contradicts all the rest.
     call("ann", "DELETE", f"{anns}/reports/1")
