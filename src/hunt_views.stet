@@ -81,6 +81,7 @@ pub fn view(state: State, id: Str, hunt: Hunt) -> HuntView {
   }
 
   claim result.rebuild == hunt.wants_rebuilds and result.waiting_for == waiting.awaited(state, hunt)
+  claim result.copied_from == hunt.copied_from
   claim result.doubtful.is_sorted()
   claim every change: Change, verdict: Verdict {
     result.reports.has(Report { change, verdict }) == (hunt.reports.get(change) == verdict)

@@ -278,10 +278,10 @@ pub State is saved_state.Stored {
     proved require kept_are_faithful
 
     // Making a copy is a change to it too.
-    stay_apart = hunts.all_changes(before.hunts, (_, _, now) => {
+    stay_apart = hunts.all_changes(before.hunts, (id, _, now) => {
       now is not some(hunt)
         or hunt.copied_from is not some(from)
-        or hunts.all_changes(before.hunts, (other, _, _) => other != from)
+        or hunts.all_changes(before.hunts, (other, _, _) => other == id or other != from)
     })
 
     kept_stay_apart = tx.keeps_rule("a hunt and its copy never change together", stay_apart)

@@ -13,6 +13,8 @@ pub fn record(edit state: State, tx: Tx, id: Str, change: Change, verdict: Verdi
     identical(state.hunts.row(id), some(result)) and result.reports.get(change) == verdict
   }
 
+  claim state.hunts.differs_only_at((old state).hunts, id)
+
   // This holds for a repeated report too, even if a maintainer had cleared the first.
   claim if succeeds and verdict is :unusable { state.has_finding(result.platform, change) }
 
@@ -115,6 +117,8 @@ pub fn withdraw(edit state: State, tx: Tx, id: Str, change: Change) -> Hunt {
       result.reports.get(other) == if other == change { none } else { was.reports.get(other) }
     }
   }
+
+  claim state.hunts.differs_only_at((old state).hunts, id)
 
   var hunt = error.found(state.hunts.get(id))
   access.permit_report(tx, hunt)
