@@ -95,6 +95,7 @@
   there is in the copy too, and counts again on the same terms.
 - Copying makes no build usable or unusable. A copy counts as a hunt that reported each of its
   `unusable` builds, and of the same file, but a report that was cleared stays cleared.
+- Other writes wait for a copy, which takes up to half a second with 10,000 unusable reports.
 - A hunt begins with rebuilding off. Only its engineer turns that on or off, while the hunt is open.
   `rebuild` and `waiting_for` are shown with one hunt, as its suggestion is, and not in `GET /hunts`.
 - A hunt waits only while it's open, has rebuilding on and has no suggestion, even if an end is

@@ -47,6 +47,7 @@ In another shell, upload some builds and hunt through them:
 | `GET /builds/:platform` | team | Lists builds, with their sizes and SHA-256 hashes |
 | `GET /archive` | team | Shows the space in use |
 | `POST /hunts` | team | Opens a hunt: `platform`, `good`, `bad` and an optional `title` |
+| `POST /hunts/:id/copy` | team | Opens a hunt of your own that begins with this one's verdicts |
 | `GET /hunts` | team | Lists hunts, newest first. Filter by `open` and `engineer` |
 | `GET /hunts/:id` | team | Shows the `remaining` range, and a `suggestion` or else any `answer` |
 | `GET /hunts/:id/suspects` | team | Lists the changes that could be responsible so far |
@@ -61,7 +62,8 @@ In another shell, upload some builds and hunt through them:
 
 Lists take a `limit` of up to 1,000, and a `from`, which is the previous page's `next`. An `answer`
 is the first page of `/suspects`. A refusal is `{"error": CODE, "message": …}`. Send an
-`Idempotency-Key` header to retry `POST /hunts` safely. A retry gets the first reply, as it was then.
+`Idempotency-Key` header to retry opening or copying a hunt safely. A retry gets the first reply, as
+it was then, or 409 `already_done` if that was too large to keep, at about a megabyte.
 
 While anyone has a build reported as unusable, every hunt's good or bad verdict on it is set aside,
 and listed under `doubtful`. So a hunt's range can widen, even after it's closed. A new verdict
@@ -82,6 +84,18 @@ and `/suspects` gets 409 `unusable_build`. The hunt goes on suggesting and prote
 answer again once a verdict moves that end or that same file is usable. Otherwise, open a wider hunt.
 An engineer may report either of the two `unusable`. In their own hunt it then stays so until they
 take the report back, even if a maintainer clears it.
+
+## Carrying on from another hunt
+
+Anyone may copy any hunt, open or closed, even if its builds have been thinned:
+
+    ann -X POST $at/hunts/$id/copy   # a new open hunt, whose `copied_from` is $id
+
+The copy has the original's platform, title, `opened_with` and verdicts, and has rebuilding off. From
+then on it's a hunt like any other. **Copying clears up no doubts:** a verdict that's set aside stays
+so, and so does an unusable end. An `unusable` report that still stands becomes the copy's too, so
+the build is unusable until both hunts take it back or a maintainer clears it. One that was cleared
+stays cleared.
 
 ## Rebuilding
 
@@ -114,9 +128,13 @@ These are also checked as each change is saved.
 - No build inside an open hunt's remaining range is removed, however that range has widened.
 - A change that adds a build leaves the archive within its capacity.
 - Only its engineer changes a hunt, though a maintainer may close it. A closed hunt never changes.
-- Nobody newly calls a build good or bad while it's known to be unusable.
+- A copy begins with just its original's platform, opening changes and verdicts, on the same files.
+- A hunt and its copy never change together, so making a copy leaves the original as it was.
+- Nobody newly calls a build good or bad while it's known to be unusable. A copy may inherit such a
+  verdict, which is set aside there too.
 - A new verdict drops no other, except set-aside ones.
 - A new unusable report records a *finding*, which makes its build unusable for the whole team.
+  A copied report gets one if the original's still stands, and it's of the same file.
 - A finding goes only with its report, or when a maintainer clears that build while it's stored.
   Removing the build or closing the hunt doesn't end it.
 - When a different file takes an unusable build's place, verdicts on the old one stay set aside. No
@@ -147,6 +165,10 @@ These are also checked as each change is saved.
   `/suspects` as its `answer`. A build that the hunt itself reports unusable rules nothing out, even
   once it's cleared.
 - `reports` lists just its verdicts, and `doubtful` just the set-aside ones and any unusable end.
+- Giving, correcting or taking back a verdict changes no other hunt's reports.
+- Any hunt can be copied, apart from the limits on an engineer's hunts. The copy is open, has
+  rebuilding off, and has the original's title, suspects and verdicts, with the same ones set aside.
+  Making it changes no other hunt, and makes no build usable or unusable.
 
 ### Of uploading, thinning and deleting
 
@@ -191,11 +213,12 @@ These are also checked as each change is saved.
 - Opening, closing and listing hunts, listing builds, sign-in, and the routes' other refusals.
 - Turning rebuilding on and off, unmarking, the pages of CI's list, and that an entry has each of its
   hunts once, oldest first.
-- The limits on an engineer's hunts and on the number of builds. The gate reaches low ones, and
-  slow/full_limits.py reaches the real ones.
+- The limits on an engineer's hunts, copies included, and on the number of builds. The gate reaches
+  low ones, and slow/full_limits.py reaches the real ones.
+- That opening or copying a hunt happens once for each `Idempotency-Key`.
 - That answers keep the real culprit while broken files fool engineers, and are reported and mended.
 - Simultaneous requests, crashes and disk faults.
-- The whole server against a plain model, with builds of unequal size, hunts that disagree,
+- The whole server against a plain model, with builds of unequal size, hunts that disagree, copies,
   maintainers' clearings, and CI's claims, marks and rebuilds.
 - The built server with thousands of builds and marks, hundreds of set-aside verdicts, a hundred
   waiting hunts and a large upload, in test/large_archive.py.
