@@ -116,8 +116,9 @@ listed and claimed, and can be tried again.
 
 ## What's proved
 
-The proofs take the store's word for how its tables behave. They don't rule out a panic, which
-would fail one request and save nothing.
+The proofs take the store's word for how its tables behave. They don't rule out a request that
+panics, or runs out of time or memory. It then fails and saves nothing, and so may every retry.
+REVIEWS.md has such a case, in which many copies of a very long hunt stop CI's list.
 
 ### For every route
 
@@ -127,9 +128,10 @@ These are also checked as each change is saved.
   `uploaded_at` never change.
 - No build inside an open hunt's remaining range is removed, however that range has widened.
 - A change that adds a build leaves the archive within its capacity.
-- Only its engineer changes a hunt, though a maintainer may close it. A closed hunt never changes.
+- Only its engineer changes a hunt, though a maintainer may close it. A closed hunt stays closed,
+  and its reports never change.
 - A copy begins with just its original's platform, opening changes and verdicts, on the same files.
-- A hunt and its copy never change together, so making a copy leaves the original as it was.
+- Making a copy leaves the original as it was, and no request changes the reports of both.
 - Nobody newly calls a build good or bad while it's known to be unusable. A copy may inherit such a
   verdict, which is set aside there too.
 - A new verdict drops no other, except set-aside ones.
@@ -144,8 +146,7 @@ These are also checked as each change is saved.
 - A running claim is never replaced or shortened, and goes only when its change is stored or marked.
   So no two on one change run at once, by the server's clock.
 - A finding stands only while its report does, and nobody but its engineer or a maintainer takes it
-  back. This one is proved from an empty archive onward. Rows that earlier releases saved are taken
-  to fit it.
+  back. The proof of this one assumes that data saved by earlier releases already fits it.
 
 ### Of a hunt
 
@@ -158,8 +159,9 @@ These are also checked as each change is saved.
 - An open hunt is shown with a suggestion whenever a stored, usable build that it hasn't tried
   could narrow its range, and the suggestion is such a build. If it has tried nothing inside that
   range, no other would leave fewer suspects at worst.
-- A page of the answer has every change in its span that fits, whether or not it has a build, and
-  no other. Its `count`, and each suspect's `build`, `reason` and `other_platforms`, are right.
+- A page of the answer leaves out no change that fits those verdicts, whether or not it has a build,
+  and lists no other. Its `count`, and each suspect's `build`, `reason` and `other_platforms`, are
+  right.
 - An answer is given only if a usable build rules out each change that it leaves out, and
   `/suspects` is withheld for no other reason. A hunt with no suggestion has the first page of
   `/suspects` as its `answer`. A build that the hunt itself reports unusable rules nothing out, even
@@ -183,7 +185,8 @@ These are also checked as each change is saved.
 
 ### Of rebuilding
 
-- A hunt waits just when it's open, has rebuilding on, has no suggestion and has a buildable change.
+- A hunt waits just when it's open, has rebuilding on, has no suggestion and has a *buildable*
+  change: one inside its range that it hasn't tried, and that isn't stored, unusable or marked.
   It waits for the one that's farthest from any that isn't, with ties as NOTES.md gives them.
 - CI's list has each awaited change once, in ascending order, with just the hunts that wait for it,
   and any running claim's time. So an open hunt with rebuilding on has a suggestion or is listed,
@@ -201,6 +204,10 @@ These are also checked as each change is saved.
 - What's proved of hunts, uploads, deleting and rebuilding is about the functions that the routes
   call. That a route passes them what was asked for, and sends back their result as JSON, is only
   tested.
+- What others can't change in your hunt is its reports, not its answer. An `unusable` report in any
+  hunt, even a copy of yours, can change your range, suggestion and answer, also after you close it.
+- An `unusable` report is taken to be about the file that's stored when it arrives. If the broken
+  file had already been replaced, clearing the new one makes verdicts on the broken one count again.
 - A build is "usable" unless the archive has been told otherwise. The two changes that a hunt was
   opened with are taken on its engineer's word, even if they never had a build.
 - The rules trust sign-in for who the caller is.
