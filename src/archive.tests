@@ -68,6 +68,52 @@ test "an unusable build goes first once no hunt needs it, and is remembered" {
   })
 }
 
+// Ann's test script is broken, so she reports each of these unusable, and closes her hunt.
+fn report_by_mistake(changes: [Int]) {
+  id = open_hunt("ann", "linux", 10, 50).text_at("id")
+  for change in changes { expect judge("ann", id, change, "unusable").status() == 200 }
+  expect close_hunt("ann", id).status() == 200
+}
+
+test "mistaken reports can't empty a platform" {
+  with_capacity(100, () => {
+    stock("linux", [10, 20, 30, 40, 50])
+    stock("mac", [11, 12, 13, 14, 15])
+    report_by_mistake([10, 20, 30, 40, 50])
+
+    for i, (platform, change) in [
+      ("linux", 20),
+      ("linux", 30),
+      ("linux", 40),
+      ("mac", 12),
+      ("mac", 14),
+    ] {
+      removed = put_build("mac", 16 + i, "ten bytes!").json_at("removed")
+      expect removed == "[\{\"platform\":\"{platform}\",\"change\":{change}}]"
+    }
+
+    for change in [10, 50] {
+      expect client("ci").delete("/builds/linux/{change}/unusable").status() == 204
+    }
+
+    expect open_hunt("bo", "linux", 10, 50).status() == 201
+  })
+}
+
+test "a platform's oldest or newest build goes only once an upload is beyond it" {
+  with_capacity(20, () => {
+    stock("linux", [10, 50])
+    report_by_mistake([10, 50])
+    expect is_refused(put_build("mac", 1, "ten bytes!"), 507, "archive_full")
+    expect is_refused(put_build("linux", 30, "ten bytes!"), 507, "archive_full")
+    expect stored("linux") == [10, 50]
+
+    (uploaded, removed) = each((60, 50), (5, 10))
+    reply = put_build("linux", uploaded, "ten bytes!")
+    expect reply.status() == 201 and changes_at(reply, "removed") == [removed]
+  })
+}
+
 test "a range that widens again takes in changes whose builds are gone" {
   with_capacity(50, () => {
     stock("linux", [0, 1, 2, 3, 4])
