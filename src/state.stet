@@ -151,6 +151,40 @@ pub fn State.newest_change(self) -> Change? {
   @builds.all_by(it => it.change).reversed().limit(1).keys().first()?.1
 }
 
+// Whether the platform has stored builds on both sides of the change, usable or not.
+fn State.is_between_builds(self, platform: Platform, change: Change) -> Bool {
+  claim result == @has_builds_around(platform, change)
+
+  older = @builds.all().under(platform).before((platform, change)).limit(1).keys()
+  newer = @builds.all().under(platform).after((platform, change)).limit(1).keys()
+  prove every key in older {
+    @builds.row(key) is not none and key.0 == platform and key.1 < change
+  }
+
+  prove every key in newer {
+    @builds.row(key) is not none and key.0 == platform and key.1 > change
+  }
+
+  prove every other: Change {
+    if other < change and @builds.row((platform, other)) is not none { not older.is_empty() }
+  }
+
+  prove every other: Change {
+    if other > change and @builds.row((platform, other)) is not none { not newer.is_empty() }
+  }
+
+  not older.is_empty() and not newer.is_empty()
+}
+
+pub spec fn State.has_builds_around(self, platform: Platform, change: Change) -> Bool {
+  (any older: Change {
+    older < change and @builds.row((platform, older)) is not none
+  })
+    and any newer: Change {
+      newer > change and @builds.row((platform, newer)) is not none
+    }
+}
+
 pub fn State.is_unusable(self, platform: Platform, change: Change) -> Bool {
   claim result == @has_finding(platform, change)
 
@@ -252,9 +286,18 @@ pub State is saved_state.Stored {
       tx.keeps_rule("a build in an open hunt's range is never removed", hunted_stay)
     proved require kept_hunted_stay
 
+    // What's removed along with an upload was thinned. Otherwise, a maintainer asked for it.
+    adds_none = builds.all_changes(before.builds, (_, was, now) => was is not none or now is none)
+    outermost_stay = adds_none or builds.all_changes(before.builds, (key, _, now) => {
+      now is not none or after.is_between_builds(key.0, key.1)
+    })
+
+    kept_outermost_stay =
+      tx.keeps_rule("thinning keeps a platform's oldest and newest builds", outermost_stay)
+    proved require kept_outermost_stay
+
     // A change that adds no build is let off, since the capacity may have been lowered.
-    fits = builds.all_changes(before.builds, (_, was, now) => was is not none or now is none)
-      or after.is_within(capacity(), before)
+    fits = adds_none or after.is_within(capacity(), before)
     kept_fits = tx.keeps_rule("a new build leaves the archive within its capacity", fits)
     proved require kept_fits
 

@@ -89,7 +89,7 @@ test "a new build leaves the archive within its capacity" {
   expect breaks("capacity", "ci", state => state.builds.put(("mac", 9), build_of("eighth")))
   expect is_allowed("ci", state => {
     state.builds.put(("mac", 9), build_of("ten bytes!"))
-    state.builds.remove(("linux", 9))
+    state.builds.remove(("linux", 8))
   })
 }
 
@@ -98,9 +98,10 @@ test "an archive that's over its capacity may lose builds, but gains one only if
   before.builds.insert(("mac", 1), build_of("a".repeat(50)))
   expect broken_rule(before, "ci", state => state.builds.remove(("linux", 9))) is none
 
-  removed: (Platform, Change) = each(("linux", 9), ("mac", 1))
+  removed: (Platform, Change) = each(("linux", 8), ("mac", 1))
   broken = broken_rule(before, "ci", state => {
     state.builds.remove(removed)
+    state.builds.put(("mac", 0), build_of("a"))
     state.builds.put(("mac", 2), build_of("a"))
   })
 
@@ -122,6 +123,17 @@ test "nor is one that an open hunt's range has widened to" {
   find_unusable(edit before, "bo's", 5)
   _ = before.hunts.update("bo's", it => it.close())
   expect broken_rule(before, "ci", state => state.builds.remove(("linux", 6))) is not none
+}
+
+test "thinning keeps a platform's oldest and newest builds, counting the upload" {
+  removed: Change = each(1, 8, 9)
+  uploaded: (Platform, Change) = each(("linux", 0), ("linux", 10), ("arm", 0), ("mac", 10))
+  is_broken = breaks("oldest and newest", "ci", state => {
+    state.builds.remove(("linux", removed))
+    state.builds.put(uploaded, build_of("new"))
+  })
+
+  expect is_broken != ((removed, uploaded) is (8, _) | (1, ("linux", 0)) | (9, ("linux", 10)))
 }
 
 test "only its engineer changes a hunt, though a maintainer may close it" {
