@@ -31,6 +31,8 @@
 12. Copying my hunt leaves it as it was: mine, open or closed as before, and with the same reports.
 13. Giving, correcting or taking back a verdict in a hunt or its copy never changes the other's
     reports.
+14. Thinning never takes a platform's oldest or newest stored build, usable or not, counting the
+    upload.
 
 ## Other rules
 - A platform's name is 1 to 64 lower-case letters, digits, hyphens or underscores, and a change's
@@ -78,7 +80,7 @@
 - Thinning takes unusable builds first, and they don't count as the edge of a gap. A tie goes to the
   older change, and then by the platform's name. A build's size doesn't affect the order, so a
   small one may go even though a larger one after it would have made room alone.
-- Thinning keeps each platform's oldest and newest usable builds.
+- Thinning keeps each platform's oldest and newest usable builds, besides those of rule 14.
 - If thinning can't make enough room, the upload gets 507 `archive_full` and nothing is removed.
 - Only `CAPACITY` starts thinning, and a lower one takes effect at the next upload. If the disk
   itself fills first, an upload gets 507. So does one that would leave over a million builds.

@@ -69,6 +69,10 @@ While anyone has a build reported as unusable, every hunt's good or bad verdict 
 and listed under `doubtful`. So a hunt's range can widen, even after it's closed. A new verdict
 that contradicts only set-aside ones takes their place.
 
+**The archive can't tell that a report is mistaken.** Thinning keeps each platform's oldest and newest
+stored builds, usable or not, and its oldest and newest usable ones. Other reported builds go first,
+so clear a mistaken report before the next upload to a full archive.
+
 To mend a broken build, delete it, upload the new file, and **only then** clear it. Verdicts on the
 old file stay set aside, since it never worked. Clearing an unusable build that was deleted or thinned
 gets 409 `no_build`. But **clearing while the reported file is still stored vouches for that file**,
@@ -128,6 +132,7 @@ These are also checked as each change is saved.
   `uploaded_at` never change.
 - No build inside an open hunt's remaining range is removed, however that range has widened.
 - A change that adds a build leaves the archive within its capacity.
+- Thinning never takes a platform's oldest or newest stored build, counting the upload.
 - Only its engineer changes a hunt, though a maintainer may close it. A closed hunt stays closed,
   and its reports never change.
 - A copy begins with just its original's platform, opening changes and verdicts, on the same files.

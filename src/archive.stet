@@ -24,6 +24,11 @@ pub fn add(
     }
   }
 
+  // No platform is left without builds as old and as new as those that it had.
+  claim if succeeds {
+    every removed in result { state.has_builds_around(removed.0, removed.1) }
+  }
+
   // The upload is stored, and no other build changes but those that it lists.
   claim if succeeds {
     (old state).builds.row(key) is none and identical(state.builds.row(key), some(old build))
@@ -74,22 +79,33 @@ pub fn add(
   proof plan_is_followed(was, key, holdings, places, removed)
   proof sum_same(removed, it => size_of(was, it), it => size_of(state, it))
   remove_all(edit state, removed)
+  proof outermost_stay(was, key, holdings, removed, state)
   removed
+}
+
+spec fn is_held(state: State, upload: BuildKey, key: BuildKey) -> Bool {
+  key == upload or state.builds.row(key) is not none
 }
 
 // Whether this is a usable build, counting the `upload` and leaving out those that are `gone`.
 spec fn is_edge(state: State, upload: BuildKey, gone: [BuildKey], key: BuildKey) -> Bool {
-  (key == upload or state.builds.row(key) is not none)
-    and not state.has_finding(key.0, key.1)
-    and not gone.has(key)
+  is_held(state, upload, key) and not state.has_finding(key.0, key.1) and not gone.has(key)
 }
 
-// A stored build may go, unless a hunt needs it, or it's its platform's oldest or newest usable
-// one.
+// Whether the platform has builds on both sides of this one, usable or not, counting the `upload`.
+spec fn is_inner(state: State, upload: BuildKey, key: BuildKey) -> Bool {
+  (platform, change) = key
+  (any older: Change { older < change and is_held(state, upload, (platform, older)) })
+    and any newer: Change { newer > change and is_held(state, upload, (platform, newer)) }
+}
+
+// A stored build may go, unless a hunt needs it, or it's its platform's oldest or newest, or its
+// oldest or newest usable one.
 spec fn may_go(state: State, upload: BuildKey, key: BuildKey) -> Bool {
   (platform, change) = key
   state.builds.row(key) is not none
     and not state.is_hunted(platform, change)
+    and is_inner(state, upload, key)
     and (state.has_finding(platform, change)
       or ((any older: Change {
         older < change and is_edge(state, upload, [], (platform, older))

@@ -103,6 +103,7 @@ fn Model.is_needed(self, platform: Str, change: Int) -> Bool {
 // Returns none if the build may not be removed.
 fn Model.gap_without(self, platform: Str, change: Int) -> Int? {
   if @is_needed(platform, change) { return none }
+  if @held(platform).first() == change or @held(platform).last() == change { return none }
   if @is_unusable(platform, change) { return 0 }
   usable = @usable(platform)
   (try usable.first_where(other => other > change))

@@ -99,9 +99,17 @@ pub spec fn is_edge(holdings: [Holding], gone: [Size], at: Int, other: Int) -> B
     and not gone.has(other)
 }
 
-// Any build may go, unless it's protected, or is its platform's oldest or newest usable one.
+// Whether the build is neither its platform's oldest nor its newest.
+pub spec fn is_inner(holdings: [Holding], at: Int) -> Bool {
+  0 < at < holdings.size - 1
+    and holdings[at - 1].platform == holdings[at].platform
+    and holdings[at + 1].platform == holdings[at].platform
+}
+
+// Any build may go, unless it's protected, or is its platform's oldest or newest, or its oldest or
+// newest usable one.
 pub spec fn may_go(holdings: [Holding], at: Int) -> Bool {
-  0 <= at < holdings.size
+  is_inner(holdings, at)
     and not holdings[at].is_protected
     and (not holdings[at].is_usable
       or ((any older in 0..at { is_edge(holdings, [], at, older) })
@@ -206,11 +214,15 @@ fn dequeue(edit queue: Heap<Candidate>) -> Candidate? {
 
 // Returns the width of the gap that removing this build would leave, or none if it has to stay. A
 // platform's oldest and newest usable builds stay, since nothing bounds the gap that they'd leave.
+// So do its oldest and newest of all, since the reports that make them unusable may be mistaken.
 fn gap_without(holdings: [Holding], neighbors: [Neighbors], at: Size) -> Int? {
   claim (result is not none) == has_gap(holdings, neighbors, at)
   claim if result is some(gap) { gap == linked_gap(holdings, neighbors, at) }
 
   if holdings[at].is_protected { return none }
+  platform = holdings[at].platform
+  if (try holdings.get(at - 1)).platform != platform { return none }
+  if (try holdings.get(at + 1)).platform != platform { return none }
   if not holdings[at].is_usable { return 0 }  // It was no help, so no gap gets wider.
   holdings[try neighbors[at].newer].change - holdings[try neighbors[at].older].change
 }

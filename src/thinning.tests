@@ -45,6 +45,8 @@ fn plain_plan(holdings: [Holding], bytes: Int) -> List<Holding>? {
   var left = copy holdings, removed = List<Holding>()
   while removed.sum(it => it.size) < bytes {
     options = left.filter(it => not it.is_protected).filter_map(it => {
+      stored = left.filter(other => other.platform == it.platform).map(other => other.change)
+      if stored.min() == it.change or stored.max() == it.change { return none }
       if not it.is_usable { return (0, it.change, it.platform) }
       others = left
         .filter(other => other.is_usable and other.platform == it.platform)

@@ -90,11 +90,17 @@ proof fn same_edges(
   }
 }
 
+proof fn same_inner(state: State, upload: BuildKey, holdings: [Holding], at: Size) {
+  require are_listed(state, upload, holdings), at < holdings.size
+  claim thinning.is_inner(holdings, at) == is_inner(state, upload, key_of(holdings[at]))
+}
+
 proof fn same_may_go(state: State, upload: BuildKey, holdings: [Holding], at: Size) {
   require are_listed(state, upload, holdings), at < holdings.size
   claim thinning.may_go(holdings, at) == may_go(state, upload, key_of(holdings[at]))
 
   same_edges(state, upload, holdings, [], [], at)
+  same_inner(state, upload, holdings, at)
 }
 
 proof fn same_gap(
@@ -194,4 +200,30 @@ proof fn plan_is_followed(
   claim keys.is_empty()
     or thinning.bytes_at(holdings, places[..places.size - 1])
       == bytes_of(state, keys[..keys.size - 1])
+}
+
+// A platform's first and last holdings aren't inner ones, so they're still there.
+proof fn outermost_stay(
+  was: State,
+  upload: BuildKey,
+  holdings: [Holding],
+  keys: [BuildKey],
+  now: State,
+) {
+  require are_listed(was, upload, holdings), every key in keys { is_inner(was, upload, key) }
+  require every key: BuildKey {
+    if is_held(was, upload, key) and not keys.has(key) { now.builds.row(key) is not none }
+  }
+
+  claim every key in keys { now.has_builds_around(key.0, key.1) } by {
+    if holdings.find_where(it => it.platform == key.0) is some(first)
+        and holdings.find_last_where(it => it.platform == key.0) is some(last) {
+      same_inner(was, upload, holdings, first)
+      same_inner(was, upload, holdings, last)
+      prove holdings[first].change < key.1
+        and now.builds.row((key.0, holdings[first].change)) is not none
+      prove holdings[last].change > key.1
+        and now.builds.row((key.0, holdings[last].change)) is not none
+    }
+  }
 }

@@ -42,7 +42,7 @@ spec fn is_unlinked(was: [Neighbors], at: Size, now: [Neighbors]) -> Bool {
 }
 
 spec fn has_gap(holdings: [Holding], neighbors: [Neighbors], at: Int) -> Bool {
-  0 <= at < holdings.size
+  is_inner(holdings, at)
     and not holdings[at].is_protected
     and (not holdings[at].is_usable
       or (at < neighbors.size
