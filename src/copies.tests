@@ -1,25 +1,13 @@
 // Carrying on from a copy of another hunt.
 import json
-import server/scenarios { Reply, anonymous }
+import server/scenarios { anonymous }
 import ./scenes {
-  awaited, changes_at, client, close_hunt, copy_hunt, is_refused, judge, open_hunt, put_build,
-  rebuild_on, remaining, reports_of, restart, show_hunt, take_back, with_five_builds,
+  anns_hunt, answers_31_to_40, awaited, clear, client, close_hunt, copy_hunt, delete_build,
+  find_unusable, is_refused, is_unusable, judge, open_hunt, put_build, rebuild_on, remaining,
+  replace_build, reports_of, restart, show_hunt, take_back, with_five_builds,
 }
 
 with scenarios
-
-// Ann hunts from 10 to 50, and gives these verdicts. It returns her hunt's id.
-fn anns_hunt(verdicts: [(Int, Str)]) -> Text {
-  id = open_hunt("ann", "linux", 10, 50).text_at("id")
-  for (change, verdict) in verdicts { expect judge("ann", id, change, verdict).status() == 200 }
-  id
-}
-
-fn answers_31_to_40(hunt: Reply) -> Bool {
-  changes_at(hunt, "answer.changes") == List.filled_by(10, i => 31 + i)
-}
-
-fn delete_build(change: Int) -> Int { client("ci").delete("/builds/linux/{change}").status() }
 
 test "a copy is the caller's, and begins where the original stands, also after a restart" {
   with_five_builds(() => {
@@ -123,25 +111,6 @@ test "a hunt can be copied and corrected once all of its platform's builds have 
     expect remaining(judge("bo", copied.text_at("id"), 40, "good")) == (40, 50)
     expect remaining(take_back("bo", copied.text_at("id"), 40)) == (30, 50)
   })
-}
-
-fn is_unusable(change: Int) -> Bool {
-  client("ci").get("/builds/linux?from={change}").json_at("builds.0.unusable") == "true"
-}
-
-fn clear(change: Int) {
-  expect client("ci").delete("/builds/linux/{change}/unusable").status() == 204
-}
-
-// Cy reports a build unusable, in a hunt that's then closed.
-fn find_unusable(change: Int) {
-  id = open_hunt("cy", "linux", 10, 50).text_at("id")
-  expect judge("cy", id, change, "unusable").status() == 200
-  expect close_hunt("cy", id).status() == 200
-}
-
-fn replace_build(change: Int, contents: Str) {
-  expect delete_build(change) == 204 and put_build("linux", change, contents).status() == 201
 }
 
 test "a verdict that's set aside is copied so, and counts again once its build is cleared" {

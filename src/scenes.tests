@@ -132,3 +132,35 @@ pub fn awaited(platform: Str) -> List<Int> {
 pub fn claim_for(platform: Str, seconds: Int) -> Reply {
   client("ci").post("/rebuilds/{platform}/claim", json.object().put("seconds", seconds).finish())
 }
+
+// Ann hunts from 10 to 50, and gives these verdicts. It returns her hunt's id.
+pub fn anns_hunt(verdicts: [(Int, Str)]) -> Text {
+  id = open_hunt("ann", "linux", 10, 50).text_at("id")
+  for (change, verdict) in verdicts { expect judge("ann", id, change, verdict).status() == 200 }
+  id
+}
+
+pub fn answers_31_to_40(hunt: Reply) -> Bool {
+  changes_at(hunt, "answer.changes") == List.filled_by(10, i => 31 + i)
+}
+
+pub fn delete_build(change: Int) -> Int { client("ci").delete("/builds/linux/{change}").status() }
+
+pub fn is_unusable(change: Int) -> Bool {
+  client("ci").get("/builds/linux?from={change}").json_at("builds.0.unusable") == "true"
+}
+
+pub fn clear(change: Int) {
+  expect client("ci").delete("/builds/linux/{change}/unusable").status() == 204
+}
+
+// Cy reports a build unusable, in a hunt that's then closed.
+pub fn find_unusable(change: Int) {
+  id = open_hunt("cy", "linux", 10, 50).text_at("id")
+  expect judge("cy", id, change, "unusable").status() == 200
+  expect close_hunt("cy", id).status() == 200
+}
+
+pub fn replace_build(change: Int, contents: Str) {
+  expect delete_build(change) == 204 and put_build("linux", change, contents).status() == 201
+}
