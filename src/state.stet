@@ -232,6 +232,35 @@ pub fn State.is_replacement(self, key: (Platform, Change), build: Build) -> Bool
   found.any(((_, finding)) => finding.sha256 != build.file.sha256)
 }
 
+// Whether a file that nobody has reported has taken an unusable build's place. Only the edition
+// shows that for a finding that was saved without its file's hash.
+pub fn State.is_mended(self, key: (Platform, Change)) -> Bool {
+  claim result == @has_mended_build(key.0, key.1)
+
+  if @edition(key.0, key.1) == 0 or not @is_unusable(key.0, key.1) { return false }
+  build = @builds.get(key) else return false
+  for row in @findings.all().under(key) {
+    invariant every other, finding in _rest.rows_left() {
+      other.0 == key.0 and other.1 == key.1 and identical(@findings.row(other), some(finding))
+    }
+
+    prove identical(@findings.row((key.0, key.1, row.key().2)), some(row.value()))
+    if row.value().sha256 == build.file.sha256 { return false }
+  }
+
+  true
+}
+
+pub spec fn State.has_mended_build(self, platform: Platform, change: Change) -> Bool {
+  @builds.row((platform, change)) is some(build)
+    and @has_finding(platform, change)
+    and (@editions.row((platform, change)) else 0) > 0
+    and every id: Text {
+      @findings.row((platform, change, id)) is not some(finding)
+        or finding.sha256 != build.file.sha256
+    }
+}
+
 pub spec fn State.has_usable_build(self, platform: Platform, change: Change) -> Bool {
   @builds.row((platform, change)) is not none and not @has_finding(platform, change)
 }
@@ -295,6 +324,15 @@ pub State is saved_state.Stored {
     kept_outermost_stay =
       tx.keeps_rule("thinning keeps a platform's oldest and newest builds", outermost_stay)
     proved require kept_outermost_stay
+
+    mended_stay = adds_none
+      or builds.all_changes(
+        before.builds,
+        (key, _, now) => now is not none or not before.is_mended(key),
+      )
+    kept_mended_stay =
+      tx.keeps_rule("thinning spares a mended build until it's usable", mended_stay)
+    proved require kept_mended_stay
 
     // A change that adds no build is let off, since the capacity may have been lowered.
     fits = adds_none or after.is_within(capacity(), before)

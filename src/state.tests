@@ -273,6 +273,29 @@ test "an edition ends just when its unusable build is replaced" {
   expect broken_rule(before, "ci", state => state.editions.remove(("linux", 4))) is not none
 }
 
+test "thinning spares a mended build, though a maintainer may delete it" {
+  var before = state_without_4()
+  for id in ["open", "bo's"] { _ = before.hunts.update(id, it => it.close()) }
+  contents = each("first", "other")
+  before.builds.put(("linux", 4), build_of(contents))
+
+  // A finding with no hash may be of the stored file, unless another has been uploaded since.
+  has_hash = each(false, true)
+  if not has_hash {
+    before.findings.put(("linux", 4, "bo's"), Finding { engineer: "bo" })
+  }
+
+  if contents == "other" { before.editions.put(("linux", 4), 1) }
+
+  is_thinned = each(false, true)
+  broken = broken_rule(before, "ci", state => {
+    state.builds.remove(("linux", 4))
+    if is_thinned { state.builds.put(("mac", 1), build_of("new")) }
+  })
+
+  expect (broken is not none) == (is_thinned and contents == "other")
+}
+
 test "a hunt tries only the latest edition, while it's usable" {
   var before = first_state()
   report(edit before, "open", 3, :good)
