@@ -32,7 +32,7 @@
 13. Giving, correcting or taking back a verdict in a hunt or its copy never changes the other's
     reports.
 14. Thinning never takes a platform's oldest or newest stored build, usable or not, counting the
-    upload.
+    upload. Nor does it take a mended one that's waiting to be cleared.
 
 ## Other rules
 - A platform's name is 1 to 64 lower-case letters, digits, hyphens or underscores, and a change's
@@ -81,6 +81,9 @@
   older change, and then by the platform's name. A build's size doesn't affect the order, so a
   small one may go even though a larger one after it would have made room alone.
 - Thinning keeps each platform's oldest and newest usable builds, besides those of rule 14.
+- A build is mended while it's unusable, a different file has taken its place, and no report of that
+  file stands. So it's spared again if its own report is taken back. It isn't the edge of a gap, it
+  can keep the archive full, and a maintainer may still delete it.
 - If thinning can't make enough room, the upload gets 507 `archive_full` and nothing is removed.
 - Only `CAPACITY` starts thinning, and a lower one takes effect at the next upload. If the disk
   itself fills first, an upload gets 507. So does one that would leave over a million builds.

@@ -74,10 +74,11 @@ stored builds, usable or not, and its oldest and newest usable ones. Other repor
 so clear a mistaken report before the next upload to a full archive.
 
 To mend a broken build, delete it, upload the new file, and **only then** clear it. Verdicts on the
-old file stay set aside, since it never worked. Clearing an unusable build that was deleted or thinned
-gets 409 `no_build`. But **clearing while the reported file is still stored vouches for that file**,
-and so does taking the report back before the new one is uploaded. Its verdicts then count again,
-even if it's replaced afterwards.
+old file stay set aside, since it never worked. Thinning spares the new file until the build is usable
+or that file is itself reported. Clearing an unusable build that was deleted or thinned gets 409
+`no_build`. But **clearing while the reported file is still stored vouches for that file**, and so
+does taking the report back before the new one is uploaded. Its verdicts then count again, even if
+it's replaced afterwards.
 
 If a build's file is lost or damaged on the disk, its download gets 503 or is cut off. Upload the same
 bytes again to repair it, which works even while a hunt needs the build.
@@ -132,7 +133,8 @@ These are also checked as each change is saved.
   `uploaded_at` never change.
 - No build inside an open hunt's remaining range is removed, however that range has widened.
 - A change that adds a build leaves the archive within its capacity.
-- Thinning never takes a platform's oldest or newest stored build, counting the upload.
+- Thinning never takes a platform's oldest or newest stored build, counting the upload. Nor does it
+  take a file that has replaced an unusable one, while it's waiting to be cleared and isn't reported.
 - Only its engineer changes a hunt, though a maintainer may close it. A closed hunt stays closed,
   and its reports never change.
 - A copy begins with just its original's platform, opening changes and verdicts, on the same files.

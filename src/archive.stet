@@ -99,12 +99,17 @@ spec fn is_inner(state: State, upload: BuildKey, key: BuildKey) -> Bool {
     and any newer: Change { newer > change and is_held(state, upload, (platform, newer)) }
 }
 
-// A stored build may go, unless a hunt needs it, or it's its platform's oldest or newest, or its
-// oldest or newest usable one.
+// Whether a hunt needs the build, or it's a mended one that's waiting to be cleared.
+spec fn is_spared(state: State, key: BuildKey) -> Bool {
+  state.is_hunted(key.0, key.1) or state.has_mended_build(key.0, key.1)
+}
+
+// A stored build may go, unless it's spared, or it's its platform's oldest or newest, or its oldest
+// or newest usable one.
 spec fn may_go(state: State, upload: BuildKey, key: BuildKey) -> Bool {
   (platform, change) = key
   state.builds.row(key) is not none
-    and not state.is_hunted(platform, change)
+    and not is_spared(state, key)
     and is_inner(state, upload, key)
     and (state.has_finding(platform, change)
       or ((any older: Change {
@@ -191,8 +196,7 @@ fn list_holdings(state: State, new_key: BuildKey) -> List<Holding> {
   claim every holding in result {
     holding.size == size_of(state, key_of(holding))
       and holding.is_usable == not state.has_finding(holding.platform, holding.change)
-      and holding.is_protected
-        == (key_of(holding) == new_key or state.is_hunted(holding.platform, holding.change))
+      and holding.is_protected == (key_of(holding) == new_key or is_spared(state, key_of(holding)))
   }
 
   protection = state.protection()
@@ -212,12 +216,15 @@ fn list_holdings(state: State, new_key: BuildKey) -> List<Holding> {
 
     (platform, change) = row.key()
     prove (platform, change) == entries[holdings.size].0
+    is_usable = not state.is_unusable(platform, change)
     holdings.push(Holding {
       platform,
       change,
       size: row.value().size(),
-      is_usable: not state.is_unusable(platform, change),
-      is_protected: (platform, change) == new_key or protection.covers(platform, change),
+      is_usable,
+      is_protected: (platform, change) == new_key
+        or protection.covers(platform, change)
+        or (not is_usable and state.is_mended((platform, change))),
     })
   }
 

@@ -8,7 +8,8 @@
 //   `archive.repair` say that its file is kept, and repair.tests harms the files on the disk.
 // - A build in an open hunt's range is removed, or an upload goes over the capacity. `State.rules`
 //   refuses that too.
-// - Thinning takes a platform's oldest or newest build. `State.rules` refuses that too.
+// - Thinning takes a platform's oldest or newest build, or a mended one that's waiting to be
+//   cleared. `State.rules` refuses that too.
 // - Someone changes the reports of another's hunt, or of a closed one, or a new verdict drops one
 //   that counts. `State.rules` refuses that too.
 // - Making a copy changes the original, or a verdict in one of the two changes the other, or a copy

@@ -23,6 +23,8 @@ data ModelHunt {
   culprit: Int?,  // This is none if its engineer reports at random.
   verdicts: List<(Int, Text)> = [],
   cleared: List<Int> = [],  // the changes that it found unusable, until a maintainer said otherwise
+  // by change, the size of the file that it last found unusable
+  files_reported: Map<Int, Int> = Map(),
   replaced: List<Int> = [],  // the changes whose unusable builds were replaced since it tried them
   is_open: Bool = true,
   rebuild: Bool = false,
@@ -84,6 +86,21 @@ fn Model.is_unusable(self, platform: Str, change: Int) -> Bool {
   )
 }
 
+// The sizes of the files that the standing reports on a change are of.
+fn Model.reported_files(self, platform: Str, change: Int) -> List<Int> {
+  @hunts
+    .filter(
+      hunt => hunt.platform == platform
+        and hunt.verdicts.has((change, "unusable"))
+        and not hunt.cleared.has(change)
+    )
+    .filter_map(hunt => hunt.files_reported.get(change))
+}
+
+fn Model.size_held(self, platform: Str, change: Int) -> Int? {
+  @builds.first_where(it => it.platform == platform and it.change == change)?.size
+}
+
 fn Model.held(self, platform: Str) -> List<Int> {
   @builds.filter(build => build.platform == platform).map(build => build.change).sorted()
 }
@@ -104,7 +121,11 @@ fn Model.is_needed(self, platform: Str, change: Int) -> Bool {
 fn Model.gap_without(self, platform: Str, change: Int) -> Int? {
   if @is_needed(platform, change) { return none }
   if @held(platform).first() == change or @held(platform).last() == change { return none }
-  if @is_unusable(platform, change) { return 0 }
+  if @is_unusable(platform, change) {
+    is_mended = not @reported_files(platform, change).has(try @size_held(platform, change))
+    return if is_mended { none } else { 0 }
+  }
+
   usable = @usable(platform)
   (try usable.first_where(other => other > change))
     - (try usable.last_where(other => other < change))
@@ -172,8 +193,8 @@ fn Model.describe(self, hunt: ModelHunt, change: Int) -> Text {
 
 fn Model.upload(edit self, platform: Str, change: Int, size: Int) {
   reply = put_build(platform, change, "x".repeat(size))
-  if @builds.first_where(it => it.platform == platform and it.change == change) is some(held) {
-    expect reply.status() == if held.size == size { 200 } else { 409 }
+  if @size_held(platform, change) is some(held) {
+    expect reply.status() == if held == size { 200 } else { 409 }
     return
   }
 
@@ -211,6 +232,10 @@ fn Model.upload(edit self, platform: Str, change: Int, size: Int) {
 // A verdict that's given while its build is usable is on the file that's stored now.
 fn Model.add_verdict(edit self, at: Int, change: Int, verdict: Str) {
   @hunts[at].verdicts.push((change, verdict))
+  if verdict == "unusable" and @size_held(@hunts[at].platform, change) is some(size) {
+    @hunts[at].files_reported[change] = size
+  }
+
   if not @is_unusable(@hunts[at].platform, change) {
     @hunts[at].replaced.retain(it => it != change)
   }

@@ -18,7 +18,7 @@ spec fn are_listed(state: State, upload: BuildKey, holdings: [Holding]) -> Bool 
       key = key_of(holding)
       (key == upload or (state.builds.row(key) is some(build) and holding.size == build.size()))
         and holding.is_usable == not state.has_finding(key.0, key.1)
-        and holding.is_protected == (key == upload or state.is_hunted(key.0, key.1))
+        and holding.is_protected == (key == upload or is_spared(state, key))
     }
 }
 
@@ -42,13 +42,15 @@ proof fn upload_is_listed(was: State, upload: BuildKey, now: State, holdings: [H
   require every holding in holdings {
     holding.size == size_of(now, key_of(holding))
       and holding.is_usable == not now.has_finding(holding.platform, holding.change)
-      and holding.is_protected
-        == (key_of(holding) == upload or now.is_hunted(holding.platform, holding.change))
+      and holding.is_protected == (key_of(holding) == upload or is_spared(now, key_of(holding)))
   }
 
   claim are_listed(was, upload, holdings)
 
   prove every key: BuildKey { now.is_hunted(key.0, key.1) == was.is_hunted(key.0, key.1) }
+  prove every key: BuildKey {
+    key == upload or now.has_mended_build(key.0, key.1) == was.has_mended_build(key.0, key.1)
+  }
 }
 
 proof fn same_gone(
