@@ -48,8 +48,17 @@ pub HuntIndexes is store.Indexes<Text, Hunt> {
   }
 }
 
-// An engineer found a build unusable. `sha256` is its file's, if that's known.
-pub data Finding { engineer: Text, sha256: Text? = none }
+// An engineer found a build unusable.
+pub data Finding {
+  engineer: Text,
+  // That of the file that was stored when the report came, if that's known.
+  sha256: Text? = none,
+  // What the report had been of, if it was repeated while no file was stored.
+  earlier_sha256: Text? = none,
+}
+
+// The hash of the file that's reported, if that's known.
+pub fn Finding.file(self) -> Text? { @sha256 else @earlier_sha256 }
 
 // This has the same order as the table's own keys, whose order a proof can't follow.
 pub data FindingIndexes { build: store.Index<(Platform, Change)> }
@@ -69,6 +78,8 @@ pub type State {
     store.Table(),
   // The latest edition of each change's build, unless that's 0. It too outlasts the build.
   pub editions: store.Table<(Platform, Change), Edition> = store.Table(),
+  // The hashes of each change's files that were replaced while they were reported unusable.
+  pub broken_files: store.Table<(Platform, Change), List<Text>> = store.Table(),
   // The changes that are marked unbuildable.
   pub marks: store.Table<(Platform, Change), Reason> = store.Table(),
   // When the latest claim on each change is up. The row stays after that, so use `claimed_until`.
@@ -232,6 +243,33 @@ pub fn State.is_replacement(self, key: (Platform, Change), build: Build) -> Bool
   found.any(((_, finding)) => finding.sha256 != build.file.sha256)
 }
 
+// The hashes of the reported files that this build would take the place of, perhaps with repeats.
+pub fn State.files_replaced(self, key: (Platform, Change), build: Build) -> List<Text> {
+  claim every sha256: Text {
+    result.has(sha256)
+      == (sha256 != build.file.sha256 and any id: Text {
+        @findings.row((key.0, key.1, id)) is some(finding) and finding.file() == sha256
+      })
+  }
+
+  found = @findings.all().under(key).to_list()
+  prove every entry in found {
+    entry.0.0 == key.0 and entry.0.1 == key.1 and identical(@findings.row(entry.0), some(entry.1))
+  }
+
+  prove every id: Text {
+    if @findings.row((key.0, key.1, id)) is some(finding) {
+      found.has(((key.0, key.1, id), finding))
+    }
+  }
+
+  found.filter_map(((_, finding)) => finding.file()).filter(it => it != build.file.sha256)
+}
+
+pub fn State.is_broken_file(self, key: (Platform, Change), sha256: Str) -> Bool {
+  @broken_files.get(key) is some(hashes) and hashes.has(sha256)
+}
+
 // Whether a file that nobody has reported has taken an unusable build's place. Only the edition
 // shows that for a finding that was saved without its file's hash.
 pub fn State.is_mended(self, key: (Platform, Change)) -> Bool {
@@ -245,7 +283,7 @@ pub fn State.is_mended(self, key: (Platform, Change)) -> Bool {
     }
 
     prove identical(@findings.row((key.0, key.1, row.key().2)), some(row.value()))
-    if row.value().sha256 == build.file.sha256 { return false }
+    if row.value().file() == build.file.sha256 { return false }
   }
 
   true
@@ -257,7 +295,7 @@ pub spec fn State.has_mended_build(self, platform: Platform, change: Change) -> 
     and (@editions.row((platform, change)) else 0) > 0
     and every id: Text {
       @findings.row((platform, change, id)) is not some(finding)
-        or finding.sha256 != build.file.sha256
+        or finding.file() != build.file.sha256
     }
 }
 
@@ -297,7 +335,7 @@ pub State is saved_state.Stored {
 
   fn rules(before: State, after: State, edit tx: Tx) {
     // A new table won't compile until it's listed here.
-    State { builds, hunts, findings, editions, marks, claims } = after
+    State { builds, hunts, findings, editions, broken_files, marks, claims } = after
 
     by_maintainer = builds.all_changes(before.builds, (_, _, _) => access.is_maintainer(tx))
     kept_by_maintainer = tx.keeps_rule("only maintainers add or remove builds", by_maintainer)
@@ -450,6 +488,35 @@ pub State is saved_state.Stored {
       tx.keeps_rule("an edition ends just when its unusable build is replaced", editions_follow)
     proved require kept_editions_follow
 
+    // This can be broken by adding a build, or by changing a list of broken files.
+    broken_follow = builds.all_changes(before.builds, (key, was, now) => {
+      was is not none
+        or now is not some(build)
+        or before.files_replaced(key, build).all(it => after.is_broken_file(key, it))
+    })
+      and broken_files.all_changes(before.broken_files, (key, was, now) => {
+        (was is not some(earlier) or earlier.all(it => after.is_broken_file(key, it)))
+          and now is some(hashes)
+          and not before.builds.has(key)
+          and builds.get(key) is some(build)
+          and hashes.all(
+            it => before.is_broken_file(key, it) or before.files_replaced(key, build).has(it)
+          )
+      })
+
+    kept_broken_follow = tx.keeps_rule(
+      "a file is broken for good just if it's replaced while it's reported",
+      broken_follow,
+    )
+    proved require kept_broken_follow
+
+    none_broken = builds.all_changes(before.builds, (key, was, now) => {
+      was is not none or now is not some(build) or not after.is_broken_file(key, build.file.sha256)
+    })
+
+    kept_none_broken = tx.keeps_rule("a broken file is never stored again", none_broken)
+    proved require kept_none_broken
+
     none_revived = hunts.all_changes(before.hunts, (_, was, now) => {
       now is not some(hunt) or is_new_copy(was, hunt) or tries_only_current(after, was, hunt)
     })
@@ -537,7 +604,8 @@ fn is_faithful(before: State, after: State, id: Str, hunt: Hunt) -> Bool {
       key = (hunt.platform, change, id)
       verdict is not :unusable
         or if before.findings.get((hunt.platform, change, from)) is some(found) {
-          after.findings.get(key) is some(copied) and copied.sha256 == found.sha256
+          after.findings.get(key) is some(copied)
+            and copied == Finding { ..found, engineer: copied.engineer }
         } else {
           after.findings.has(key) == before.findings.has(key)
         }

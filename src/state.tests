@@ -257,12 +257,45 @@ test "a build is cleared only while it's stored, though its report can always be
   expect taken_back is none
 }
 
+fn list_as_broken(edit state: State, files: [Text]) {
+  state.broken_files.put(("linux", 4), files.map(it => build_of(it).file.sha256))
+}
+
+test "a file is broken for good just if it's replaced while it's reported" {
+  var before = state_without_4()
+  list_as_broken(edit before, ["older"])
+  contents = each("first", "other")
+  files: List<Text> = each(["older"], ["first"], ["older", "first"], ["older", "first", "third"])
+  broken = broken_rule(before, "ci", state => {
+    state.builds.put(("linux", 4), build_of(contents))
+    if contents == "other" { state.editions.put(("linux", 4), 1) }
+    list_as_broken(edit state, files)
+  })
+
+  expect (broken is none)
+    == (files == if contents == "first" { ["older"] } else { ["older", "first"] })
+  expect broken_rule(before, "ci", state => list_as_broken(edit state, ["older", "first"]))
+    is not none
+  expect broken_rule(before, "ci", state => state.broken_files.remove(("linux", 4))) is not none
+}
+
+test "a broken file is never stored again" {
+  var before = state_without_4()
+  remove_bos_finding(edit before)
+  list_as_broken(edit before, ["first"])
+  platform: Platform = each("linux", "mac")
+  contents = each("first", "other")
+  broken = broken_rule(before, "ci", state => state.builds.put((platform, 4), build_of(contents)))
+  expect (broken is not none) == (platform == "linux" and contents == "first")
+}
+
 test "an edition ends just when its unusable build is replaced" {
   contents = each("first", "other")
   ends_edition = each(false, true)
   broken = broken_rule(state_without_4(), "ci", state => {
     state.builds.put(("linux", 4), build_of(contents))
     if ends_edition { state.editions.put(("linux", 4), 1) }
+    if contents == "other" { list_as_broken(edit state, ["first"]) }
   })
 
   expect (broken is none) == (ends_edition == (contents == "other"))

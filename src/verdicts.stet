@@ -24,6 +24,15 @@ pub fn record(edit state: State, tx: Tx, id: Str, change: Change, verdict: Verdi
       and finding.sha256 == state.builds.row((result.platform, change))?.file.sha256
   }
 
+  // Repeating a report doesn't forget which file it was of.
+  claim if succeeds
+      and verdict is :unusable
+      and state.builds.row((result.platform, change)) is none
+      and (old state).findings.row((result.platform, change, id)) is some(was) {
+    state.findings.row((result.platform, change, id)) is some(finding)
+      and finding.file() == was.file()
+  }
+
   // A good or bad verdict on a usable build counts, even if it repeats one on an earlier edition.
   claim if succeeds
       and verdict is not :unusable
