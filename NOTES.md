@@ -33,6 +33,8 @@
     reports.
 14. Thinning never takes a platform's oldest or newest stored build, usable or not, counting the
     upload. Nor does it take a mended one that's waiting to be cleared.
+15. A file that was replaced while reported unusable is never stored again for that platform and
+    change.
 
 ## Other rules
 - A platform's name is 1 to 64 lower-case letters, digits, hyphens or underscores, and a change's
@@ -66,6 +68,8 @@
   aside, and a hunt that was opened with it keeps an unusable end. An open hunt isn't suggested the
   new file, but may repeat or correct its verdict once that's usable. Any file counts as different
   if a report came when none was stored, or was saved without its file's hash.
+- A report that's repeated while no file is stored is still of the file that it was of, so that file
+  is refused once it's replaced. `broken_file` comes after `build_exists`, and before `archive_full`.
 - `doubtful` lists, in ascending order, every change with a set-aside verdict, and any end of the
   remaining range that the hunt was opened with and that's unusable.
 - Correcting, taking back or setting aside a verdict may widen the range to changes whose builds have

@@ -80,6 +80,15 @@ or that file is itself reported. Clearing an unusable build that was deleted or 
 does taking the report back before the new one is uploaded. Its verdicts then count again, even if
 it's replaced afterwards.
 
+**A reported file that has been replaced can't come back.** If its report stood as it was replaced,
+uploading its bytes for that platform and change gets 409 `broken_file`, for good, and changes nothing.
+While another file is stored, it gets `build_exists` instead. These files aren't refused:
+
+- One that's reported but hasn't been replaced yet.
+- One that was cleared, or whose reports were taken back, before it was replaced.
+- One whose hash the report doesn't have, because it had already gone or the report is a very old one.
+- One that was replaced by a release from before `broken_file`, which may not be remembered.
+
 If a build's file is lost or damaged on the disk, its download gets 503 or is cut off. Upload the same
 bytes again to repair it, which works even while a hunt needs the build.
 
@@ -148,6 +157,8 @@ These are also checked as each change is saved.
   Removing the build or closing the hunt doesn't end it.
 - When a different file takes an unusable build's place, verdicts on the old one stay set aside. No
   clearing can make one count again, and nor can anyone but its engineer.
+- A file that's replaced while a finding has its hash is never stored again for that platform and
+  change. No other file is listed as broken.
 - Only maintainers mark, unmark and claim. Nothing leaves a stored build marked, or a stored or
   marked change claimed.
 - A running claim is never replaced or shortened, and goes only when its change is stored or marked.
@@ -187,7 +198,8 @@ These are also checked as each change is saved.
 - It removes nothing while there's room, and stops as soon as there is.
 - Each build that goes leaves the narrowest gap at its turn, with unusable builds and ties in the
   order that NOTES.md gives. A platform's oldest and newest usable builds stay.
-- It gets `archive_full` only if removing all the builds that may go wouldn't make room.
+- It fails just when its file is listed as broken, or removing all the builds that may go wouldn't make
+  room.
 - A stored build can be deleted unless an open hunt needs it, and no other goes with it.
 
 ### Of rebuilding

@@ -69,7 +69,7 @@ fn copy_findings(edit state: State, from: Str, id: Str, hunt: Hunt) {
     }
 
     if verdict is :unusable and state.findings.get((hunt.platform, change, from)) is some(found) {
-      finding = Finding { engineer: hunt.engineer, sha256: found.sha256 }
+      finding = Finding { ..found, engineer: hunt.engineer }
       state.findings.put((hunt.platform, change, id), finding)
     }
   }
@@ -86,7 +86,7 @@ spec fn finding_after(
   if key.2 == id
       and hunt.calls_unusable(key.0, key.1)
       and before.findings.row((key.0, key.1, from)) is some(found) {
-    Finding { engineer: hunt.engineer, sha256: found.sha256 }
+    Finding { ..found, engineer: hunt.engineer }
   } else {
     before.findings.row(key)
   }

@@ -23,8 +23,9 @@ data ModelHunt {
   culprit: Int?,  // This is none if its engineer reports at random.
   verdicts: List<(Int, Text)> = [],
   cleared: List<Int> = [],  // the changes that it found unusable, until a maintainer said otherwise
-  // by change, the size of the file that it last found unusable
+  // By change, the size of the file that it last found unusable.
   files_reported: Map<Int, Int> = Map(),
+  reported_unseen: Set<Int> = Set(),  // the changes that it last found unusable with none stored
   replaced: List<Int> = [],  // the changes whose unusable builds were replaced since it tried them
   is_open: Bool = true,
   rebuild: Bool = false,
@@ -38,6 +39,7 @@ type Model {
   builds: List<ModelBuild> = [],
   hunts: List<ModelHunt> = [],
   last_sizes: Map<(Text, Int), Int> = Map(),
+  broken: Set<ModelBuild> = Set(),
   marks: Map<(Text, Int), Text> = Map(),
   hours_claimed: Map<(Text, Int), Int> = Map(),  // what's left of each running claim
 }
@@ -45,6 +47,10 @@ type Model {
 fn ModelHunt.forget(edit self, change: Int) {
   @verdicts.retain(it => it.0 != change)
   @cleared.retain(it => it != change)
+}
+
+fn ModelHunt.holds_unusable(self, platform: Str, change: Int) -> Bool {
+  @platform == platform and @verdicts.has((change, "unusable")) and not @cleared.has(change)
 }
 
 fn Model.bytes_used(self) -> Int { @builds.sum(build => build.size) }
@@ -79,21 +85,13 @@ fn Model.unusable_ends(self, hunt: ModelHunt) -> List<Int> {
 }
 
 fn Model.is_unusable(self, platform: Str, change: Int) -> Bool {
-  @hunts.any(
-    hunt => hunt.platform == platform
-      and hunt.verdicts.has((change, "unusable"))
-      and not hunt.cleared.has(change)
-  )
+  @hunts.any(hunt => hunt.holds_unusable(platform, change))
 }
 
 // The sizes of the files that the standing reports on a change are of.
 fn Model.reported_files(self, platform: Str, change: Int) -> List<Int> {
   @hunts
-    .filter(
-      hunt => hunt.platform == platform
-        and hunt.verdicts.has((change, "unusable"))
-        and not hunt.cleared.has(change)
-    )
+    .filter(hunt => hunt.holds_unusable(platform, change))
     .filter_map(hunt => hunt.files_reported.get(change))
 }
 
@@ -198,6 +196,11 @@ fn Model.upload(edit self, platform: Str, change: Int, size: Int) {
     return
   }
 
+  if @broken.has(ModelBuild { platform, change, size }) {
+    expect is_refused(reply, 409, "broken_file")
+    return
+  }
+
   before = copy @builds
   var removed = List<Text>()
   @builds.push(ModelBuild { platform, change, size })
@@ -218,7 +221,15 @@ fn Model.upload(edit self, platform: Str, change: Int, size: Int) {
   expect reply.status() == 201 and reply.json_at("removed") == "[{removed.join(",")}]"
 
   // Two files of the same size are the same here.
-  if @is_unusable(platform, change) and @last_sizes.get((platform, change)) != size {
+  for reported in @reported_files(platform, change) {
+    if reported != size { @broken.add(ModelBuild { platform, change, size: reported }) }
+  }
+
+  is_different = @last_sizes.get((platform, change)) != size
+    or @hunts.any(
+      hunt => hunt.holds_unusable(platform, change) and hunt.reported_unseen.has(change)
+    )
+  if @is_unusable(platform, change) and is_different {
     for edit hunt in @hunts {
       if hunt.platform == platform { hunt.replaced.push_unique(change) }
     }
@@ -232,8 +243,11 @@ fn Model.upload(edit self, platform: Str, change: Int, size: Int) {
 // A verdict that's given while its build is usable is on the file that's stored now.
 fn Model.add_verdict(edit self, at: Int, change: Int, verdict: Str) {
   @hunts[at].verdicts.push((change, verdict))
-  if verdict == "unusable" and @size_held(@hunts[at].platform, change) is some(size) {
+  if @size_held(@hunts[at].platform, change) is some(size) {
     @hunts[at].files_reported[change] = size
+    _ = @hunts[at].reported_unseen.swap_remove(change)
+  } else {
+    @hunts[at].reported_unseen.add(change)
   }
 
   if not @is_unusable(@hunts[at].platform, change) {
@@ -275,9 +289,9 @@ fn Model.open(edit self, edit rng: random.Rng, platform: Str) {
   @hunts.push(ModelHunt { id: reply.text_at("id"), engineer, platform, good, bad, culprit })
 }
 
-// Someone carries on from any hunt, open or closed.
-fn Model.carry_on(edit self, edit rng: random.Rng) {
-  original = copy rng.choice(@hunts) else return
+// Someone carries on from any of the newest hunts, open or closed.
+fn Model.carry_on(edit self, edit rng: random.Rng, newest_hunts: Size) {
+  original = copy rng.choice(@hunts.last_items(newest_hunts)) else return
   engineer = engineers[rng.below(2)]
   reply = copy_hunt(engineer, original.id)
   expect reply.status() == 201
@@ -386,16 +400,23 @@ fn Model.report_anything(edit self, edit rng: random.Rng, at: Int) {
       or (verdict == "bad" and earlier == "good" and other > change)
   })
 
+  is_stored = @held(hunt.platform).has(change)
   is_news = verdict != "unusable" and not hunt.verdicts.has((change, verdict))
   refusal = if verdict != "unusable" and [hunt.good, hunt.bad].has(change) {
     "outside_range"
   } else if contradicted.any(it => not @set_aside(hunt).has(it.0)) {
     "contradiction"
+  } else if not is_stored and not hunt.verdicts.any(it => it.0 == change) {
+    "no_build"
   } else if is_news and @is_unusable(hunt.platform, change) {
     "unusable_build"
   } else {
     expect judge(hunt.engineer, hunt.id, change, verdict).status() == 200
     @hunts[at].verdicts.retain(it => not contradicted.has(it))
+    if not hunt.holds_unusable(hunt.platform, change) {
+      _ = @hunts[at].files_reported.swap_remove(change)
+    }
+
     @add_verdict(at, change, verdict)
     return
   }
@@ -404,13 +425,23 @@ fn Model.report_anything(edit self, edit rng: random.Rng, at: Int) {
   @hunts[at] = hunt
 }
 
-// A maintainer tries to delete a build, and uploads one of that size if that works.
+fn Model.delete(edit self, change: Int) {
+  status = if not @held("linux").has(change) {
+    404
+  } else if @is_needed("linux", change) {
+    409
+  } else {
+    204
+  }
+
+  expect client("ci").delete("/builds/linux/{change}").status() == status
+  if status == 204 { @builds.retain(it => it.change != change) }
+}
+
+// A maintainer tries to delete a build, and uploads one of that size if it has gone.
 fn Model.replace_build(edit self, change: Int, size: Int) {
-  is_needed = @is_needed("linux", change)
-  expect client("ci").delete("/builds/linux/{change}").status() == if is_needed { 409 } else { 204 }
-  if is_needed { return }
-  @builds.retain(it => it.change != change)
-  @upload("linux", change, size)
+  @delete(change)
+  if not @held("linux").has(change) { @upload("linux", change, size) }
 }
 
 test "the server agrees with the model when hunts disagree about their builds" with scenarios {
@@ -453,7 +484,7 @@ test "the server agrees with the model when hunts are copied, and then disagree"
     // Only the newest two hunts are open, so that builds can be replaced.
     for step in 1..=60 {
       if step % 8 == 0 {
-        model.carry_on(edit rng)
+        model.carry_on(edit rng, model.hunts.size)
         edit oldest = model.hunts[model.hunts.size - 3]
         expect close_hunt(oldest.engineer, oldest.id).status() == 200
         oldest.is_open = false
@@ -463,6 +494,42 @@ test "the server agrees with the model when hunts are copied, and then disagree"
       if rng.below(4) == 0 { model.clear(edit rng) }
       model.replace_build(rng.below(10), 1 + rng.below(2))
       model.compare(model.hunts.size)
+    }
+  })
+}
+
+test "the server agrees with the model when builds go, and old files come back" with scenarios {
+  set_time_limit(120s)
+  var rng = random.new(each(0..30)), model = Model { capacity: each(7, 100) }
+  with_capacity(model.capacity, () => {
+    for change in 0..4 { model.upload("linux", change, 1) }
+    id = open_hunt("ann", "linux", 0, 3).text_at("id")
+    model.hunts.push(ModelHunt {
+      id,
+      engineer: "ann",
+      platform: "linux",
+      good: 0,
+      bad: 3,
+      culprit: none,
+    })
+
+    // Each hunt is closed before the maintainers work, and one of the last three is then copied.
+    for _ in 0..16 {
+      for _ in 0..4 { model.report_anything(edit rng, model.hunts.size - 1) }
+      edit newest = model.hunts[model.hunts.size - 1]
+      expect close_hunt(newest.engineer, newest.id).status() == 200
+      newest.is_open = false
+
+      for _ in 0..4 {
+        match rng.below(6) {
+          0 => model.delete(1 + rng.below(2))
+          1..=2 => model.clear(edit rng)
+          else => model.replace_build(rng.below(4), 1 + rng.below(3))
+        }
+      }
+
+      model.carry_on(edit rng, 3)
+      model.compare()
     }
   })
 }
@@ -559,7 +626,7 @@ test "the server agrees with the model while CI rebuilds changes" with scenarios
         }
         13 => model.upload(platform, rng.below(last_change + 1), 1)
         14 => model.clear(edit rng)
-        15 => model.carry_on(edit rng)
+        15 => model.carry_on(edit rng, model.hunts.size)
         else => if not model.hunts.is_empty() {
           model.work_on(edit rng, rng.below(model.hunts.size))
         }

@@ -99,6 +99,9 @@ test "an upload that repeats an idempotency key is stored like any other" {
 // What the archive has taken for a change, and whether the disk has harmed it since.
 data Kept { contents: Text, is_damaged: Bool = false }
 
+// The contents of the files that were reported unusable, and of those that were then replaced.
+data Faulty { reported: Set<Text> = Set(), replaced: Set<Text> = Set() }
+
 // All that the team can see, apart from the builds' bytes.
 fn overview(hunts: [Text]) -> List<Text> {
   paths: List<Text> = ["/archive", "/builds/linux"]
@@ -106,7 +109,13 @@ fn overview(hunts: [Text]) -> List<Text> {
 }
 
 // CI uploads one of a change's two possible files, perhaps under the key that it used before.
-fn upload_any(edit rng: random.Rng, edit kept: Map<Int, Kept>, hunts: [Text], change: Int) {
+fn upload_any(
+  edit rng: random.Rng,
+  edit kept: Map<Int, Kept>,
+  edit faulty: Faulty,
+  hunts: [Text],
+  change: Int,
+) {
   version = rng.below(2)
   contents = "build {change}.{version};"
   var ci = client("ci")
@@ -125,10 +134,16 @@ fn upload_any(edit rng: random.Rng, edit kept: Map<Int, Kept>, hunts: [Text], ch
     }
 
     expect reply.status() == 200 and reply.json_at("removed") == "[]"
+  } else if faulty.replaced.has(contents) {
+    expect is_refused(reply, 409, "broken_file") and overview(hunts) == before
+    return
   } else if reply.status() != 201 {
     expect is_refused(reply, 507, "archive_full")
     return
   }
+
+  other_file = "build {change}.{1 - version};"
+  if faulty.reported.has(other_file) { faulty.replaced.add(other_file) }
 
   removed = changes_at(reply, "removed")
   kept.retain((other, _) => not removed.has(other))
@@ -136,28 +151,40 @@ fn upload_any(edit rng: random.Rng, edit kept: Map<Int, Kept>, hunts: [Text], ch
 }
 
 // Ann opens a hunt that ends at the change, and gives one verdict. Either may be refused.
-fn hunt_any(edit rng: random.Rng, edit hunts: List<Text>, change: Int) {
+fn hunt_any(
+  edit rng: random.Rng,
+  kept: Map<Int, Kept>,
+  edit faulty: Faulty,
+  edit hunts: List<Text>,
+  change: Int,
+) {
   opened = open_hunt("ann", "linux", rng.below(change + 1), change)
   if opened.status() != 201 { return }
   id = opened.text_at("id")
   hunts.push(id)
-  _ = judge("ann", id, change - rng.below(2), ["good", "bad", "unusable"][rng.below(3)])
+  tried = change - rng.below(2)
+  verdict = ["good", "bad", "unusable"][rng.below(3)]
+  if judge("ann", id, tried, verdict).status() == 200 and verdict == "unusable" {
+    faulty.reported.add((kept.get(tried) else panic("a first verdict needs a build")).contents)
+  }
+
   if rng.below(4) > 0 { expect close_hunt("ann", id).status() == 200 }
 }
 
 test "whatever became of its file, a build downloads whole from its latest successful upload" {
   set_time_limit(120s)
   var rng = random.new(each(0..10)), kept = Map<Int, Kept>(), hunts = List<Text>()
+  var faulty = Faulty {}
   with_capacity(50, () => {
     for _ in 0..80 {
       change = rng.below(6)
       match rng.below(20) {
-        0..=9 => upload_any(edit rng, edit kept, hunts, change)
+        0..=9 => upload_any(edit rng, edit kept, edit faulty, hunts, change)
         10..=13 => if edit kept.get(change) is some(build) {
           damage_file(build.contents, Damage.all[rng.below(3)])
           build.is_damaged = true
         }
-        14..=16 => hunt_any(edit rng, edit hunts, change)
+        14..=16 => hunt_any(edit rng, kept, edit faulty, edit hunts, change)
         17 | 18 => if client("ci").delete("/builds/linux/{change}").status() == 204 {
           _ = kept.swap_remove(change)
         }

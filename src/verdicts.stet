@@ -99,7 +99,9 @@ pub fn record(edit state: State, tx: Tx, id: Str, change: Change, verdict: Verdi
 
   if verdict is :unusable {
     sha256 = copy state.builds.get((platform, change))?.file.sha256
-    state.findings.put((platform, change, id), Finding { engineer: tx.user_id, sha256 })
+    key = (platform, change, id)
+    earlier_sha256 = if sha256 is none { state.findings.get(key)?.file() } else { none }
+    state.findings.put(key, Finding { engineer: tx.user_id, sha256, earlier_sha256 })
   } else if earlier != verdict {
     state.findings.remove((platform, change, id))
     rely_on(state, edit hunt, change)
@@ -137,9 +139,30 @@ pub fn withdraw(edit state: State, tx: Tx, id: Str, change: Change) -> Hunt {
   hunt
 }
 
-// If a new build takes the place of an unusable one, what was said of that never counts again.
+// If a new build takes the place of an unusable one, what was said of that never counts again, and
+// its file is never stored again.
 pub fn note_upload(edit state: State, key: (Platform, Change), build: Build) {
   if state.is_replacement(key, build) { state.editions.put(key, state.edition(key.0, key.1) + 1) }
+  replaced = state.files_replaced(key, build)
+  if not replaced.is_empty() { list_as_broken(edit state, key, replaced) }
+}
+
+fn list_as_broken(edit state: State, key: (Platform, Change), files: [Text]) {
+  claim state.broken_files.differs_only_at((old state).broken_files, key)
+  claim state.broken_files.row(key) is some(hashes) and every sha256: Text {
+    hashes.has(sha256) == ((old state).is_broken_file(key, sha256) or files.has(sha256))
+  }
+
+  var hashes = state.broken_files.get(key) else []
+  for at, file in files {
+    invariant every sha256: Text {
+      hashes.has(sha256) == (state.is_broken_file(key, sha256) or files[..at].has(sha256))
+    }
+
+    hashes.push_unique(file)
+  }
+
+  state.broken_files.put(key, hashes)
 }
 
 // For a build that was reported by mistake, or has since been replaced. Each hunt keeps its own
