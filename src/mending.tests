@@ -2,9 +2,9 @@
 import tasks
 import server/scenarios { becomes_true, count_files_containing }
 import ./scenes {
-  anns_hunt, ask, awaited, claim_for, client, copy_hunt, is_refused, mark, show_hunt, stock, stored,
-  changes_at, clear, close_hunt, delete_build, find_unusable, is_unusable, judge, open_hunt,
-  put_build, replace_build, restart, take_back, with_five_builds,
+  anns_hunt, answers_31_to_40, remaining, ask, awaited, claim_for, client, copy_hunt, is_refused,
+  mark, show_hunt, stock, stored, changes_at, clear, close_hunt, delete_build, find_unusable,
+  is_unusable, judge, open_hunt, put_build, replace_build, restart, take_back, with_five_builds,
 }
 
 with scenarios
@@ -182,5 +182,107 @@ test "whatever fails, a reported file is refused once its replacement has been s
     _ = simulate(() => put_build("linux", 30, second_file))
     was_replaced = delete_build(30) == 204
     expect is_broken(first_file) == was_replaced
+  })
+}
+
+test "a verdict on a replaced file counts again only once there's a build to try" {
+  with_five_builds(() => {
+    anns = anns_hunt([(30, "good"), (40, "bad")])
+    expect close_hunt("ann", anns).status() == 200
+    mend_and_delete()
+    expect delete_build(40) == 204
+
+    cys = copy_hunt("cy", anns).text_at("id")
+    before = show_hunt(cys).body
+    for verdict in ["good", "bad"] {
+      expect is_refused(judge("cy", cys, 30, verdict), 409, "no_build")
+      expect show_hunt(cys).body == before
+    }
+
+    expect remaining(show_hunt(cys)) == (10, 40) and show_hunt(cys).json_at("doubtful") == "[30]"
+    expect judge("cy", cys, 40, "bad").status() == 200
+
+    expect put_build("linux", 30, second_file).status() == 201
+    repeated = judge("cy", cys, 30, "good")
+    expect answers_31_to_40(repeated) and repeated.json_at("doubtful") == "[]"
+  })
+}
+
+test "nor does it count by way of an unusable report, or of being taken back" {
+  with_five_builds(() => {
+    anns = anns_hunt([(30, "good"), (40, "good")])
+    mend_and_delete()
+    step = if each(false, true) {
+      judge("ann", anns, 30, "unusable")
+    } else {
+      take_back("ann", anns, 30)
+    }
+
+    expect step.status() == 200
+    expect is_refused(judge("ann", anns, 30, "good"), 409, "no_build")
+  })
+}
+
+test "an unusable report on a replaced file can't be corrected without a build" {
+  with_five_builds(() => {
+    anns = anns_hunt([(30, "unusable"), (20, "bad")])
+    replace_build(30, second_file)
+    is_cleared = each(false, true)
+    if is_cleared { clear(30) }
+    expect delete_build(30) == 204
+    expect is_refused(judge("ann", anns, 30, "bad"), 409, "no_build")
+
+    expect put_build("linux", 30, second_file).status() == 201 and is_unusable(30) != is_cleared
+    expect judge("ann", anns, 30, "bad").json_at("doubtful") == "[]"
+  })
+}
+
+test "a verdict on the new file can be corrected after that has gone" {
+  with_five_builds(() => {
+    find_unusable(30)
+    replace_build(30, second_file)
+    clear(30)
+    anns = anns_hunt([(30, each("good", "unusable")), (40, "good")])
+    expect delete_build(30) == 204 and take_back("ann", anns, 40).status() == 200
+    expect remaining(judge("ann", anns, 30, "bad")) == (10, 30)
+  })
+}
+
+test "putting the new file back doesn't replace it, though the first is still reported" {
+  with_five_builds(() => {
+    find_unusable(30)
+    replace_build(30, second_file)
+    anns = anns_hunt([(30, "unusable"), (20, "bad")])
+    replace_build(30, second_file)
+    clear(30)
+    expect delete_build(30) == 204
+    expect judge("ann", anns, 30, "bad").json_at("doubtful") == "[]"
+  })
+}
+
+test "a verdict that would stay set aside needs no build" {
+  with_five_builds(() => {
+    anns = anns_hunt([(30, "bad"), (20, "bad")])
+    find_unusable(30)
+    replace_build(30, second_file)
+    expect delete_build(30) == 204
+    expect judge("ann", anns, 30, "bad").json_at("doubtful") == "[30]"
+    expect take_back("ann", anns, 20).status() == 200
+    expect is_refused(judge("ann", anns, 30, "good"), 409, "unusable_build")
+  })
+}
+
+test "reporting the new file and taking that back doesn't let it stand in for a hunt's end" {
+  with_five_builds(() => {
+    anns = open_hunt("ann", "linux", 30, 40).text_at("id")
+    expect close_hunt("ann", anns).status() == 200
+    find_unusable(30)
+    replace_build(30, second_file)
+    clear(30)
+
+    bos = copy_hunt("bo", anns).text_at("id")
+    expect judge("bo", bos, 30, "unusable").status() == 200
+    taken_back = take_back("bo", bos, 30)
+    expect taken_back.json_at("doubtful") == "[30]" and taken_back.json_at("answer") == "null"
   })
 }
