@@ -218,8 +218,13 @@ pub fn State.tried_unusable(self, hunt: Hunt, change: Change) -> Bool {
   claim result == @is_discredited(hunt, change)
 
   @is_unusable(hunt.platform, change)
-    or hunt.edition_tried(change) < @edition(hunt.platform, change)
+    or @tried_replaced(hunt, change)
     or hunt.calls_unusable(hunt.platform, change)
+}
+
+// Whether the file that the hunt tried was replaced while it was unusable.
+pub fn State.tried_replaced(self, hunt: Hunt, change: Change) -> Bool {
+  hunt.edition_tried(change) < @edition(hunt.platform, change)
 }
 
 // What claims mean by a hunt's word that rests on an unusable build.
@@ -521,8 +526,10 @@ pub State is saved_state.Stored {
       now is not some(hunt) or is_new_copy(was, hunt) or tries_only_current(after, was, hunt)
     })
 
-    kept_none_revived =
-      tx.keeps_rule("a hunt tries only the latest edition, while it's usable", none_revived)
+    kept_none_revived = tx.keeps_rule(
+      "a hunt tries only the latest edition, while it's stored and usable",
+      none_revived,
+    )
     proved require kept_none_revived
 
     maintainer_marks = marks.all_changes(before.marks, (_, _, _) => access.is_maintainer(tx))
@@ -656,7 +663,8 @@ fn tries_only_current(state: State, was: Hunt?, hunt: Hunt) -> Bool {
     (was is some(earlier) and earlier.edition_tried(change) == edition)
       or (edition == state.edition(hunt.platform, change)
         and not state.is_unusable(hunt.platform, change)
-        and (was is none or hunt.reports.has(change)))
+        and (was is none
+          or (hunt.reports.has(change) and state.builds.has((hunt.platform, change)))))
   })
 }
 

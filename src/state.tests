@@ -329,7 +329,7 @@ test "thinning spares a mended build, though a maintainer may delete it" {
   expect (broken is not none) == (is_thinned and contents == "other")
 }
 
-test "a hunt tries only the latest edition, while it's usable" {
+test "a hunt tries only the latest edition, while it's stored and usable" {
   var before = first_state()
   report(edit before, "open", 3, :good)
   for change in [2, 3] { before.editions.put(("linux", change), 1) }
@@ -338,6 +338,9 @@ test "a hunt tries only the latest edition, while it's usable" {
     before.findings.put(("linux", 3, "x"), Finding { engineer: "bo" })
   }
 
+  is_stored = each(false, true)
+  if not is_stored { before.builds.remove(("linux", 3)) }
+
   change: Change = each(2, 3)
   edition = each(1, 2)
   broken = broken_rule(before, "ann", state => {
@@ -345,7 +348,7 @@ test "a hunt tries only the latest edition, while it's usable" {
   })
 
   // The hunt was opened with 2, so it can't have tried that since.
-  expect (broken is none) == (is_usable and change == 3 and edition == 1)
+  expect (broken is none) == (is_stored and is_usable and change == 3 and edition == 1)
 }
 
 test "a new verdict or hunt is never on an earlier edition" {

@@ -40,6 +40,14 @@ pub fn record(edit state: State, tx: Tx, id: Str, change: Change, verdict: Verdi
     not state.is_discredited(result, change)
   }
 
+  // With no build to try, nothing that's said makes up for a verdict on a replaced file.
+  claim if succeeds
+      and (old state).hunts.row(id) is some(was)
+      and state.builds.row((was.platform, change)) is none
+      and (old state).tried_replaced(was, change) {
+    state.tried_replaced(result, change)
+  }
+
   // No other verdict is set aside by it, or counts again.
   claim if succeeds and (old state).hunts.row(id) is some(was) {
     every other: Change {
