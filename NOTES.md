@@ -34,7 +34,7 @@
 14. Thinning never takes a platform's oldest or newest stored build, usable or not, counting the
     upload. Nor does it take a mended one that's waiting to be cleared.
 15. A file that was replaced while reported unusable is never stored again for that platform and
-    change.
+    change, and no answer rests on it.
 
 ## Other rules
 - A platform's name is 1 to 64 lower-case letters, digits, hyphens or underscores, and a change's
@@ -66,8 +66,11 @@
   the suggestion, the suspects and the protected builds follow from the other verdicts.
 - If a different file is uploaded while a build is unusable, the verdicts given until then stay set
   aside, and a hunt that was opened with it keeps an unusable end. An open hunt isn't suggested the
-  new file, but may repeat or correct its verdict once that's usable. Any file counts as different
-  if a report came when none was stored, or was saved without its file's hash.
+  new file, but may repeat or correct its verdict while that's usable and stored. Any file counts as
+  different if a report came when none was stored, or was saved without its file's hash.
+- Correcting an `unusable` report on a replaced file to `good` or `bad` needs a stored build too, and
+  `unusable_build` comes before that `no_build`. An `unusable` report that an earlier release saved
+  is taken to be on the replaced file, if its change has one, unless the hunt had judged the new file.
 - A report that's repeated while no file is stored is still of the file that it was of, so that file
   is refused once it's replaced. `broken_file` comes after `build_exists`, and before `archive_full`.
 - `doubtful` lists, in ascending order, every change with a set-aside verdict, and any end of the

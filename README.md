@@ -80,6 +80,10 @@ or that file is itself reported. Clearing an unusable build that was deleted or 
 does taking the report back before the new one is uploaded. Its verdicts then count again, even if
 it's replaced afterwards.
 
+A verdict on a replaced file counts again once its engineer repeats or corrects it, and that needs a
+stored build to try. Without one, it gets 409 `no_build`. Other verdicts can be corrected after their
+builds have gone.
+
 **A reported file that has been replaced can't come back.** If its report stood as it was replaced,
 uploading its bytes for that platform and change gets 409 `broken_file`, for good, and changes nothing.
 While another file is stored, it gets `build_exists` instead. These files aren't refused:
@@ -155,8 +159,8 @@ These are also checked as each change is saved.
   A copied report gets one if the original's still stands, and it's of the same file.
 - A finding goes only with its report, or when a maintainer clears that build while it's stored.
   Removing the build or closing the hunt doesn't end it.
-- When a different file takes an unusable build's place, verdicts on the old one stay set aside. No
-  clearing can make one count again, and nor can anyone but its engineer.
+- When a different file takes a reported one's place, verdicts on the old one stay set aside. No
+  clearing can make one count again. Only its engineer can, and only while a build is stored.
 - A file that's replaced while a finding has its hash is never stored again for that platform and
   change. No other file is listed as broken.
 - Only maintainers mark, unmark and claim. Nothing leaves a stored build marked, or a stored or
@@ -173,7 +177,8 @@ These are also checked as each change is saved.
 - Recording a verdict drops only set-aside ones that it contradicts, and taking one back drops no
   other. While an open hunt has room, its engineer's verdict on a stored, usable build between its
   opening changes is taken if it fits those that count. So is an unusable report on any stored build
-  from the one to the other, including both.
+  from the one to the other, including both. A correction needs no stored build, if the build is
+  usable and no file has replaced the one that was tried.
 - An open hunt is shown with a suggestion whenever a stored, usable build that it hasn't tried
   could narrow its range, and the suggestion is such a build. If it has tried nothing inside that
   range, no other would leave fewer suspects at worst.

@@ -35,7 +35,7 @@ pub type Hunt {
   // The range if every verdict counted. Others' findings may widen it, so use `remaining`.
   narrowest: Range,
   pub readonly is_open: Bool,
-  // The edition of each build that it called good or bad, or was opened with, unless that's 0.
+  // The edition of each build that it gave a verdict on, or was opened with, unless that's 0.
   pub readonly editions: Map<Change, Edition> = Map(),
   // Whether it asks CI for a build when it has none to try.
   pub readonly wants_rebuilds: Bool = false,

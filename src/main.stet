@@ -16,8 +16,8 @@
 //   rests on a file that its original didn't try. `State.rules` refuses that too.
 // - A build that was reported unusable is called good or bad, or becomes usable again unasked, or
 //   is cleared with no file to vouch for. `State.rules` refuses that too.
-// - A verdict on an unusable build counts again because another file has taken its place.
-//   `State.rules` refuses that too.
+// - A verdict on an unusable build counts again because another file has taken its place, or is
+//   repeated when there's no build to try. `State.rules` refuses that too.
 // - A file that was replaced while it was reported is stored again. `State.rules` refuses that too.
 // - An answer rests on an unusable build, or leaves out a change that could be responsible, or an
 //   unusable build is suggested. The claims on `answer.suspects` and `hunt_views.view` rule that

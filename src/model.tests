@@ -240,7 +240,8 @@ fn Model.upload(edit self, platform: Str, change: Int, size: Int) {
   _ = @hours_claimed.swap_remove((platform, change))
 }
 
-// A verdict that's given while its build is usable is on the file that's stored now.
+// A verdict that's given while its build is usable is on the file that's stored now. So is an
+// unusable one, but that doesn't change which files the hunt was opened with.
 fn Model.add_verdict(edit self, at: Int, change: Int, verdict: Str) {
   @hunts[at].verdicts.push((change, verdict))
   if @size_held(@hunts[at].platform, change) is some(size) {
@@ -250,9 +251,14 @@ fn Model.add_verdict(edit self, at: Int, change: Int, verdict: Str) {
     @hunts[at].reported_unseen.add(change)
   }
 
-  if not @is_unusable(@hunts[at].platform, change) {
-    @hunts[at].replaced.retain(it => it != change)
+  hunt = @hunts[at]
+  is_on_stored = if verdict == "unusable" {
+    @held(hunt.platform).has(change) and hunt.good < change < hunt.bad
+  } else {
+    not @is_unusable(hunt.platform, change)
   }
+
+  if is_on_stored { @hunts[at].replaced.retain(it => it != change) }
 }
 
 // A maintainer clears a build that some hunt has reported on, whatever its verdict was.
@@ -401,6 +407,7 @@ fn Model.report_anything(edit self, edit rng: random.Rng, at: Int) {
   })
 
   is_stored = @held(hunt.platform).has(change)
+  would_count = verdict != "unusable" and not @is_unusable(hunt.platform, change)
   is_news = verdict != "unusable" and not hunt.verdicts.has((change, verdict))
   refusal = if verdict != "unusable" and [hunt.good, hunt.bad].has(change) {
     "outside_range"
@@ -410,6 +417,8 @@ fn Model.report_anything(edit self, edit rng: random.Rng, at: Int) {
     "no_build"
   } else if is_news and @is_unusable(hunt.platform, change) {
     "unusable_build"
+  } else if would_count and not is_stored and hunt.replaced.has(change) {
+    "no_build"
   } else {
     expect judge(hunt.engineer, hunt.id, change, verdict).status() == 200
     @hunts[at].verdicts.retain(it => not contradicted.has(it))

@@ -4,7 +4,7 @@
 pub type Change = Int where 0 <= it <= 999_999_999_999_999
 
 // A change's builds begin at edition 0, and a new edition begins whenever another file takes the
-// place of one that's unusable.
+// place of one that's reported unusable.
 pub type Edition = Int where it >= 0
 
 // Why a change won't build.

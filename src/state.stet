@@ -234,10 +234,13 @@ pub spec fn State.is_discredited(self, hunt: Hunt, change: Change) -> Bool {
     or hunt.reports.get(change) == :unusable
 }
 
-// Whether this build would take the place of an unusable one, and isn't known to be the same file.
+// Whether this build would take the place of a reported one, and isn't known to be the same file.
+// A file that's listed as broken has had its place taken already.
 pub fn State.is_replacement(self, key: (Platform, Change), build: Build) -> Bool {
   claim result == any id: Text {
-    @findings.row((key.0, key.1, id)) is some(finding) and finding.sha256 != build.file.sha256
+    @findings.row((key.0, key.1, id)) is some(finding)
+      and finding.sha256 != build.file.sha256
+      and not (finding.sha256 is some(sha256) and @is_broken_file(key, sha256))
   }
 
   found = @findings.all().under(key).to_list()
@@ -245,7 +248,10 @@ pub fn State.is_replacement(self, key: (Platform, Change), build: Build) -> Bool
     entry.0.0 == key.0 and entry.0.1 == key.1 and identical(@findings.row(entry.0), some(entry.1))
   }
 
-  found.any(((_, finding)) => finding.sha256 != build.file.sha256)
+  found.any(((_, finding)) => {
+    sha256 = finding.sha256 else return true
+    sha256 != build.file.sha256 and not @is_broken_file(key, sha256)
+  })
 }
 
 // The hashes of the reported files that this build would take the place of, perhaps with repeats.
@@ -658,13 +664,17 @@ fn judges_only_usable(state: State, was: Hunt?, hunt: Hunt) -> Bool {
   })
 }
 
+// A new hunt's ends needn't be stored, and an unusable report may be on an unusable build.
 fn tries_only_current(state: State, was: Hunt?, hunt: Hunt) -> Bool {
   hunt.editions.all((change, edition) => {
     (was is some(earlier) and earlier.edition_tried(change) == edition)
       or (edition == state.edition(hunt.platform, change)
-        and not state.is_unusable(hunt.platform, change)
+        and (not state.is_unusable(hunt.platform, change)
+          or hunt.calls_unusable(hunt.platform, change))
         and (was is none
-          or (hunt.reports.has(change) and state.builds.has((hunt.platform, change)))))
+          or (hunt.reports.has(change)
+            and hunt.opened_with.surrounds(change)
+            and state.builds.has((hunt.platform, change)))))
   })
 }
 

@@ -351,6 +351,18 @@ test "a hunt tries only the latest edition, while it's stored and usable" {
   expect (broken is none) == (is_stored and is_usable and change == 3 and edition == 1)
 }
 
+test "an unusable report may be of the latest edition, unless it's on one of the hunt's ends" {
+  var before = first_state()
+  change: Change = each(2, 3)
+  before.editions.put(("linux", change), 1)
+  broken = broken_rule(before, "ann", state => {
+    find_unusable(edit state, "open", change)
+    _ = state.hunts.update("open", hunt => hunt.set_edition_tried(change, 1))
+  })
+
+  expect (broken is none) == (change == 3)
+}
+
 test "a new verdict or hunt is never on an earlier edition" {
   var before = first_state()
   before.editions.put(("linux", 3), 1)

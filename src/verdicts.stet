@@ -66,11 +66,14 @@ pub fn record(edit state: State, tx: Tx, id: Str, change: Change, verdict: Verdi
     }
   }
 
-  // Set-aside verdicts never stand in the way of one on a build that's stored and usable.
+  // Set-aside verdicts never stand in the way of one on a build that's stored and usable. Nor does
+  // the build's having gone stand in the way of a correction, unless its file was replaced.
   claim if (old state).hunts.row(id) is some(was)
       and was.engineer == tx.user_id
       and has_room_for(was, change)
-      and (old state).builds.row((was.platform, change)) is not none
+      and ((old state).builds.row((was.platform, change)) is not none
+        or (was.reports.has(change)
+          and was.edition_tried(change) == (old state).edition(was.platform, change)))
       and (verdict is :unusable or not (old state).has_finding(was.platform, change))
       and every other, earlier in was.reports {
         other == change
@@ -101,15 +104,19 @@ pub fn record(edit state: State, tx: Tx, id: Str, change: Change, verdict: Verdi
   }
 
   // A verdict can be corrected even if its build has been thinned since.
-  if earlier is none and not state.builds.has((platform, change)) {
-    fail error.conflict("this change has no build for the hunt's platform", code: "no_build")
-  }
+  is_stored = state.builds.has((platform, change))
+  if earlier is none and not is_stored { fail no_build() }
 
   if verdict is :unusable {
     sha256 = copy state.builds.get((platform, change))?.file.sha256
     key = (platform, change, id)
     earlier_sha256 = if sha256 is none { state.findings.get(key)?.file() } else { none }
     state.findings.put(key, Finding { engineer: tx.user_id, sha256, earlier_sha256 })
+
+    // It's of the stored file, but nothing can stand in for one that the hunt was opened with.
+    if is_stored and hunt.opened_with.surrounds(change) {
+      hunt.set_edition_tried(change, state.edition(platform, change))
+    }
   } else if earlier != verdict {
     state.findings.remove((platform, change, id))
     rely_on(state, edit hunt, change)
@@ -117,8 +124,17 @@ pub fn record(edit state: State, tx: Tx, id: Str, change: Change, verdict: Verdi
     rely_on(state, edit hunt, change)  // The engineer may have tried a later edition.
   }
 
+  // But one on a replaced file counts again only if there's a build to try.
+  if not is_stored and hunt.edition_tried(change) != stored.edition_tried(change) {
+    fail no_build()
+  }
+
   state.hunts.put(id, hunt)
   hunt
+}
+
+fn no_build() -> error.Error {
+  error.conflict("this change has no build for the hunt's platform", code: "no_build")
 }
 
 spec fn has_room_for(hunt: Hunt, change: Change) -> Bool {
