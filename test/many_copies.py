@@ -1,0 +1,98 @@
+#!/usr/bin/env python3
+"""Runs the built server with hundreds of copies of a hunt that has many unusable reports.
+
+REPORTS raises the size, up to 10,000.
+"""
+import http.client
+import json
+import os
+import subprocess
+import time
+
+REPORTS = int(os.environ.get("REPORTS", 1000))
+CLOSED_COPIES = 240
+WAITING_COPIES = 100
+TOKENS = {name: name + "-0123456789abcdef" for name in ["ann", "bo", "cy", "ci"]}
+ANNS_CHANGE = REPORTS + 50
+CYS_CHANGE = 20_005
+
+
+def start():
+    settings = {
+        "CAPACITY": "1000000",
+        "ENGINEER_TOKENS": ",".join(f"{name}:{TOKENS[name]}" for name in ["ann", "bo", "cy"]),
+        "MAINTAINER_TOKENS": "ci:" + TOKENS["ci"],
+    }
+    with open("server.log", "a") as log:
+        server = subprocess.Popen(
+            [os.environ["PROGRAM"]], env=os.environ | settings, stdout=subprocess.PIPE, stderr=log
+        )
+    assert server.stdout.readline(), "the server didn't start"
+    return server, http.client.HTTPConnection("127.0.0.1", int(os.environ["PORT"]), timeout=120)
+
+
+def call(who, method, path, body=None):
+    headers = {"authorization": "Bearer " + TOKENS[who]}
+    if isinstance(body, dict):
+        body = json.dumps(body)
+        headers["content-type"] = "application/json"
+    connection.request(method, path, body, headers)
+    response = connection.getresponse()
+    reply = response.read()
+    assert response.status in (200, 201, 204), (path, response.status, reply)
+    return json.loads(reply or "null")
+
+
+def promptly(who, method, path, body=None):
+    began = time.monotonic()
+    reply = call(who, method, path, body)
+    took = time.monotonic() - began
+    print(f"{took:7.3f}s {method} {path}")
+    assert took < 2, (path, took)
+    return reply
+
+
+def ask(who, good, bad):
+    """Returns the id of a new hunt with rebuilding on."""
+    hunt = call(who, "POST", "/hunts", {"platform": "linux", "good": good, "bad": bad})
+    return call(who, "PUT", f"/hunts/{hunt['id']}/rebuild")["id"]
+
+
+def listed():
+    rebuilds = promptly("ci", "GET", "/rebuilds/linux")["rebuilds"]
+    return [(entry["change"], entry["hunts"]) for entry in rebuilds]
+
+
+def claimed():
+    return promptly("ci", "POST", "/rebuilds/linux/claim", {"seconds": 86_400})["change"]
+
+
+server, connection = start()
+try:
+    for change in [*range(REPORTS + 1), REPORTS + 100, 20_000, 20_010]:
+        call("ci", "PUT", f"/builds/linux/{change}", b"x")
+    anns, cys = ask("ann", 0, REPORTS + 100), ask("cy", 20_000, 20_010)
+    for change in range(1, REPORTS + 1):
+        call("ann", "PUT", f"/hunts/{anns}/reports/{change}", {"verdict": "unusable"})
+    shown = promptly("ann", "GET", f"/hunts/{anns}")
+
+    for _ in range(CLOSED_COPIES):
+        copied = call("bo", "POST", f"/hunts/{anns}/copy")
+        call("bo", "POST", f"/hunts/{copied['id']}/close")
+    assert promptly("ann", "GET", f"/hunts/{anns}") == shown
+    assert listed() == [(ANNS_CHANGE, [anns]), (CYS_CHANGE, [cys])]
+    assert claimed() == CYS_CHANGE
+
+    bos = [call("bo", "POST", f"/hunts/{anns}/copy")["id"] for _ in range(WAITING_COPIES)]
+    for copied in bos:
+        call("bo", "PUT", f"/hunts/{copied}/rebuild")
+
+    server.kill()
+    server.wait()
+    server, connection = start()
+    assert promptly("ann", "GET", f"/hunts/{anns}") == shown
+    assert listed() == [(ANNS_CHANGE, [anns, *bos]), (CYS_CHANGE, [cys])]
+    assert claimed() == ANNS_CHANGE
+finally:
+    server.kill()
+    server.wait()
