@@ -67,6 +67,40 @@ def claimed():
     return promptly("ci", "POST", "/rebuilds/linux/claim", {"seconds": 86_400})["change"]
 
 
+def everyday_work(anns):
+    """Returns kinds of work on Ann's hunt and its builds, which leave them as they were."""
+    hunt, build = f"/hunts/{anns}", f"/builds/linux/{ANNS_CHANGE}"
+
+    def hunt_beside():
+        call("cy", "POST", f"/hunts/{ask('cy', 0, REPORTS + 100)}/close")
+
+    return {
+        "showing it": lambda: call("ann", "GET", hunt),
+        "its suspects": lambda: call("ann", "GET", f"{hunt}/suspects"),
+        "listing hunts": lambda: call("ann", "GET", "/hunts?limit=1"),
+        "listing builds": lambda: call("ann", "GET", "/builds/linux?limit=1000"),
+        "a verdict": lambda: call("ann", "PUT", f"{hunt}/reports/1", {"verdict": "unusable"}),
+        "taking one back": lambda: call("ann", "DELETE", f"{hunt}/reports/{ANNS_CHANGE}"),
+        "another hunt": hunt_beside,
+        "CI's list": lambda: call("ci", "GET", "/rebuilds/linux"),
+        "a repair": lambda: call("ci", "PUT", "/builds/linux/1", b"x"),
+        "a mark": lambda: (
+            call("ci", "PUT", f"{build}/unbuildable", {"reason": "link error"}),
+            call("ci", "DELETE", f"{build}/unbuildable"),
+        ),
+        "an upload and a deletion": lambda: (
+            call("ci", "PUT", "/builds/linux/30000", b"x"),
+            call("ci", "DELETE", "/builds/linux/30000"),
+        ),
+    }
+
+
+def time_taken(work):
+    began = time.monotonic()
+    work()
+    return time.monotonic() - began
+
+
 server, connection = start()
 try:
     for change in [*range(REPORTS + 1), REPORTS + 100, 20_000, 20_010]:
@@ -75,6 +109,8 @@ try:
     for change in range(1, REPORTS + 1):
         call("ann", "PUT", f"/hunts/{anns}/reports/{change}", {"verdict": "unusable"})
     shown = promptly("ann", "GET", f"/hunts/{anns}")
+    kinds = everyday_work(anns)
+    usual = {name: min(time_taken(work) for _ in range(5)) for name, work in kinds.items()}
 
     for _ in range(CLOSED_COPIES):
         copied = call("bo", "POST", f"/hunts/{anns}/copy")
@@ -82,6 +118,14 @@ try:
     assert promptly("ann", "GET", f"/hunts/{anns}") == shown
     assert listed() == [(ANNS_CHANGE, [anns]), (CYS_CHANGE, [cys])]
     assert claimed() == CYS_CHANGE
+
+    # Closed copies slow nothing. A busy machine may, so one quick try is enough.
+    slowed = [
+        name
+        for name, work in kinds.items()
+        if all(time_taken(work) > 3 * usual[name] + 0.005 for _ in range(100))
+    ]
+    assert slowed == [], slowed
 
     bos = [call("bo", "POST", f"/hunts/{anns}/copy")["id"] for _ in range(WAITING_COPIES)]
     for copied in bos:
