@@ -1,9 +1,7 @@
 # Notes
 
 ## Open questions
-- Should a copy's inherited `unusable` report keep the build unusable for the team? The ticket doesn't
-  say. By rule 7 it does, so the first reporter's taking it back is no longer enough: each copy has
-  to as well, or a maintainer has to clear the build.
+None.
 
 ## Rules that must always hold
 1. A build inside an open hunt's remaining range, including its two ends, is never removed,
@@ -35,6 +33,7 @@
     upload. Nor does it take a mended one that's waiting to be cleared.
 15. A file that was replaced while reported unusable is never stored again for that platform and
     change, and no answer rests on it.
+16. Copies of my hunt don't stop me seeing it, or CI listing and claiming.
 
 ## Other rules
 - A platform's name is 1 to 64 lower-case letters, digits, hyphens or underscores, and a change's
@@ -106,7 +105,8 @@
 - A copy's verdicts and ends are of the files that the original tried. So what's set aside or unusable
   there is in the copy too, and counts again on the same terms.
 - Copying makes no build usable or unusable. A copy counts as a hunt that reported each of its
-  `unusable` builds, and of the same file, but a report that was cleared stays cleared.
+  `unusable` builds, and of the same file, so only it or a maintainer can end that report. But one
+  that was cleared stays cleared.
 - Other writes wait for a copy, which takes up to half a second with 10,000 unusable reports.
 - A hunt begins with rebuilding off. Only its engineer turns that on or off, while the hunt is open.
   `rebuild` and `waiting_for` are shown with one hunt, as its suggestion is, and not in `GET /hunts`.

@@ -132,11 +132,19 @@ A claim can't be extended or given back, so ask for longer than a build takes. I
 change can be claimed again once the time is up. An upload that gets `archive_full` leaves the change
 listed and claimed, and can be tried again.
 
+## Limits
+
+NOTES.md has the limits on sizes and counts. Two more depend on the machine:
+
+- A request on a hunt across a million builds may get 422 `over_cpu` under load. Nothing was saved,
+  and it can be sent again.
+- Hunts are kept in memory for good, including closed ones and copies, so enough long ones can fill it.
+
 ## What's proved
 
 The proofs take the store's word for how its tables behave. They don't rule out a request that
 panics, or runs out of time or memory. It then fails and saves nothing, and so may every retry.
-REVIEWS.md has such a case, in which many copies of a very long hunt stop CI's list.
+Limits, above, has the cases that are known.
 
 ### For every route
 
@@ -253,3 +261,5 @@ These are also checked as each change is saved.
   maintainers' clearings, and CI's claims, marks and rebuilds.
 - The built server with thousands of builds and marks, hundreds of set-aside verdicts, a hundred
   waiting hunts and a large upload, in test/large_archive.py.
+- That hundreds of copies of a long hunt leave it, CI's list and claims prompt, and that closed ones
+  don't slow everyday requests, in test/many_copies.py. slow/many_copies.sh runs it at full size.

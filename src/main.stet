@@ -26,6 +26,7 @@
 //   claims on `archive.add` rule that out.
 // - CI is asked for a build that wouldn't help, or isn't asked for one that would. The claims on
 //   `builds.store_new`, `waiting.awaited` and `queue.list` rule that out.
+// - Copies of a hunt stop it being shown, or stop CI's list. test/many_copies.py times those.
 // - Two workers hold a claim on one change at once. `State.rules` refuses that.
 
 import cores

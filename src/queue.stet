@@ -21,7 +21,7 @@ pub fn list(state: State, platform: Platform, now: Moment) -> List<Rebuild> {
 
   claim every entry in result {
     not entry.hunts.is_empty()
-      and every id in entry.hunts { awaited_by(state, platform, id) == entry.change }
+      and every id in entry.hunts { waits_for(state, platform, id, entry.change) }
   }
 
   claim every at in 1..result.size { result[at - 1].change < result[at].change }
@@ -55,6 +55,12 @@ pub fn list(state: State, platform: Platform, now: Moment) -> List<Rebuild> {
   rebuilds.sorted_by(it => it.change)
 }
 
+spec fn waits_for(state: State, platform: Platform, id: Str, change: Change) -> Bool {
+  state.hunts.row(id) is some(hunt)
+    and hunt.platform == platform
+    and waiting.is_awaited(state, hunt, change)
+}
+
 spec fn is_lacking(state: State, platform: Platform, change: Change) -> Bool {
   state.builds.row((platform, change)) is none
     and not state.has_finding(platform, change)
@@ -71,7 +77,7 @@ fn hunts_by_change(state: State, platform: Platform) -> Map<Change, List<Text>> 
   claim every change, ids in result {
     not ids.is_empty()
       and is_lacking(state, platform, change)
-      and every id in ids { awaited_by(state, platform, id) == change }
+      and every id in ids { waits_for(state, platform, id, change) }
   }
 
   asking = state.hunts.all_with_key(it => it.rebuilding_by_platform, platform).keys()
@@ -79,6 +85,7 @@ fn hunts_by_change(state: State, platform: Platform) -> Map<Change, List<Text>> 
     if awaited_by(state, platform, id) is not none { asking.has(id) }
   }
 
+  awaited = waiting.awaited_by_each(state, platform, asking)
   var found = Map<Change, List<Text>>()
   for at, id in asking {
     invariant every i in 0..at {
@@ -90,10 +97,10 @@ fn hunts_by_change(state: State, platform: Platform) -> Map<Change, List<Text>> 
     invariant every change, ids in found {
       not ids.is_empty()
         and is_lacking(state, platform, change)
-        and every other in ids { awaited_by(state, platform, other) == change }
+        and every other in ids { waits_for(state, platform, other, change) }
     }
 
-    change = awaited_by(state, platform, id) else continue
+    change = awaited[at] else continue
     found.get_or_insert(change, []).push(id)
   }
 

@@ -27,10 +27,8 @@ pub fn awaited(state: State, hunt: Hunt) -> Change? {
     }
   }
 
-  if not hunt.is_open or not hunt.wants_rebuilds { return none }
-  range = state.remaining(hunt)
-  if has_build_to_try(state, hunt, range) { return none }
-  blocked = obstacles(state, hunt, range)
+  range = try stuck_range(state, hunt)
+  blocked = obstacles(state, hunt, range, unusable_inside(state, hunt.platform, range))
   prove every change: Change {
     is_buildable(state, hunt, change) == (range.surrounds(change) and not blocked.has(change))
   }
@@ -48,6 +46,78 @@ pub fn awaited(state: State, hunt: Hunt) -> Change? {
   }
 
   farthest(range, blocked)
+}
+
+// Returns what each of these hunts on the platform waits for. Their ranges may overlap, as copies'
+// do, so it reads the unusable builds once for them all.
+pub fn awaited_by_each(state: State, platform: Platform, ids: [Text]) -> List<Change?> {
+  proved require every id in ids {
+    state.hunts.row(id) is some(hunt) and hunt.platform == platform
+  }
+
+  claim result.size == ids.size
+  claim every at, id in ids {
+    if state.hunts.row(id) is some(hunt) { is_awaited(state, hunt, result[at]) }
+  }
+
+  ranges = ids.map(id => stuck_range(state, try state.hunts.get(id)))
+  span = span_of(ranges) else return List.filled(ids.size, none)
+  unusable = unusable_inside(state, platform, span)
+  var found = List<Change?>()
+  for at, id in ids {
+    invariant found.size == at
+    invariant every i in 0..at {
+      if state.hunts.row(ids[i]) is some(hunt) { is_awaited(state, hunt, found[i]) }
+    }
+
+    range = ranges[at] else {
+      found.push(none)
+      continue
+    }
+
+    hunt = state.hunts.get(id) else panic("it's stored")
+    inside = unusable.filter(change => range.surrounds(change))
+    prove inside.strictly_sorted((a, b) => a < b)
+    prove if unusable_inside(state, platform, range) returns own { identical(inside, own) } by {
+      same_members_sorted(inside, unusable_inside(state, platform, range), (a, b) => a < b)
+    }
+
+    change = farthest(range, obstacles(state, hunt, range, inside))
+    prove is_awaited(state, hunt, change)
+    found.push(change)
+  }
+
+  found
+}
+
+// Whether this is what the hunt is shown to wait for, and is buildable for it.
+pub spec fn is_awaited(state: State, hunt: Hunt, wanted: Change?) -> Bool {
+  (wanted is not some(change) or is_buildable(state, hunt, change))
+    and if awaited(state, hunt) returns shown { wanted == shown }
+}
+
+// The narrowest range that holds all of these, if there are any.
+fn span_of(ranges: [Range?]) -> Range? {
+  claim every item in ranges {
+    item is not some(range)
+      or (result is some(span) and span.good <= range.good and range.bad <= span.bad)
+  }
+
+  var span: Range? = none
+  for item in ranges {
+    range = item else continue
+    so_far = span else range
+    span = Range { good: min(so_far.good, range.good), bad: max(so_far.bad, range.bad) }
+  }
+
+  span
+}
+
+// Returns the remaining range of a hunt that asks CI, if it has no build to try.
+fn stuck_range(state: State, hunt: Hunt) -> Range? {
+  if not hunt.is_open or not hunt.wants_rebuilds { return none }
+  range = state.remaining(hunt)
+  if has_build_to_try(state, hunt, range) { none } else { range }
 }
 
 pub spec fn is_buildable(state: State, hunt: Hunt, change: Change) -> Bool {
@@ -91,7 +161,11 @@ fn has_build_to_try(state: State, hunt: Hunt, range: Range) -> Bool {
 
 // The changes inside the range that aren't buildable, for a hunt that has no build to try. Any
 // stored build there is either reported or unusable, so the builds needn't be read.
-fn obstacles(state: State, hunt: Hunt, range: Range) -> List<Change> {
+fn obstacles(state: State, hunt: Hunt, range: Range, unusable: List<Change>) -> List<Change> {
+  proved require every change: Change {
+    unusable.has(change) == (range.surrounds(change) and state.has_finding(hunt.platform, change))
+  }
+
   claim every change: Change {
     result.has(change)
       == (range.surrounds(change)
@@ -101,27 +175,76 @@ fn obstacles(state: State, hunt: Hunt, range: Range) -> List<Change> {
   }
 
   hunt.reports.keys().filter(change => range.surrounds(change))
-    + unusable_inside(state, hunt.platform, range)
+    + unusable
     + marked_inside(state, hunt.platform, range)
 }
 
+// A change has a finding for each copy of a hunt that reported it, so this reads only its first.
 fn unusable_inside(state: State, platform: Platform, range: Range) -> List<Change> {
   claim every change: Change {
     result.has(change) == (range.surrounds(change) and state.has_finding(platform, change))
   }
 
-  by_build = state.findings.all_by(it => it.build)
-  keys = by_build.after((platform, range.good)).before((platform, range.bad)).keys()
-  prove every key in keys { state.findings.row(key) is not none }
-  prove every key in keys { key.0 == platform }
-  prove every key in keys { range.surrounds(key.1) }
-  prove every change: Change, id: Text {
-    if range.surrounds(change) and state.findings.row((platform, change, id)) is not none {
-      keys.has((platform, change, id))
+  claim result.strictly_sorted((a, b) => a < b)
+
+  var found = List<Change>(), last = range.good
+  loop {
+    invariant range.good <= last < range.bad and found.strictly_sorted((a, b) => a < b)
+    invariant every change: Change {
+      found.has(change) == (range.good < change <= last and state.has_finding(platform, change))
+    }
+
+    last = next_unusable(state, platform, Range { good: last, bad: range.bad }) else return found
+    found.push(last)
+  }
+}
+
+// Returns the oldest unusable change inside the range.
+fn next_unusable(state: State, platform: Platform, range: Range) -> Change? {
+  claim if result is some(first) {
+    range.surrounds(first) and state.has_finding(platform, first)
+  }
+
+  claim every change: Change {
+    if range.surrounds(change) and state.has_finding(platform, change) {
+      result is some(first) and first <= change
     }
   }
 
-  keys.map(key => key.1)
+  var first = try any_unusable(state, platform, range)
+
+  // That's the oldest, but a proof doesn't know the order of a loop over an index, so look again.
+  while first > range.good + 1
+      and any_unusable(state, platform, Range { good: range.good, bad: first }) is some(older) {
+    invariant range.surrounds(first) and state.has_finding(platform, first)
+
+    first = older
+  }
+
+  first
+}
+
+fn any_unusable(state: State, platform: Platform, range: Range) -> Change? {
+  claim if result is some(found) {
+    range.surrounds(found) and state.has_finding(platform, found)
+  }
+
+  claim every change: Change {
+    if range.surrounds(change) and state.has_finding(platform, change) { result is not none }
+  }
+
+  inside = state.findings
+    .all_by(it => it.build)
+    .from((platform, range.good + 1))
+    .through((platform, range.bad - 1))
+  for row in inside {
+    key = row.key()
+    prove state.findings.row(key) is not none
+    prove key.0 == platform
+    return key.1
+  }
+
+  none
 }
 
 fn marked_inside(state: State, platform: Platform, range: Range) -> List<Change> {
