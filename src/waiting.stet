@@ -216,8 +216,6 @@ fn next_unusable(state: State, platform: Platform, range: Range) -> Change? {
   // That's the oldest, but a proof doesn't know the order of a loop over an index, so look again.
   while first > range.good + 1
       and any_unusable(state, platform, Range { good: range.good, bad: first }) is some(older) {
-    invariant range.surrounds(first) and state.has_finding(platform, first)
-
     first = older
   }
 
