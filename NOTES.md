@@ -1,7 +1,9 @@
 # Notes
 
 ## Open questions
-None.
+- Should a file be refused if it had already gone when it was reported? The archive doesn't keep a
+  removed file's hash, so such a report is of no known file, and those bytes get 201 even after
+  another file has taken their place. Verdicts that were given on them stay set aside.
 
 ## Rules that must always hold
 1. A build inside an open hunt's remaining range, including its two ends, is never removed,

@@ -186,7 +186,7 @@ These are also checked as each change is saved.
   other. While an open hunt has room, its engineer's verdict on a stored, usable build between its
   opening changes is taken if it fits those that count. So is an unusable report on any stored build
   from the one to the other, including both. A correction needs no stored build, if the build is
-  usable and no file has replaced the one that was tried.
+  usable and the hunt last tried its latest file.
 - An open hunt is shown with a suggestion whenever a stored, usable build that it hasn't tried
   could narrow its range, and the suggestion is such a build. If it has tried nothing inside that
   range, no other would leave fewer suspects at worst.
@@ -211,8 +211,8 @@ These are also checked as each change is saved.
 - It removes nothing while there's room, and stops as soon as there is.
 - Each build that goes leaves the narrowest gap at its turn, with unusable builds and ties in the
   order that NOTES.md gives. A platform's oldest and newest usable builds stay.
-- It fails just when its file is listed as broken, or removing all the builds that may go wouldn't make
-  room.
+- Apart from the limits on sizes and counts, it fails just when its file is listed as broken, or when
+  removing all the builds that may go wouldn't make room.
 - A stored build can be deleted unless an open hunt needs it, and no other goes with it.
 
 ### Of rebuilding
@@ -240,6 +240,8 @@ These are also checked as each change is saved.
   hunt, even a copy of yours, can change your range, suggestion and answer, also after you close it.
 - An `unusable` report is taken to be about the file that's stored when it arrives. If the broken
   file had already been replaced, clearing the new one makes verdicts on the broken one count again.
+- A file is listed as broken only if its report has its hash. One that had gone before it was reported
+  isn't, and nor is one that an earlier release replaced.
 - A build is "usable" unless the archive has been told otherwise. The two changes that a hunt was
   opened with are taken on its engineer's word, even if they never had a build.
 - The rules trust sign-in for who the caller is.
@@ -249,6 +251,7 @@ These are also checked as each change is saved.
 - That a download has the bytes that were uploaded, also after a repair or during one, and that a
   removed or repaired build's old file is freed.
 - That suggestions move away from runs of unusable builds, and how they break ties.
+- Which code a refused upload or verdict gets, such as `broken_file` or `no_build`.
 - Opening, closing and listing hunts, listing builds, sign-in, and the routes' other refusals.
 - Turning rebuilding on and off, unmarking, the pages of CI's list, and that an entry has each of its
   hunts once, oldest first.
@@ -258,7 +261,7 @@ These are also checked as each change is saved.
 - That answers keep the real culprit while broken files fool engineers, and are reported and mended.
 - Simultaneous requests, crashes and disk faults.
 - The whole server against a plain model, with builds of unequal size, hunts that disagree, copies,
-  maintainers' clearings, and CI's claims, marks and rebuilds.
+  maintainers' clearings, old files that come back, and CI's claims, marks and rebuilds.
 - The built server with thousands of builds and marks, hundreds of set-aside verdicts, a hundred
   waiting hunts and a large upload, in test/large_archive.py.
 - That hundreds of copies of a long hunt leave it, CI's list and claims prompt, and that closed ones

@@ -1,5 +1,8 @@
 # Reviews
 
+All that's below has since been settled. The first bug and questions 2, 6, 7 and 9 are fixed. The
+second bug and question 10 are under Limits in README.md, and the rest stay as they are.
+
 ## 2027-01-09, of ba0ae5b
 
 One bug, which needs an extreme but allowed input. I saw no lost data, no panic and nobody changing

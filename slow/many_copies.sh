@@ -1,5 +1,5 @@
 #!/bin/sh
-# Runs test/many_copies.py at its full size, which takes about four minutes. From the project's top:
+# Runs test/many_copies.py at its full size, which takes about three minutes. From the project's top:
 #
 #     stet build && slow/many_copies.sh
 set -e
