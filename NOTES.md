@@ -95,8 +95,9 @@
 - If thinning can't make enough room, the upload gets 507 `archive_full` and nothing is removed.
 - Only `CAPACITY` starts thinning, and a lower one takes effect at the next upload. If the disk
   itself fills first, an upload gets 507. So does one that would leave over a million builds.
-- Other writes wait for a thinning, which takes most of a minute if a million builds go. After a very
-  large one, an upload waits until the files are deleted, and gets 503 if that takes over 20 seconds.
+- Other writes wait for a thinning, which takes most of a minute if a million builds go. One that
+  takes longer gets `over_cpu` and removes nothing, so lower the capacity in steps. After a very large
+  one, an upload waits until the files are deleted, and gets 503 if that takes over 20 seconds.
 - An engineer may have 100 open hunts and 100,000 in all, including closed ones, each with up to
   10,000 reports and a title of up to 500 bytes. At that many reports, a first verdict on a change is
   refused even if it would replace set-aside ones.

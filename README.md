@@ -144,7 +144,7 @@ NOTES.md has the limits on sizes and counts. Two more depend on the machine:
 
 The proofs take the store's word for how its tables behave. They don't rule out a request that
 panics, or runs out of time or memory. It then fails and saves nothing, and so may every retry.
-Limits, above, has the cases that are known.
+The limits above are two such cases.
 
 ### For every route
 

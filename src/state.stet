@@ -366,22 +366,16 @@ pub State is saved_state.Stored {
 
     // What's removed along with an upload was thinned. Otherwise, a maintainer asked for it.
     adds_none = builds.all_changes(before.builds, (_, was, now) => was is not none or now is none)
-    outermost_stay = adds_none or builds.all_changes(before.builds, (key, _, now) => {
-      now is not none or after.is_between_builds(key.0, key.1)
-    })
-
-    kept_outermost_stay =
-      tx.keeps_rule("thinning keeps a platform's oldest and newest builds", outermost_stay)
-    proved require kept_outermost_stay
-
-    mended_stay = adds_none
+    spared_stay = adds_none
       or builds.all_changes(
         before.builds,
-        (key, _, now) => now is not none or not before.is_mended(key),
+        (key, _, now) => now is not none or may_thin(before, after, key),
       )
-    kept_mended_stay =
-      tx.keeps_rule("thinning spares a mended build until it's usable", mended_stay)
-    proved require kept_mended_stay
+    kept_spared_stay = tx.keeps_rule(
+      "thinning keeps a platform's oldest and newest builds, and mended ones",
+      spared_stay,
+    )
+    proved require kept_spared_stay
 
     // A change that adds no build is let off, since the capacity may have been lowered.
     fits = adds_none or after.is_within(capacity(), before)
@@ -503,7 +497,8 @@ pub State is saved_state.Stored {
     broken_follow = builds.all_changes(before.builds, (key, was, now) => {
       was is not none
         or now is not some(build)
-        or before.files_replaced(key, build).all(it => after.is_broken_file(key, it))
+        or (not after.is_broken_file(key, build.file.sha256)
+          and before.files_replaced(key, build).all(it => after.is_broken_file(key, it)))
     })
       and broken_files.all_changes(before.broken_files, (key, was, now) => {
         (was is not some(earlier) or earlier.all(it => after.is_broken_file(key, it)))
@@ -516,17 +511,10 @@ pub State is saved_state.Stored {
       })
 
     kept_broken_follow = tx.keeps_rule(
-      "a file is broken for good just if it's replaced while it's reported",
+      "a file is kept out for good just if it's replaced while it's reported",
       broken_follow,
     )
     proved require kept_broken_follow
-
-    none_broken = builds.all_changes(before.builds, (key, was, now) => {
-      was is not none or now is not some(build) or not after.is_broken_file(key, build.file.sha256)
-    })
-
-    kept_none_broken = tx.keeps_rule("a broken file is never stored again", none_broken)
-    proved require kept_none_broken
 
     none_revived = hunts.all_changes(before.hunts, (_, was, now) => {
       now is not some(hunt) or is_new_copy(was, hunt) or tries_only_current(after, was, hunt)
@@ -650,6 +638,13 @@ fn keeps_hunted_builds(before: State, after: State) -> Bool {
   after.builds.all_changes(before.builds, ((platform, change), _, now) => {
     now is not none or not protection.covers(platform, change)
   })
+}
+
+// A table is slow to search once many of its rows are edited, so `after` is asked only of a build
+// that was its platform's oldest or newest.
+fn may_thin(before: State, after: State, key: (Platform, Change)) -> Bool {
+  not before.is_mended(key)
+    and (before.is_between_builds(key.0, key.1) or after.is_between_builds(key.0, key.1))
 }
 
 // Verdicts that the hunt already had aren't tested, since they're set aside while they can't count.
