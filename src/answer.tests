@@ -1,17 +1,15 @@
 import server/scenarios
-import ./scenes { changes_at, client, close_hunt, judge, open_hunt, stock, with_server }
+import ./scenes {
+  changes_at, clear, close_hunt, judge, list_suspects, open_hunt, start_hunt, stock, with_server,
+}
 
 with scenarios
-
-fn first_suspect(id: Str) -> Text {
-  client("ann").get("/hunts/{id}/suspects").json_at("changes.0")
-}
 
 test "the answer lists changes whose builds are missing or unusable" {
   with_server(() => {
     stock("linux", [10, 12, 14, 16, 20])
     stock("mac", [13, 14])
-    id = open_hunt("ann", "linux", 10, 20).text_at("id")
+    id = start_hunt("ann", "linux", 10, 20)
     expect judge("ann", id, 14, "unusable").json_at("answer") == "null"
     expect judge("ann", id, 12, "good").json_at("answer") == "null"
 
@@ -30,23 +28,27 @@ test "a cleared build stays unusable only in the answer of the hunt that reporte
   with_server(() => {
     stock("linux", [1, 2, 3])
     stock("mac", [2])
-    anns = open_hunt("ann", "linux", 1, 3).text_at("id")
-    on_mac = open_hunt("bo", "mac", 1, 2).text_at("id")
+    anns = start_hunt("ann", "linux", 1, 3)
+    on_mac = start_hunt("bo", "mac", 1, 2)
     expect judge("ann", anns, 2, "unusable").status() == 200
-    expect first_suspect(on_mac) == `{"change":2,"build":"stored","other_platforms":[]}`
+    expect list_suspects(on_mac).json_at("changes.0")
+      == `{"change":2,"build":"stored","other_platforms":[]}`
 
-    expect client("ci").delete("/builds/linux/2/unusable").status() == 204
-    bos = open_hunt("bo", "linux", 1, 3).text_at("id")
-    expect first_suspect(anns) == `{"change":2,"build":"unusable","other_platforms":["mac"]}`
-    expect first_suspect(bos) == `{"change":2,"build":"stored","other_platforms":["mac"]}`
-    expect first_suspect(on_mac) == `{"change":2,"build":"stored","other_platforms":["linux"]}`
+    expect clear("linux", 2).status() == 204
+    bos = start_hunt("bo", "linux", 1, 3)
+    expect list_suspects(anns).json_at("changes.0")
+      == `{"change":2,"build":"unusable","other_platforms":["mac"]}`
+    expect list_suspects(bos).json_at("changes.0")
+      == `{"change":2,"build":"stored","other_platforms":["mac"]}`
+    expect list_suspects(on_mac).json_at("changes.0")
+      == `{"change":2,"build":"stored","other_platforms":["linux"]}`
   })
 }
 
 test "a hunt that's closed early answers with all that it hadn't ruled out" {
   with_server(() => {
     stock("linux", [1, 2, 3, 4])
-    id = open_hunt("ann", "linux", 1, 4).text_at("id")
+    id = start_hunt("ann", "linux", 1, 4)
     expect changes_at(close_hunt("ann", id), "answer.changes") == [2, 3, 4]
   })
 }
@@ -60,9 +62,9 @@ test "a long answer comes in pages" {
     expect opened.int_at("answer.changes.999.change") == 1000
       and opened.int_at("answer.next") == 1001
 
-    path = "/hunts/{opened.text_at("id")}/suspects"
-    expect changes_at(client("bo").get("{path}?from=1001&limit=2"), "changes") == [1001, 1002]
-    final = client("bo").get("{path}?from={last - 1}&limit=2")
+    id = opened.text_at("id")
+    expect changes_at(list_suspects(id, "?from=1001&limit=2"), "changes") == [1001, 1002]
+    final = list_suspects(id, "?from={last - 1}&limit=2")
     expect changes_at(final, "changes") == [last - 1, last] and final.json_at("next") == "null"
   })
 }

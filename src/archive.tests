@@ -1,7 +1,7 @@
 import server/scenarios { becomes_true, count_files_containing, send_sigterm, start }
 import ./scenes {
-  changes_at, client, close_hunt, is_refused, judge, open_hunt, put_build, remaining, stock, stored,
-  take_back, with_capacity,
+  changes_at, clear, client, close_hunt, delete_build, find_unusable, is_refused, judge, open_hunt,
+  put_build, remaining, start_hunt, stock, stored, take_back, thinned_for, with_capacity,
 }
 
 with scenarios
@@ -12,7 +12,7 @@ test "a full archive thins itself to take an upload, and frees the file" {
     expect client("ann").get("/archive").body == `{"builds":5,"bytes_used":50,"capacity":50}`
     expect count_files_containing("0000000050") == 1
 
-    expect changes_at(put_build("linux", 120, "ten bytes!"), "removed") == [50]
+    expect thinned_for("linux", 120) == [50]
     expect stored("linux") == [0, 40, 60, 100, 120]
     expect client("ann").get("/builds/linux/50").status() == 404
     expect becomes_true(1m, () => count_files_containing("0000000050") == 0)
@@ -30,7 +30,7 @@ test "an open hunt protects its remaining range, on its own platform" {
   with_capacity(80, () => {
     stock("linux", [0, 10, 11, 12, 100])
     stock("mac", [0, 11, 150])
-    id = open_hunt("ann", "linux", 10, 100).text_at("id")
+    id = start_hunt("ann", "linux", 10, 100)
     stock("linux", [200])
     expect stored("linux") == [0, 10, 11, 12, 100, 200] and stored("mac") == [0, 150]
 
@@ -58,28 +58,20 @@ test "an upload that can't fit is refused, and nothing is removed for it" {
 test "an unusable build goes first once no hunt needs it, and is remembered" {
   with_capacity(50, () => {
     stock("linux", [0, 1, 2, 50, 100])
-    id = open_hunt("ann", "linux", 2, 100).text_at("id")
-    expect judge("ann", id, 50, "unusable").status() == 200
-    expect is_refused(client("ci").delete("/builds/linux/50"), 409, "build_in_use")
+    id = start_hunt("ann", "linux", 2, 100, [(50, "unusable")])
+    expect is_refused(delete_build("linux", 50), 409, "build_in_use")
     expect close_hunt("ann", id).status() == 200
 
-    expect changes_at(put_build("linux", 200, "ten bytes!"), "removed") == [50]
+    expect thinned_for("linux", 200) == [50]
     expect is_refused(open_hunt("bo", "linux", 50, 100), 409, "unusable_build")
   })
-}
-
-// Ann's test script is broken, so she reports each of these unusable, and closes her hunt.
-fn report_by_mistake(changes: [Int]) {
-  id = open_hunt("ann", "linux", 10, 50).text_at("id")
-  for change in changes { expect judge("ann", id, change, "unusable").status() == 200 }
-  expect close_hunt("ann", id).status() == 200
 }
 
 test "mistaken reports can't empty a platform" {
   with_capacity(100, () => {
     stock("linux", [10, 20, 30, 40, 50])
     stock("mac", [11, 12, 13, 14, 15])
-    report_by_mistake([10, 20, 30, 40, 50])
+    find_unusable("linux", [10, 20, 30, 40, 50])
 
     for i, (platform, change) in [
       ("linux", 20),
@@ -92,10 +84,7 @@ test "mistaken reports can't empty a platform" {
       expect removed == "[\{\"platform\":\"{platform}\",\"change\":{change}}]"
     }
 
-    for change in [10, 50] {
-      expect client("ci").delete("/builds/linux/{change}/unusable").status() == 204
-    }
-
+    for change in [10, 50] { expect clear("linux", change).status() == 204 }
     expect open_hunt("bo", "linux", 10, 50).status() == 201
   })
 }
@@ -103,21 +92,20 @@ test "mistaken reports can't empty a platform" {
 test "a platform's oldest or newest build goes only once an upload is beyond it" {
   with_capacity(20, () => {
     stock("linux", [10, 50])
-    report_by_mistake([10, 50])
+    find_unusable("linux", [10, 50])
     expect is_refused(put_build("mac", 1, "ten bytes!"), 507, "archive_full")
     expect is_refused(put_build("linux", 30, "ten bytes!"), 507, "archive_full")
     expect stored("linux") == [10, 50]
 
     (uploaded, removed) = each((60, 50), (5, 10))
-    reply = put_build("linux", uploaded, "ten bytes!")
-    expect reply.status() == 201 and changes_at(reply, "removed") == [removed]
+    expect thinned_for("linux", uploaded) == [removed]
   })
 }
 
 test "a range that widens again takes in changes whose builds are gone" {
   with_capacity(50, () => {
     stock("linux", [0, 1, 2, 3, 4])
-    id = open_hunt("ann", "linux", 0, 4).text_at("id")
+    id = start_hunt("ann", "linux", 0, 4)
     for change in [1, 2, 3] { expect judge("ann", id, change, "good").status() == 200 }
     stock("linux", [10, 20])
     expect stored("linux") == [0, 3, 4, 10, 20]
@@ -143,10 +131,10 @@ test "a maintainer can delete a build that no hunt needs, and upload another in 
   with_capacity(50, () => {
     stock("linux", [0, 10, 20])
     expect open_hunt("ann", "linux", 10, 20).status() == 201
-    expect is_refused(client("ci").delete("/builds/linux/10"), 409, "build_in_use")
+    expect is_refused(delete_build("linux", 10), 409, "build_in_use")
     expect client("ann").delete("/builds/linux/0").status() == 403
-    expect client("ci").delete("/builds/linux/0").status() == 204
-    expect client("ci").delete("/builds/linux/0").status() == 404
+    expect delete_build("linux", 0).status() == 204
+    expect delete_build("linux", 0).status() == 404
     expect put_build("linux", 0, "mended").status() == 201
   })
 }

@@ -2,29 +2,26 @@
 import json
 import server/scenarios
 import ./scenes {
-  ask, awaited, changes_at, client, close_hunt, judge, mark, open_hunt, rebuild_off, rebuild_on,
-  show_hunt, stock, waiting_for, with_five_builds,
+  answer_is, ask, awaited, changes_at, close_hunt, delete_build, judge, list_rebuilds, mark,
+  rebuild_off, rebuild_on, show_hunt, start_hunt, stock, waiting_for, with_five_builds,
 }
 
 with scenarios
 
-fn listed(query: Str = "") -> scenarios.Reply { client("bo").get("/rebuilds/linux{query}") }
-
 test "CI builds one change after another, until the hunt has one suspect" {
   with_five_builds(() => {
-    id = open_hunt("ann", "linux", 10, 50).text_at("id")
-    expect judge("ann", id, 30, "good").status() == 200
+    id = start_hunt("ann", "linux", 10, 50, [(30, "good")])
     stuck = judge("ann", id, 40, "bad")
     expect stuck.json_at("rebuild") == "false" and waiting_for(stuck) is none
-    expect listed().body == `{"rebuilds":[],"next":null}`
+    expect list_rebuilds("linux").body == `{"rebuilds":[],"next":null}`
 
     asked = rebuild_on("ann", id)
     expect waiting_for(asked) == 35
-    expect changes_at(asked, "answer.changes") == List.filled_by(10, i => 31 + i)
+    expect answer_is(asked, 31, 40)
 
     for (change, verdict, next) in [(35, "bad", some(32)), (32, "good", 33), (33, "bad", none)] {
       expect awaited("linux") == [change]
-      expect listed().json_at("rebuilds.0.hunts") == json.encode([id])
+      expect list_rebuilds("linux").json_at("rebuilds.0.hunts") == json.encode([id])
       stock("linux", [change])
       shown = show_hunt(id)
       expect shown.int_at("suggestion.change") == change and waiting_for(shown) is none
@@ -57,21 +54,22 @@ test "a hunt leaves the list once no change is buildable for it" {
 
 test "the list has each change once, with its hunts oldest first, and comes in pages" {
   with_five_builds(() => {
-    anns = open_hunt("ann", "linux", 30, 40).text_at("id")
+    anns = start_hunt("ann", "linux", 30, 40)
     bos = ask("bo", "linux", 30, 40)
     expect rebuild_on("ann", anns).status() == 200
     for good in [40, 10] { _ = ask("cy", "linux", good, good + 10) }
     expect awaited("linux") == [15, 35, 45] and awaited("mac") == []
-    expect listed().json_at("rebuilds.1.hunts") == json.encode([anns, bos])
+    expect list_rebuilds("linux").json_at("rebuilds.1.hunts") == json.encode([anns, bos])
 
-    first = listed("?limit=2")
+    first = list_rebuilds("linux", "?limit=2")
     expect changes_at(first, "rebuilds") == [15, 35] and first.int_at("next") == 45
-    last = listed("?from=35&limit=2")
+    last = list_rebuilds("linux", "?from=35&limit=2")
     expect changes_at(last, "rebuilds") == [35, 45] and last.json_at("next") == "null"
-    expect listed("?limit=0").status() == 400 and listed("?limit=1001").status() == 400
+    expect list_rebuilds("linux", "?limit=0").status() == 400
+    expect list_rebuilds("linux", "?limit=1001").status() == 400
 
     expect close_hunt("ann", anns).status() == 200
-    expect listed().json_at("rebuilds.1.hunts") == json.encode([bos])
+    expect list_rebuilds("linux").json_at("rebuilds.1.hunts") == json.encode([bos])
     expect rebuild_off("bo", bos).status() == 200
     expect awaited("linux") == [15, 45]
   })
@@ -85,13 +83,12 @@ test "the list follows what other hunts find unusable" {
     expect judge("ann", anns, 30, "good").status() == 200
     expect waiting_for(judge("ann", anns, 40, "bad")) == 35
 
-    bos = open_hunt("bo", "linux", 10, 50).text_at("id")
-    expect judge("bo", bos, 30, "unusable").status() == 200
+    bos = start_hunt("bo", "linux", 10, 50, [(30, "unusable")])
     expect show_hunt(anns).int_at("suggestion.change") == 20 and awaited("linux") == []
     expect waiting_for(judge("ann", anns, 20, "good")) == 25
 
     expect close_hunt("ann", anns).status() == 200 and close_hunt("bo", bos).status() == 200
-    expect client("ci").delete("/builds/linux/30").status() == 204
+    expect delete_build("linux", 30).status() == 204
     expect waiting_for(show_hunt(ask("cy", "linux", 20, 40))) == 25
   })
 }

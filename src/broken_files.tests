@@ -1,10 +1,10 @@
 // A team hunts one real bug through files that really are sound or broken. Nothing here says how
 // the server should keep track of them, but only what its answers have to be.
 import random
-import server/scenarios { kill, start }
+import server/scenarios
 import ./scenes {
-  changes_at, client, close_hunt, copy_hunt, is_refused, judge, open_hunt, put_build, take_back,
-  with_server,
+  changes_at, clear, client, close_hunt, copy_hunt, delete_build, is_refused, is_unusable, judge,
+  list_suspects, open_hunt, put_build, restart, take_back, with_server,
 }
 
 const last_change = 7
@@ -27,10 +27,6 @@ fn new_file(edit rng: random.Rng) -> Text {
   "{if rng.below(2) == 0 { "broken" } else { "sound" }} {rng.below(1 << 40)}"
 }
 
-fn is_listed_unusable(change: Int) -> Bool {
-  client("ann").get("/builds/linux").json_at("builds.{change}.unusable") == "true"
-}
-
 // A broken file may seem good or bad, wherever the bug began.
 fn Team.try_build(self, edit rng: random.Rng, change: Int) -> Belief {
   file = client("ann").get("/builds/linux/{change}").body
@@ -46,7 +42,7 @@ fn Team.open(edit self, edit rng: random.Rng) {
   if beliefs[0].is_bad or not beliefs[1].is_bad { return }
 
   reply = open_hunt("ann", "linux", good, bad)
-  if is_listed_unusable(good) or is_listed_unusable(bad) {
+  if is_unusable("linux", good) or is_unusable("linux", bad) {
     expect is_refused(reply, 409, "unusable_build")
   } else {
     @hunts.push(TeamHunt { id: reply.text_at("id"), good, bad, beliefs })
@@ -77,7 +73,7 @@ fn Team.report(edit self, edit rng: random.Rng, at: Int) {
   }
 
   // While a build is unusable, a verdict on it can only be repeated, and stays what it was.
-  if is_listed_unusable(change) { return }
+  if is_unusable("linux", change) { return }
   kept = changes_at(reply, "reports") + [hunt.good, hunt.bad]
   @hunts[at].beliefs.retain(it => it.change != change and kept.has(it.change))
   @hunts[at].beliefs.push(belief)
@@ -99,9 +95,9 @@ fn Team.doubt(edit self, edit rng: random.Rng) {
     expect close_hunt("bo", id).status() == 200
   }
 
-  deleted = client("ci").delete("/builds/linux/{change}")
+  deleted = delete_build("linux", change)
   if deleted.status() == 204 {
-    if rng.below(2) == 0 { _ = client("ci").delete("/builds/linux/{change}/unusable") }
+    if rng.below(2) == 0 { _ = clear("linux", change) }
     if is_broken(@files[change]) and rng.below(4) > 0 { @files[change] = new_file(edit rng) }
     expect put_build("linux", change, @files[change]).status() == 201
   } else {
@@ -109,7 +105,7 @@ fn Team.doubt(edit self, edit rng: random.Rng) {
   }
 
   if not is_broken(@files[change]) and take_back("bo", id, change).status() != 200 {
-    expect client("ci").delete("/builds/linux/{change}/unusable").status() == 204
+    expect clear("linux", change).status() == 204
   }
 
   expect close_hunt("bo", id).status() == 200
@@ -117,10 +113,10 @@ fn Team.doubt(edit self, edit rng: random.Rng) {
 
 fn Team.check_answers(self) {
   for hunt in @hunts {
-    reply = client("ann").get("/hunts/{hunt.id}/suspects")
+    reply = list_suspects(hunt.id)
     if reply.status() != 200 {
       expect is_refused(reply, 409, "unusable_build")
-      expect hunt.beliefs.any(it => is_broken(it.file) or is_listed_unusable(it.change))
+      expect hunt.beliefs.any(it => is_broken(it.file) or is_unusable("linux", it.change))
       continue
     }
 
@@ -132,7 +128,7 @@ fn Team.check_answers(self) {
 
     // What a sound file showed counts, whenever its build isn't said to be unusable.
     for belief in hunt.beliefs {
-      if not is_broken(belief.file) and not is_listed_unusable(belief.change) {
+      if not is_broken(belief.file) and not is_unusable("linux", belief.change) {
         expect suspects.all(suspect => belief.is_bad == (belief.change >= suspect))
       }
     }
@@ -170,8 +166,7 @@ test "no answer leaves out the culprit on the word of a file that was found brok
         expect close_hunt("ann", team.hunts[at].id).status() == 200
         team.hunts[at].is_open = false
       } else {
-        kill()
-        start([])
+        restart()
       }
 
       team.check_answers()

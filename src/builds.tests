@@ -1,5 +1,5 @@
 import server/scenarios { anonymous, power_loss, start }
-import ./scenes { changes_at, stock, stored, client, is_refused, put_build, with_server }
+import ./scenes { changes_at, client, is_refused, put_build, stock, stored, with_server }
 
 with scenarios
 

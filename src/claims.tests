@@ -4,8 +4,9 @@ import tasks
 import time
 import server/scenarios { wait }
 import ./scenes {
-  ask, awaited, changes_at, claim_for, client, close_hunt, is_refused, mark, open_hunt, put_build,
-  rebuild_off, rebuild_on, restart, show_hunt, stock, unmark, with_five_builds,
+  ask, awaited, claim_for, client, close_hunt, delete_build, is_refused, list_rebuilds, mark,
+  put_build, rebuild_off, rebuild_on, restart, show_hunt, start_hunt, stock, thinned_for, unmark,
+  with_five_builds,
 }
 
 with scenarios
@@ -18,7 +19,7 @@ fn claimed(seconds: Int) -> Int? {
 
 // Returns a listed change's `claimed_until`, as JSON.
 fn claim_on(change: Int) -> Text {
-  page = client("ann").get("/rebuilds/linux?from={change}")
+  page = list_rebuilds("linux", "?from={change}")
   expect page.int_at("rebuilds.0.change") == change
   page.json_at("rebuilds.0.claimed_until")
 }
@@ -28,13 +29,13 @@ test "the most wanted change is claimed first, and a claim outlasts restarts and
     anns = ask("ann", "linux", 30, 40)
     bos = ask("bo", "linux", 30, 40)
     for good in [10, 40] { _ = ask("cy", "linux", good, good + 10) }
-    expect client("ann").get("/rebuilds/linux").json_at("rebuilds.1")
+    expect list_rebuilds("linux").json_at("rebuilds.1")
       == `{"change":35,"hunts":IDS,"claimed_until":null}`.replace("IDS", json.encode([anns, bos]))
 
     asked_at = Clock.now()
     first = claim_for("linux", 3600)
     expect first.status() == 200 and first.int_at("change") == 35
-    expect first.body == client("ann").get("/rebuilds/linux").json_at("rebuilds.1")
+    expect first.body == list_rebuilds("linux").json_at("rebuilds.1")
     until = time.parse(first.text_at("claimed_until")) else panic("it's a time")
     expect asked_at.round_down(1ms) <= until - 1h <= Clock.now()
 
@@ -72,19 +73,18 @@ test "a claim runs for all of its time, whatever happens on another platform" {
 
 test "a claim outlasts a refused upload, and ends with one that's stored" {
   with_five_builds(capacity: 50, scene: () => {
-    bos = open_hunt("bo", "linux", 10, 20).text_at("id")
+    bos = start_hunt("bo", "linux", 10, 20)
     anns = ask("ann", "linux", 30, 40)
     until = claim_for("linux", 3600).json_at("claimed_until")
     expect is_refused(put_build("linux", 35, "ten bytes!"), 507, "archive_full")
     expect claim_on(35) == until
 
     expect close_hunt("bo", bos).status() == 200
-    uploaded = put_build("linux", 35, "ten bytes!")
-    expect uploaded.status() == 201 and changes_at(uploaded, "removed") == [20]
+    expect thinned_for("linux", 35) == [20]
     expect show_hunt(anns).int_at("suggestion.change") == 35
 
     expect close_hunt("ann", anns).status() == 200
-    expect client("ci").delete("/builds/linux/35").status() == 204
+    expect delete_build("linux", 35).status() == 204
     _ = ask("ann", "linux", 30, 40)
     expect claim_on(35) == "null"
   })

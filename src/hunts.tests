@@ -1,5 +1,8 @@
 import server/scenarios { anonymous }
-import ./scenes { client, close_hunt, is_refused, judge, open_hunt, remaining, stock, with_server }
+import ./scenes {
+  client, close_hunt, is_refused, judge, open_hunt, remaining, show_hunt, start_hunt, stock,
+  with_server,
+}
 
 with scenarios
 
@@ -38,7 +41,7 @@ test "its engineer or a maintainer may close a hunt, and may say so twice" {
   with_server(() => {
     stock("linux", [10, 20])
     for closer in ["ann", "ci"] {
-      id = open_hunt("ann", "linux", 10, 20).text_at("id")
+      id = start_hunt("ann", "linux", 10, 20)
       expect is_refused(close_hunt("bo", id), 403, "not_yours")
       for _ in 0..2 { expect close_hunt(closer, id).json_at("open") == "false" }
     }
@@ -48,7 +51,7 @@ test "its engineer or a maintainer may close a hunt, and may say so twice" {
 test "hunts are listed newest first, and can be filtered" {
   with_server(() => {
     stock("linux", [10, 20])
-    ids = ["ann", "bo", "ann"].map(name => open_hunt(name, "linux", 10, 20).text_at("id"))
+    ids = ["ann", "bo", "ann"].map(name => start_hunt(name, "linux", 10, 20))
     expect close_hunt("ann", ids[2]).status() == 200
 
     bo = client("bo")
@@ -64,7 +67,7 @@ test "hunts are listed newest first, and can be filtered" {
 test "an engineer with too many open hunts has to close one" {
   with_server(() => {
     stock("linux", [10, 20])
-    ids = List.filled_by(100, _ => open_hunt("ann", "linux", 10, 20).text_at("id"))
+    ids = List.filled_by(100, _ => start_hunt("ann", "linux", 10, 20))
     expect is_refused(open_hunt("ann", "linux", 10, 20), 409, "too_many_open_hunts")
     expect open_hunt("bo", "linux", 10, 20).status() == 201
     expect close_hunt("ann", ids[0]).status() == 200
@@ -80,13 +83,12 @@ test "a hunt suggests a build for its platform that nobody has found unusable" {
     id = opened.text_at("id")
     expect client("ann").get(opened.text_at("suggestion.download")).body == "0000000045"
 
-    expect judge("bo", open_hunt("bo", "linux", 20, 70).text_at("id"), 45, "unusable").status()
-      == 200
-    expect client("ann").get("/hunts/{id}").int_at("suggestion.change") == 70
+    expect judge("bo", start_hunt("bo", "linux", 20, 70), 45, "unusable").status() == 200
+    expect show_hunt(id).int_at("suggestion.change") == 70
     expect judge("ann", id, 70, "good").json_at("suggestion") == "null"
 
     stock("linux", [80])
-    expect client("ann").get("/hunts/{id}").int_at("suggestion.change") == 80
+    expect show_hunt(id).int_at("suggestion.change") == 80
     expect close_hunt("ann", id).json_at("suggestion") == "null"
   })
 }

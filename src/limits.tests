@@ -1,15 +1,15 @@
 // The limits on hunts and builds, set low. slow/full_limits.py reaches the real ones.
 import tasks
-import server/scenarios { becomes_true, count_files_containing, kill, start }
+import server/scenarios { becomes_true, count_files_containing }
 import ./scenes {
-  changes_at, client, close_hunt, copy_hunt, is_refused, open_hunt, put_build, stock, stored,
-  with_low_limits,
+  client, close_hunt, copy_hunt, delete_build, is_refused, open_hunt, put_build, restart,
+  start_hunt, stock, stored, thinned_for, with_low_limits,
 }
 
 with scenarios
 
 fn open_and_close(name: Str) {
-  expect close_hunt(name, open_hunt(name, "linux", 10, 20).text_at("id")).status() == 200
+  expect close_hunt(name, start_hunt(name, "linux", 10, 20)).status() == 200
 }
 
 test "closed hunts count toward an engineer's limit in all, also after a restart" {
@@ -18,8 +18,7 @@ test "closed hunts count toward an engineer's limit in all, also after a restart
     for _ in 0..3 { open_and_close("ann") }
     expect is_refused(open_hunt("ann", "linux", 10, 20), 409, "too_many_hunts")
 
-    kill()
-    start([])
+    restart()
     expect is_refused(open_hunt("ann", "linux", 10, 20), 409, "too_many_hunts")
     expect client("ann").get("/hunts").int_at("hunts.size") == 3
     expect open_hunt("bo", "linux", 10, 20).status() == 201
@@ -39,7 +38,7 @@ test "of two hunts that race for an engineer's last, only one is opened" {
 test "a copy counts toward its caller's limits, and not those of the original's engineer" {
   with_low_limits(1000, () => {
     stock("linux", [10, 20])
-    anns = open_hunt("ann", "linux", 10, 20).text_at("id")
+    anns = start_hunt("ann", "linux", 10, 20)
     copies = List.filled_by(2, _ => copy_hunt("bo", anns).text_at("id"))
     expect is_refused(copy_hunt("bo", anns), 409, "too_many_open_hunts")
     expect is_refused(open_hunt("bo", "linux", 10, 20), 409, "too_many_open_hunts")
@@ -55,7 +54,7 @@ test "a copy counts toward its caller's limits, and not those of the original's 
 test "of two copies that race for an engineer's last hunt, only one is made" {
   with_low_limits(1000, () => {
     stock("linux", [10, 20])
-    id = open_hunt("ann", "linux", 10, 20).text_at("id")
+    id = start_hunt("ann", "linux", 10, 20)
     statuses = simulate(only: [], () => tasks.map_index(2, _ => copy_hunt("ann", id).status()))
     expect statuses.sorted() == [201, 409]
   })
@@ -70,7 +69,7 @@ test "an archive with all the builds it may have takes another only once one is 
     expect becomes_true(1m, () => count_files_containing("one too many") == 0)
     expect put_build("linux", 20, "0000000020").status() == 200
 
-    expect client("ci").delete("/builds/mac/10").status() == 204
+    expect delete_build("mac", 10).status() == 204
     stock("linux", [30])
     expect stored("linux") == [0, 10, 20, 30]
   })
@@ -79,7 +78,7 @@ test "an archive with all the builds it may have takes another only once one is 
 test "it still takes an upload that the capacity makes it thin for" {
   with_low_limits(40, () => {
     stock("linux", [0, 10, 20, 100])
-    expect changes_at(put_build("linux", 200, "ten bytes!"), "removed") == [10]
+    expect thinned_for("linux", 200) == [10]
     expect stored("linux") == [0, 20, 100, 200]
   })
 }

@@ -4,9 +4,9 @@ import server/access_test { Customer }
 import server/request_search
 import server/scenarios
 import ./scenes {
-  awaited, changes_at, claim_for, client, close_hunt, copy_hunt, judge, mark, unmark, open_hunt,
-  put_build, rebuild_off, rebuild_on, remaining, show_hunt, stock, stored, take_back, with_capacity,
-  with_server,
+  awaited, changes_at, claim_for, clear, client, close_hunt, copy_hunt, delete_build, is_unusable,
+  judge, mark, open_hunt, put_build, rebuild_off, rebuild_on, remaining, show_hunt, start_hunt,
+  stock, stored, take_back, unmark, with_capacity, with_server,
 }
 
 with scenarios
@@ -44,7 +44,7 @@ test "uploads at the same time stay within the capacity" {
 test "of two verdicts that contradict each other, only one is taken" {
   with_server(() => {
     stock("linux", [0, 1, 2, 3])
-    id = open_hunt("ann", "linux", 0, 3).text_at("id")
+    id = start_hunt("ann", "linux", 0, 3)
     (bad, good) = simulate(
       only: [],
       () => tasks.all(
@@ -54,21 +54,20 @@ test "of two verdicts that contradict each other, only one is taken" {
     )
 
     expect [bad, good].sorted() == [200, 409]
-    expect remaining(client("ann").get("/hunts/{id}")) == if bad == 200 { (0, 1) } else { (2, 3) }
+    expect remaining(show_hunt(id)) == if bad == 200 { (0, 1) } else { (2, 3) }
   })
 }
 
 test "a copy that's made during a verdict and a clearing is of one moment" {
   with_server(() => {
     stock("linux", [0, 1, 2, 3])
-    id = open_hunt("ann", "linux", 0, 3).text_at("id")
-    expect judge("ann", id, 1, "unusable").status() == 200
+    id = start_hunt("ann", "linux", 0, 3, [(1, "unusable")])
     (copied, judged, cleared) = simulate(
       only: [],
       () => tasks.all(
         () => copy_hunt("bo", id),
         () => judge("ann", id, 2, "bad"),
-        () => client("ci").delete("/builds/linux/1/unusable"),
+        () => clear("linux", 1),
       ),
     )
 
@@ -76,15 +75,14 @@ test "a copy that's made during a verdict and a clearing is of one moment" {
     expect (changes_at(copied, "reports"), remaining(copied)) is ([1], (0, 3)) | ([1, 2], (0, 2))
     expect show_hunt(copied.text_at("id")).json_at("reports") == copied.json_at("reports")
     expect changes_at(show_hunt(id), "reports") == [1, 2]
-    expect client("bo").get("/builds/linux").json_at("builds.1.unusable") == "false"
+    expect not is_unusable("linux", 1)
   })
 }
 
 test "whatever fails, a copy that's retried is made once, with its findings" {
   with_server(() => {
     stock("linux", [0, 10, 20])
-    id = open_hunt("ann", "linux", 0, 20).text_at("id")
-    expect judge("ann", id, 10, "unusable").status() == 200
+    id = start_hunt("ann", "linux", 0, 20, [(10, "unusable")])
     bo = client("bo").with_header("idempotency-key", "k")
     first = simulate(() => bo.post("/hunts/{id}/copy", ""))
 
@@ -92,7 +90,7 @@ test "whatever fails, a copy that's retried is made once, with its findings" {
     expect retried.status() == 201 and (first.end is not :status(201) or first.body == retried.body)
     expect client("bo").get("/hunts?engineer=bo").int_at("hunts.size") == 1
     expect take_back("ann", id, 10).status() == 200
-    expect client("bo").get("/builds/linux").json_at("builds.1.unusable") == "true"
+    expect is_unusable("linux", 10)
   })
 }
 
@@ -115,26 +113,26 @@ test "whatever fails, a build is thinned only for an upload that's kept" {
 test "whatever fails, a hunt and the team agree on whether a build was found unusable" {
   with_server(() => {
     stock("linux", [0, 10, 20])
-    id = open_hunt("ann", "linux", 0, 20).text_at("id")
+    id = start_hunt("ann", "linux", 0, 20)
     reply = simulate(() => judge("ann", id, 10, "unusable"))
 
-    is_reported = changes_at(client("ann").get("/hunts/{id}"), "reports") == [10]
+    is_reported = changes_at(show_hunt(id), "reports") == [10]
     expect is_reported or reply.end is not :status(200)
-    expect client("bo").get("/builds/linux").json_at("builds.1.unusable") == "{is_reported}"
+    expect is_unusable("linux", 10) == is_reported
   })
 }
 
 // Everyone is on one team, so each "customer" is the same people, with a platform of its own.
 fn set_up_team(name: Str) -> Customer {
   stock(name, [0, 1, 2, 3, 4, 5, 6])
-  expect client("ci").delete("/builds/{name}/6").status() == 204
-  id = open_hunt("ann", name, 0, 5).text_at("id")
+  expect delete_build(name, 6).status() == 204
+  id = start_hunt("ann", name, 0, 5)
   expect copy_hunt("bo", id).status() == 201
   expect judge("ann", id, 2, "unusable").status() == 200
-  expect client("ci").delete("/builds/{name}/2/unusable").status() == 204
+  expect clear(name, 2).status() == 204
   expect judge("ann", id, 1, "good").status() == 200
   expect take_back("ann", id, 1).status() == 200
-  expect close_hunt("bo", open_hunt("bo", name, 1, 4).text_at("id")).status() == 200
+  expect close_hunt("bo", start_hunt("bo", name, 1, 4)).status() == 200
   expect rebuild_off("ann", id).status() == 200 and rebuild_on("ann", id).status() == 200
   expect mark(name, 6, "link error").status() == 204 and unmark(name, 7).status() == 204
   expect awaited(name) == [] and claim_for(name, 60).status() == 204

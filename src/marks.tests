@@ -2,8 +2,8 @@
 import tasks
 import server/scenarios
 import ./scenes {
-  changes_at, client, close_hunt, is_refused, judge, mark, open_hunt, put_build, restart, show_hunt,
-  stock, unmark, with_five_builds,
+  answer_is, client, close_hunt, delete_build, is_refused, list_suspects, mark, open_hunt,
+  put_build, restart, show_hunt, start_hunt, stock, unmark, with_five_builds,
 }
 
 with scenarios
@@ -11,12 +11,12 @@ with scenarios
 const missing_35 = `{"change":35,"build":"missing","other_platforms":[]}`
 
 fn suspect(id: Str, change: Int) -> Text {
-  client("ann").get("/hunts/{id}/suspects?from={change}").json_at("changes.0")
+  list_suspects(id, "?from={change}").json_at("changes.0")
 }
 
 test "a marked suspect has the latest reason, until it's unmarked" {
   with_five_builds(() => {
-    id = open_hunt("ann", "linux", 30, 40).text_at("id")
+    id = start_hunt("ann", "linux", 30, 40)
     expect mark("mac", 35, "no SDK").status() == 204
     expect suspect(id, 35) == missing_35
 
@@ -33,7 +33,7 @@ test "a marked suspect has the latest reason, until it's unmarked" {
 
 test "storing a build ends its mark for good, and a refused upload doesn't" {
   with_five_builds(() => {
-    id = open_hunt("ann", "linux", 30, 40).text_at("id")
+    id = start_hunt("ann", "linux", 30, 40)
     expect mark("linux", 35, "link error").status() == 204
     expect is_refused(put_build("linux", 35, "x".repeat(100)), 507, "archive_full")
     expect suspect(id, 35).contains("unbuildable")
@@ -41,24 +41,22 @@ test "storing a build ends its mark for good, and a refused upload doesn't" {
     stock("linux", [35])
     expect suspect(id, 35) == `{"change":35,"build":"stored","other_platforms":[]}`
     expect close_hunt("ann", id).status() == 200
-    expect client("ci").delete("/builds/linux/35").status() == 204
+    expect delete_build("linux", 35).status() == 204
     expect suspect(id, 35) == missing_35
   })
 }
 
 test "a mark sets no verdict aside, and doesn't stop a hunt from opening" {
   with_five_builds(() => {
-    id = open_hunt("ann", "linux", 10, 50).text_at("id")
-    expect judge("ann", id, 30, "good").status() == 200
-    expect judge("ann", id, 40, "bad").status() == 200
+    id = start_hunt("ann", "linux", 10, 50, [(30, "good"), (40, "bad")])
     expect close_hunt("ann", id).status() == 200
     expect is_refused(mark("linux", 40, "link error"), 409, "build_exists")
 
-    expect client("ci").delete("/builds/linux/40").status() == 204
+    expect delete_build("linux", 40).status() == 204
     expect mark("linux", 40, "link error").status() == 204
     shown = show_hunt(id)
     expect shown.json_at("doubtful") == "[]"
-    expect changes_at(shown, "answer.changes") == List.filled_by(10, i => 31 + i)
+    expect answer_is(shown, 31, 40)
     expect shown.text_at("answer.changes.9.build") == "unbuildable"
     expect open_hunt("bo", "linux", 30, 40).status() == 201
   })
@@ -77,7 +75,7 @@ test "only a maintainer marks or unmarks, with a reason of 1 to 500 bytes" {
 
 test "a mark that races with an upload doesn't outlast the build" {
   with_five_builds(() => {
-    id = open_hunt("ann", "linux", 30, 40).text_at("id")
+    id = start_hunt("ann", "linux", 30, 40)
     expect close_hunt("ann", id).status() == 200
     (marked, uploaded) = simulate(
       only: [],
@@ -86,7 +84,7 @@ test "a mark that races with an upload doesn't outlast the build" {
 
     expect uploaded.status() == 201
     expect marked.status() == 204 or is_refused(marked, 409, "build_exists")
-    expect client("ci").delete("/builds/linux/35").status() == 204
+    expect delete_build("linux", 35).status() == 204
     expect suspect(id, 35) == missing_35
   })
 }

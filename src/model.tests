@@ -2,11 +2,11 @@
 // from SPEC.md and NOTES.md and calls none of the server's code.
 import json
 import random
-import server/scenarios { kill, start, wait }
+import server/scenarios { wait }
 import ./scenes {
-  changes_at, claim_for, client, close_hunt, copy_hunt, is_refused, judge, mark, open_hunt,
-  put_build, rebuild_off, rebuild_on, remaining, restart, take_back, unmark, waiting_for,
-  with_capacity,
+  changes_at, claim_for, clear, client, close_hunt, copy_hunt, delete_build, is_refused, judge,
+  list_rebuilds, mark, open_hunt, put_build, rebuild_off, rebuild_on, remaining, restart, show_hunt,
+  start_hunt, take_back, unmark, waiting_for, with_capacity,
 }
 
 const platforms: List<Text> = ["linux", "mac"]
@@ -265,7 +265,7 @@ fn Model.add_verdict(edit self, at: Int, change: Int, verdict: Str) {
 fn Model.clear(edit self, edit rng: random.Rng) {
   reported = @hunts.flat_map(hunt => hunt.verdicts.map(it => (hunt.platform, it.0)))
   (platform, change) = rng.choice(reported) else return
-  reply = client("ci").delete("/builds/{platform}/{change}/unusable")
+  reply = clear(platform, change)
   if @is_unusable(platform, change) and not @held(platform).has(change) {
     expect is_refused(reply, 409, "no_build")
     return
@@ -341,7 +341,7 @@ fn Model.compare(self, newest_hunts: Size = 3) {
   }
 
   for hunt in @hunts.last_items(newest_hunts) {
-    shown = client("ann").get("/hunts/{hunt.id}")
+    shown = show_hunt(hunt.id)
     suspects = @suspects(hunt)
     unusable_ends = @unusable_ends(hunt)
     expect remaining(shown) == (suspects[0] - 1, suspects[suspects.size - 1])
@@ -377,8 +377,7 @@ test "the server agrees with a plain model" with scenarios {
       } else if roll < 21 {
         model.open(edit rng, platform)
       } else if roll == 21 {
-        kill()
-        start([])
+        restart()
       } else if roll >= 40 {
         model.clear(edit rng)
       } else if not model.hunts.is_empty() {
@@ -443,7 +442,7 @@ fn Model.delete(edit self, change: Int) {
     204
   }
 
-  expect client("ci").delete("/builds/linux/{change}").status() == status
+  expect delete_build("linux", change).status() == status
   if status == 204 { @builds.retain(it => it.change != change) }
 }
 
@@ -460,7 +459,7 @@ test "the server agrees with the model when hunts disagree about their builds" w
   with_capacity(model.capacity, () => {
     for change in 0..10 { model.upload("linux", change, 1) }
     for (engineer, good, bad) in [("ann", 0, 9), ("bo", 1, 6), ("ann", 3, 8)] {
-      id = open_hunt(engineer, "linux", good, bad).text_at("id")
+      id = start_hunt(engineer, "linux", good, bad)
       model.hunts.push(ModelHunt { id, engineer, platform: "linux", good, bad, culprit: none })
     }
 
@@ -479,7 +478,7 @@ test "the server agrees with the model when hunts are copied, and then disagree"
   with_capacity(model.capacity, () => {
     for change in 0..10 { model.upload("linux", change, 1) }
     for (good, bad) in [(0, 9), (2, 7)] {
-      id = open_hunt("ann", "linux", good, bad).text_at("id")
+      id = start_hunt("ann", "linux", good, bad)
       model.hunts.push(ModelHunt {
         id,
         engineer: "ann",
@@ -512,7 +511,7 @@ test "the server agrees with the model when builds go, and old files come back" 
   var rng = random.new(each(0..30)), model = Model { capacity: each(7, 100) }
   with_capacity(model.capacity, () => {
     for change in 0..4 { model.upload("linux", change, 1) }
-    id = open_hunt("ann", "linux", 0, 3).text_at("id")
+    id = start_hunt("ann", "linux", 0, 3)
     model.hunts.push(ModelHunt {
       id,
       engineer: "ann",
@@ -579,13 +578,11 @@ fn Model.claim_for(edit self, platform: Str, hours: Int) {
 fn Model.rebuild(edit self, platform: Str, change: Int, hunts: [Text]) {
   @upload(platform, change, 1)
   if not @held(platform).has(change) { return }
-  for id in hunts {
-    expect client("ann").get("/hunts/{id}").int_at("suggestion.change") == change
-  }
+  for id in hunts { expect show_hunt(id).int_at("suggestion.change") == change }
 }
 
 fn Model.compare_rebuilds(self, platform: Str) {
-  listed = client("ann").get("/rebuilds/{platform}")
+  listed = list_rebuilds(platform)
   rebuilds = @rebuilds(platform)
   expect changes_at(listed, "rebuilds") == rebuilds.map(it => it.0)
   for i, (change, hunts) in rebuilds {

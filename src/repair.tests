@@ -7,8 +7,8 @@ import server/scenarios {
   write_file,
 }
 import ./scenes {
-  changes_at, client, close_hunt, judge, is_refused, open_hunt, put_build, stock, stored,
-  with_capacity,
+  changes_at, client, close_hunt, delete_build, is_refused, judge, open_hunt, put_build, stock,
+  stored, with_capacity, with_five_builds,
 }
 
 with scenarios
@@ -43,8 +43,7 @@ fn downloads(change: Int, contents: Str) -> Bool {
 
 test "the same bytes repair a lost or damaged file, even inside an open hunt's range" {
   damage = each(Damage.all)
-  with_capacity(50, () => {
-    stock("linux", [10, 20, 30, 40, 50])
+  with_five_builds(capacity: 50, scene: () => {
     expect open_hunt("ann", "linux", 10, 50).status() == 201
     listed = client("ann").get("/builds/linux")
     damage_file("0000000030", damage)
@@ -86,7 +85,7 @@ test "an upload that repeats an idempotency key is stored like any other" {
     expect ci.call_with_bytes("PUT", "/builds/linux/30", "0000000030").status() == 201
     is_deleted = each(false, true)
     if is_deleted {
-      expect client("ci").delete("/builds/linux/30").status() == 204
+      expect delete_build("linux", 30).status() == 204
     } else {
       damage_file("0000000030", :lost)
     }
@@ -185,9 +184,7 @@ test "whatever became of its file, a build downloads whole from its latest succe
           build.is_damaged = true
         }
         14..=16 => hunt_any(edit rng, kept, edit faulty, edit hunts, change)
-        17 | 18 => if client("ci").delete("/builds/linux/{change}").status() == 204 {
-          _ = kept.swap_remove(change)
-        }
+        17 | 18 => if delete_build("linux", change).status() == 204 { _ = kept.swap_remove(change) }
         else => {
           power_loss()
           start(["CAPACITY={30 + 10 * rng.below(3)}"])

@@ -1,19 +1,10 @@
 import server/scenarios
 import ./scenes {
-  changes_at, client, close_hunt, is_refused, judge, open_hunt, remaining, stock, take_back,
-  with_server,
+  changes_at, clear, client, close_hunt, is_refused, is_unusable, judge, open_hunt, remaining,
+  stock, take_back, with_two_hunts,
 }
 
 with scenarios
-
-// Opens a hunt from 10 to 50 for Ann and another for Bo, and passes their ids to the scene.
-fn with_two_hunts(scene: fn(Str, Str)) {
-  with_server(() => {
-    stock("linux", [10, 20, 30, 40, 50])
-    anns = open_hunt("ann", "linux", 10, 50).text_at("id")
-    scene(anns, open_hunt("bo", "linux", 10, 50).text_at("id"))
-  })
-}
 
 test "verdicts narrow only their own hunt, and can be taken back" {
   with_two_hunts((anns, bos) => {
@@ -49,7 +40,7 @@ test "nobody can call a build good or bad once it's found unusable" {
   with_two_hunts((anns, bos) => {
     expect remaining(judge("bo", bos, 30, "unusable")) == (10, 50)
     expect close_hunt("bo", bos).status() == 200
-    expect client("ann").get("/builds/linux").json_at("builds.2.unusable") == "true"
+    expect is_unusable("linux", 30)
 
     for verdict in ["good", "bad"] {
       expect is_refused(judge("ann", anns, 30, verdict), 409, "unusable_build")
@@ -79,7 +70,7 @@ test "a maintainer can say that a build is usable after all" {
   with_two_hunts((anns, bos) => {
     expect judge("bo", bos, 30, "unusable").status() == 200
     expect client("ann").delete("/builds/linux/30/unusable").status() == 403
-    expect client("ci").delete("/builds/linux/30/unusable").status() == 204
+    expect clear("linux", 30).status() == 204
     expect remaining(judge("ann", anns, 30, "good")) == (30, 50)
   })
 }
@@ -87,12 +78,12 @@ test "a maintainer can say that a build is usable after all" {
 test "a report that was cleared makes its build unusable again if it's repeated" {
   with_two_hunts((_, bos) => {
     expect judge("bo", bos, 30, "unusable").status() == 200
-    expect client("ci").delete("/builds/linux/30/unusable").status() == 204
+    expect clear("linux", 30).status() == 204
     expect judge("bo", bos, 20, "good").status() == 200
-    expect client("ann").get("/builds/linux").json_at("builds.2.unusable") == "false"
+    expect not is_unusable("linux", 30)
 
     expect judge("bo", bos, 30, "unusable").status() == 200
-    expect client("ann").get("/builds/linux").json_at("builds.2.unusable") == "true"
+    expect is_unusable("linux", 30)
   })
 }
 

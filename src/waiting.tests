@@ -1,7 +1,7 @@
 import server/scenarios
 import ./scenes {
-  ask, changes_at, client, close_hunt, is_refused, judge, mark, open_hunt, rebuild_off, rebuild_on,
-  restart, show_hunt, stock, take_back, unmark, waiting_for, with_five_builds,
+  answer_is, ask, clear, close_hunt, delete_build, is_refused, judge, mark, open_hunt, rebuild_off,
+  rebuild_on, restart, show_hunt, stock, take_back, unmark, waiting_for, with_five_builds,
 }
 
 test "the farthest change is the one that trying them all would find" {
@@ -26,7 +26,7 @@ test "a hunt waits for another change as they're marked and unmarked" with scena
     expect mark("linux", 35, "link error").status() == 204
     shown = show_hunt(id)
     expect waiting_for(shown) == 33
-    expect changes_at(shown, "answer.changes") == List.filled_by(10, i => 31 + i)
+    expect answer_is(shown, 31, 40)
     expect shown.text_at("answer.changes.4.build") == "unbuildable"
     expect shown.text_at("answer.changes.4.reason") == "link error"
 
@@ -42,7 +42,7 @@ test "a hunt waits for another change as they're marked and unmarked" with scena
     expect show_hunt(id).int_at("suggestion.change") == 33
 
     expect close_hunt("ann", id).status() == 200
-    expect client("ci").delete("/builds/linux/33").status() == 204
+    expect delete_build("linux", 33).status() == 204
     expect show_hunt(id).json_at("answer.changes.2")
       == `{"change":33,"build":"missing","other_platforms":[]}`
   })
@@ -50,7 +50,7 @@ test "a hunt waits for another change as they're marked and unmarked" with scena
 
 test "a hunt doesn't wait for a build that was deleted and then marked" with scenarios {
   with_five_builds(() => {
-    expect client("ci").delete("/builds/linux/40").status() == 204
+    expect delete_build("linux", 40).status() == 204
     expect mark("linux", 40, "link error").status() == 204
     expect waiting_for(show_hunt(ask("cy", "linux", 30, 50))) == 35
   })
@@ -67,7 +67,7 @@ test "a hunt doesn't wait for a build that it reported, even once that's cleared
   with_five_builds(() => {
     id = ask("ann", "linux", 20, 40)
     expect waiting_for(judge("ann", id, 30, "unusable")) == 25
-    expect client("ci").delete("/builds/linux/30/unusable").status() == 204
+    expect clear("linux", 30).status() == 204
     expect waiting_for(show_hunt(id)) == 25
     expect waiting_for(take_back("ann", id, 30)) is none
   })
