@@ -1,4 +1,6 @@
-fn hunt_between(good: Change, bad: Change) -> Hunt { Hunt("ann", "linux", "", Range { good, bad }) }
+pub fn hunt_between(good: Change, bad: Change) -> Hunt {
+  Hunt("ann", "linux", "", Range { good, bad })
+}
 
 test "good and bad verdicts narrow the range, and unusable ones don't" {
   var hunt = hunt_between(0, 100)

@@ -295,6 +295,17 @@ fn Model.open(edit self, edit rng: random.Rng, platform: Str) {
   @hunts.push(ModelHunt { id: reply.text_at("id"), engineer, platform, good, bad, culprit })
 }
 
+// Opens a hunt that has to be allowed, for an engineer who will report at random.
+fn Model.start_hunt(edit self, engineer: Str, platform: Str, good: Int, bad: Int) {
+  id = start_hunt(engineer, platform, good, bad)
+  @hunts.push(ModelHunt { id, engineer, platform, good, bad, culprit: none })
+}
+
+fn Model.close(edit self, at: Int) {
+  expect close_hunt(@hunts[at].engineer, @hunts[at].id).status() == 200
+  @hunts[at].is_open = false
+}
+
 // Someone carries on from any of the newest hunts, open or closed.
 fn Model.carry_on(edit self, edit rng: random.Rng, newest_hunts: Size) {
   original = copy rng.choice(@hunts.last_items(newest_hunts)) else return
@@ -325,8 +336,7 @@ fn Model.work_on(edit self, edit rng: random.Rng, at: Int) {
     expect judge(hunt.engineer, hunt.id, change, verdict).status() == 200
     @add_verdict(at, change, verdict)
   } else {
-    expect close_hunt(hunt.engineer, hunt.id).status() == 200
-    @hunts[at].is_open = false
+    @close(at)
   }
 }
 
@@ -433,23 +443,25 @@ fn Model.report_anything(edit self, edit rng: random.Rng, at: Int) {
   @hunts[at] = hunt
 }
 
-fn Model.delete(edit self, change: Int) {
-  status = if not @held("linux").has(change) {
+fn Model.delete(edit self, platform: Str, change: Int) {
+  status = if not @held(platform).has(change) {
     404
-  } else if @is_needed("linux", change) {
+  } else if @is_needed(platform, change) {
     409
   } else {
     204
   }
 
-  expect delete_build("linux", change).status() == status
-  if status == 204 { @builds.retain(it => it.change != change) }
+  expect delete_build(platform, change).status() == status
+  if status == 204 {
+    @builds.retain(it => it.platform != platform or it.change != change)
+  }
 }
 
 // A maintainer tries to delete a build, and uploads one of that size if it has gone.
-fn Model.replace_build(edit self, change: Int, size: Int) {
-  @delete(change)
-  if not @held("linux").has(change) { @upload("linux", change, size) }
+fn Model.replace_build(edit self, platform: Str, change: Int, size: Int) {
+  @delete(platform, change)
+  if not @held(platform).has(change) { @upload(platform, change, size) }
 }
 
 test "the server agrees with the model when hunts disagree about their builds" with scenarios {
@@ -459,14 +471,13 @@ test "the server agrees with the model when hunts disagree about their builds" w
   with_capacity(model.capacity, () => {
     for change in 0..10 { model.upload("linux", change, 1) }
     for (engineer, good, bad) in [("ann", 0, 9), ("bo", 1, 6), ("ann", 3, 8)] {
-      id = start_hunt(engineer, "linux", good, bad)
-      model.hunts.push(ModelHunt { id, engineer, platform: "linux", good, bad, culprit: none })
+      model.start_hunt(engineer, "linux", good, bad)
     }
 
     for _ in 0..60 {
       model.report_anything(edit rng, rng.below(model.hunts.size))
       if rng.below(5) == 0 { model.clear(edit rng) }
-      model.replace_build(rng.below(10), 1 + rng.below(max_size))
+      model.replace_build("linux", rng.below(10), 1 + rng.below(max_size))
       model.compare()
     }
   })
@@ -477,30 +488,18 @@ test "the server agrees with the model when hunts are copied, and then disagree"
   var rng = random.new(each(0..20)), model = Model { capacity: 2 * room }
   with_capacity(model.capacity, () => {
     for change in 0..10 { model.upload("linux", change, 1) }
-    for (good, bad) in [(0, 9), (2, 7)] {
-      id = start_hunt("ann", "linux", good, bad)
-      model.hunts.push(ModelHunt {
-        id,
-        engineer: "ann",
-        platform: "linux",
-        good,
-        bad,
-        culprit: none,
-      })
-    }
+    for (good, bad) in [(0, 9), (2, 7)] { model.start_hunt("ann", "linux", good, bad) }
 
     // Only the newest two hunts are open, so that builds can be replaced.
     for step in 1..=60 {
       if step % 8 == 0 {
         model.carry_on(edit rng, model.hunts.size)
-        edit oldest = model.hunts[model.hunts.size - 3]
-        expect close_hunt(oldest.engineer, oldest.id).status() == 200
-        oldest.is_open = false
+        model.close(model.hunts.size - 3)
       }
 
       model.report_anything(edit rng, model.hunts.size - 1 - rng.below(2))
       if rng.below(4) == 0 { model.clear(edit rng) }
-      model.replace_build(rng.below(10), 1 + rng.below(2))
+      model.replace_build("linux", rng.below(10), 1 + rng.below(2))
       model.compare(model.hunts.size)
     }
   })
@@ -511,28 +510,18 @@ test "the server agrees with the model when builds go, and old files come back" 
   var rng = random.new(each(0..30)), model = Model { capacity: each(7, 100) }
   with_capacity(model.capacity, () => {
     for change in 0..4 { model.upload("linux", change, 1) }
-    id = start_hunt("ann", "linux", 0, 3)
-    model.hunts.push(ModelHunt {
-      id,
-      engineer: "ann",
-      platform: "linux",
-      good: 0,
-      bad: 3,
-      culprit: none,
-    })
+    model.start_hunt("ann", "linux", 0, 3)
 
     // Each hunt is closed before the maintainers work, and one of the last three is then copied.
     for _ in 0..16 {
       for _ in 0..4 { model.report_anything(edit rng, model.hunts.size - 1) }
-      edit newest = model.hunts[model.hunts.size - 1]
-      expect close_hunt(newest.engineer, newest.id).status() == 200
-      newest.is_open = false
+      model.close(model.hunts.size - 1)
 
       for _ in 0..4 {
         match rng.below(6) {
-          0 => model.delete(1 + rng.below(2))
+          0 => model.delete("linux", 1 + rng.below(2))
           1..=2 => model.clear(edit rng)
-          else => model.replace_build(rng.below(4), 1 + rng.below(3))
+          else => model.replace_build("linux", rng.below(4), 1 + rng.below(3))
         }
       }
 

@@ -1,6 +1,4 @@
-import ./hunt { Verdict }
-
-fn hunt_between(good: Change, bad: Change) -> Hunt { Hunt("ann", "linux", "", Range { good, bad }) }
+import ./hunt { Verdict, hunt_between }
 
 fn suggest(hunt: Hunt, usable: [Change]) -> Change? {
   best(hunt, hunt.remaining(_ => false), usable)
