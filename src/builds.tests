@@ -1,5 +1,7 @@
 import server/scenarios { anonymous, power_loss, start }
-import ./scenes { changes_at, client, is_refused, put_build, stock, stored, with_server }
+import ./scenes {
+  changes_at, client, is_refused, put_build, stock, stored, with_five_builds, with_server,
+}
 
 with scenarios
 
@@ -55,5 +57,22 @@ test "a platform's builds are listed in order, a page at a time" {
     expect changes_at(first, "builds") == [9, 10] and first.int_at("next") == 100
     last = client("ann").get("/builds/linux?limit=1&from=100")
     expect changes_at(last, "builds") == [100] and last.json_at("next") == "null"
+  })
+}
+
+test "a download is resumed only with the ETag of the latest upload" {
+  with_five_builds(contents: "a", scene: () => {
+    stock("linux", [60], "abcdef")
+    ranged = client("ann").with_header("range", "bytes=2-")
+    whole = ranged.get("/builds/linux/60")
+    expect whole.status() == 200 and whole.body == "abcdef"
+
+    resuming = ranged.with_header("if-range", whole.header("etag"))
+    rest = resuming.get("/builds/linux/60")
+    expect rest.status() == 206 and rest.body == "cdef"
+
+    expect put_build("linux", 60, "abcdef").status() == 200
+    again = resuming.get("/builds/linux/60")
+    expect again.status() == 200 and again.body == "abcdef"
   })
 }

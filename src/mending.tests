@@ -2,9 +2,9 @@
 import tasks
 import server/scenarios { becomes_true, count_files_containing }
 import ./scenes {
-  answer_is, ask, awaited, claim_for, clear, close_hunt, copy_hunt, delete_build, find_unusable,
-  is_refused, is_unusable, judge, list_rebuilds, list_suspects, mark, put_build, remaining,
-  replace_build, restart, show_hunt, start_hunt, stock, stored, take_back, thinned_for,
+  answer_is, ask, awaited, changes_at, claim_for, clear, close_hunt, copy_hunt, delete_build,
+  find_unusable, is_refused, is_unusable, judge, list_rebuilds, list_suspects, mark, put_build,
+  remaining, replace_build, restart, show_hunt, start_hunt, stock, stored, take_back, thinned_for,
   with_five_builds,
 }
 
@@ -286,5 +286,35 @@ test "reporting the new file and taking that back doesn't let it stand in for a 
     expect judge("bo", bos, 30, "unusable").status() == 200
     taken_back = take_back("bo", bos, 30)
     expect taken_back.json_at("doubtful") == "[30]" and taken_back.json_at("answer") == "null"
+  })
+}
+
+test "a file that had already gone when it was first reported isn't refused" {
+  with_five_builds(contents: "a", scene: () => {
+    anns = start_hunt("ann", "linux", 10, 50, [(30, "good"), (40, "good")])
+    expect delete_build("linux", 30).status() == 204
+    expect judge("ann", anns, 30, "unusable").status() == 200
+    expect close_hunt("ann", anns).status() == 200
+
+    stock("linux", [30], "b")
+    expect clear("linux", 30).status() == 204 and delete_build("linux", 30).status() == 204
+    expect put_build("linux", 30, "a").status() == 201 and not is_unusable("linux", 30)
+  })
+}
+
+test "once a report is repeated with no file stored, the same file ends verdicts but mends nothing" {
+  with_five_builds(capacity: 5, contents: "a", scene: () => {
+    anns = start_hunt("ann", "linux", 10, 50, [(30, "good"), (40, "bad")])
+    expect close_hunt("ann", anns).status() == 200
+    bos = start_hunt("bo", "linux", 10, 50, [(30, "unusable"), (40, "good")])
+    expect delete_build("linux", 30).status() == 204
+    expect judge("bo", bos, 30, "unusable").status() == 200
+    expect close_hunt("bo", bos).status() == 200
+    restart()
+
+    expect put_build("linux", 30, "a").status() == 201
+    expect changes_at(put_build("linux", 60, "a"), "removed") == [30]
+    expect put_build("linux", 30, "a").status() == 201 and clear("linux", 30).status() == 204
+    expect remaining(show_hunt(anns)) == (10, 40) and show_hunt(anns).json_at("doubtful") == "[30]"
   })
 }

@@ -2,8 +2,9 @@
 import json
 import server/scenarios
 import ./scenes {
-  answer_is, ask, awaited, changes_at, close_hunt, delete_build, judge, list_rebuilds, mark,
-  rebuild_off, rebuild_on, show_hunt, start_hunt, stock, waiting_for, with_five_builds,
+  answer_is, ask, awaited, changes_at, close_hunt, delete_build, find_unusable, judge,
+  list_rebuilds, mark, rebuild_off, rebuild_on, show_hunt, start_hunt, stock, waiting_for,
+  with_five_builds,
 }
 
 with scenarios
@@ -99,5 +100,23 @@ test "a hunt over every change there could be waits for the middle one" {
     id = ask("ann", "mac", 0, 999_999_999_999_999)
     expect waiting_for(show_hunt(id)) == 499_999_999_999_999
     expect awaited("mac") == [499_999_999_999_999] and awaited("linux") == []
+  })
+}
+
+test "each hunt on the list keeps away from the unusable builds in its own range" {
+  with_five_builds(contents: "a", scene: () => {
+    find_unusable("linux", [20, 40])
+    anns = ask("ann", "linux", 10, 30)
+    bos = ask("bo", "linux", 30, 50)
+    cys = ask("cy", "linux", 10, 50)
+    expect waiting_for(show_hunt(anns)) == 15 and waiting_for(show_hunt(bos)) == 35
+    expect show_hunt(cys).int_at("suggestion.change") == 30
+    expect waiting_for(judge("cy", cys, 30, "unusable")) == 25
+
+    listed = list_rebuilds("linux")
+    expect changes_at(listed, "rebuilds") == [15, 25, 35]
+    for i, id in [anns, cys, bos] {
+      expect listed.json_at("rebuilds.{i}.hunts") == json.encode([id])
+    }
   })
 }

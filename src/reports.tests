@@ -1,7 +1,7 @@
 import server/scenarios
 import ./scenes {
   changes_at, clear, client, close_hunt, is_refused, is_unusable, judge, open_hunt, remaining,
-  stock, take_back, with_two_hunts,
+  start_hunt, stock, take_back, with_five_builds, with_two_hunts,
 }
 
 with scenarios
@@ -96,5 +96,20 @@ test "a verdict that's set aside can be repeated, or corrected to unusable" {
     expect remaining(repeated) == (10, 50) and repeated.json_at("doubtful") == "[30]"
     corrected = judge("ann", anns, 30, "unusable")
     expect remaining(corrected) == (10, 50) and corrected.json_at("doubtful") == "[]"
+  })
+}
+
+test "a verdict that's wrong in several ways gets the refusal that comes first" {
+  with_five_builds(contents: "a", scene: () => {
+    anns = start_hunt("ann", "linux", 10, 50, [(30, "bad")])
+    _ = start_hunt("bo", "linux", 10, 50, [(40, "unusable")])
+    for change in [40, 45] {
+      expect is_refused(judge("ann", anns, change, "good"), 409, "contradiction")
+    }
+
+    expect is_refused(judge("ann", anns, 55, "good"), 409, "outside_range")
+    expect close_hunt("ann", anns).status() == 200
+    expect is_refused(judge("ann", anns, 55, "good"), 409, "hunt_closed")
+    expect is_refused(judge("bo", anns, 55, "good"), 403, "not_yours")
   })
 }

@@ -20,10 +20,10 @@ pub fn with_low_limits(capacity: Int, scene: fn()) {
   scenarios.run(serve_with_low_limits, settings: settings_for(capacity), scene)
 }
 
-// Linux has five builds of ten bytes, from 10 to 50.
-pub fn with_five_builds(scene: fn(), capacity: Int = 100) {
+// Linux is stocked with five builds, from 10 to 50.
+pub fn with_five_builds(scene: fn(), capacity: Int = 100, contents: Str? = none) {
   with_capacity(capacity, () => {
-    stock("linux", [10, 20, 30, 40, 50])
+    stock("linux", [10, 20, 30, 40, 50], contents)
     scene()
   })
 }
@@ -167,10 +167,11 @@ pub fn restart() {
   start([])
 }
 
-// Uploads a build of ten bytes for each change.
-pub fn stock(platform: Str, changes: [Int]) {
+// Uploads a build for each change. Without `contents`, that's the change's number in ten bytes.
+pub fn stock(platform: Str, changes: [Int], contents: Str? = none) {
   for change in changes {
-    expect put_build(platform, change, change.zero_pad(10)).status() == 201
+    number = change.zero_pad(10)
+    expect put_build(platform, change, contents else number[..]).status() == 201
   }
 }
 
