@@ -3,53 +3,19 @@
 
 REPORTS raises the size, up to 10,000.
 """
-import http.client
-import json
 import os
-import subprocess
 import time
+
+from archive_server import Client, Server, timed
 
 REPORTS = int(os.environ.get("REPORTS", 1000))
 CLOSED_COPIES = 240
 WAITING_COPIES = 100
-TOKENS = {name: name + "-0123456789abcdef" for name in ["ann", "bo", "cy", "ci"]}
+PROMPTLY = 2  # seconds
 ANNS_CHANGE = REPORTS + 50
 CYS_CHANGE = 20_005
 
-
-def start():
-    settings = {
-        "CAPACITY": "1000000",
-        "ENGINEER_TOKENS": ",".join(f"{name}:{TOKENS[name]}" for name in ["ann", "bo", "cy"]),
-        "MAINTAINER_TOKENS": "ci:" + TOKENS["ci"],
-    }
-    with open("server.log", "a") as log:
-        server = subprocess.Popen(
-            [os.environ["PROGRAM"]], env=os.environ | settings, stdout=subprocess.PIPE, stderr=log
-        )
-    assert server.stdout.readline(), "the server didn't start"
-    return server, http.client.HTTPConnection("127.0.0.1", int(os.environ["PORT"]), timeout=120)
-
-
-def call(who, method, path, body=None):
-    headers = {"authorization": "Bearer " + TOKENS[who]}
-    if isinstance(body, dict):
-        body = json.dumps(body)
-        headers["content-type"] = "application/json"
-    connection.request(method, path, body, headers)
-    response = connection.getresponse()
-    reply = response.read()
-    assert response.status in (200, 201, 204), (path, response.status, reply)
-    return json.loads(reply or "null")
-
-
-def promptly(who, method, path, body=None):
-    began = time.monotonic()
-    reply = call(who, method, path, body)
-    took = time.monotonic() - began
-    print(f"{took:7.3f}s {method} {path}")
-    assert took < 2, (path, took)
-    return reply
+call = Client().call  # All the work that leads up to the restart shares one connection.
 
 
 def ask(who, good, bad):
@@ -59,12 +25,13 @@ def ask(who, good, bad):
 
 
 def listed():
-    rebuilds = promptly("ci", "GET", "/rebuilds/linux")["rebuilds"]
+    rebuilds = timed("ci", "GET", "/rebuilds/linux", within=PROMPTLY)["rebuilds"]
     return [(entry["change"], entry["hunts"]) for entry in rebuilds]
 
 
 def claimed():
-    return promptly("ci", "POST", "/rebuilds/linux/claim", {"seconds": 86_400})["change"]
+    body = {"seconds": 86_400}
+    return timed("ci", "POST", "/rebuilds/linux/claim", body, within=PROMPTLY)["change"]
 
 
 def everyday_work(anns):
@@ -85,12 +52,12 @@ def everyday_work(anns):
         "CI's list": lambda: call("ci", "GET", "/rebuilds/linux"),
         "a repair": lambda: call("ci", "PUT", "/builds/linux/1", b"x"),
         "a mark": lambda: (
-            call("ci", "PUT", f"{build}/unbuildable", {"reason": "link error"}),
-            call("ci", "DELETE", f"{build}/unbuildable"),
+            call("ci", "PUT", f"{build}/unbuildable", {"reason": "link error"}, expected=[204]),
+            call("ci", "DELETE", f"{build}/unbuildable", expected=[204]),
         ),
         "an upload and a deletion": lambda: (
             call("ci", "PUT", "/builds/linux/30000", b"x"),
-            call("ci", "DELETE", "/builds/linux/30000"),
+            call("ci", "DELETE", "/builds/linux/30000", expected=[204]),
         ),
     }
 
@@ -101,21 +68,20 @@ def time_taken(work):
     return time.monotonic() - began
 
 
-server, connection = start()
-try:
+with Server(capacity=1_000_000) as server:
     for change in [*range(REPORTS + 1), REPORTS + 100, 20_000, 20_010]:
         call("ci", "PUT", f"/builds/linux/{change}", b"x")
     anns, cys = ask("ann", 0, REPORTS + 100), ask("cy", 20_000, 20_010)
     for change in range(1, REPORTS + 1):
         call("ann", "PUT", f"/hunts/{anns}/reports/{change}", {"verdict": "unusable"})
-    shown = promptly("ann", "GET", f"/hunts/{anns}")
+    shown = timed("ann", "GET", f"/hunts/{anns}", within=PROMPTLY)
     kinds = everyday_work(anns)
     usual = {name: min(time_taken(work) for _ in range(5)) for name, work in kinds.items()}
 
     for _ in range(CLOSED_COPIES):
         copied = call("bo", "POST", f"/hunts/{anns}/copy")
         call("bo", "POST", f"/hunts/{copied['id']}/close")
-    assert promptly("ann", "GET", f"/hunts/{anns}") == shown
+    assert timed("ann", "GET", f"/hunts/{anns}", within=PROMPTLY) == shown
     assert listed() == [(ANNS_CHANGE, [anns]), (CYS_CHANGE, [cys])]
     assert claimed() == CYS_CHANGE
 
@@ -131,12 +97,7 @@ try:
     for copied in bos:
         call("bo", "PUT", f"/hunts/{copied}/rebuild")
 
-    server.kill()
-    server.wait()
-    server, connection = start()
-    assert promptly("ann", "GET", f"/hunts/{anns}") == shown
+    server.restart()
+    assert timed("ann", "GET", f"/hunts/{anns}", within=PROMPTLY) == shown
     assert listed() == [(ANNS_CHANGE, [anns, *bos]), (CYS_CHANGE, [cys])]
     assert claimed() == ANNS_CHANGE
-finally:
-    server.kill()
-    server.wait()
