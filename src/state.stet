@@ -1,4 +1,6 @@
 // The stored data, and the rules that every change to it has to pass.
+part rules/builds, rules/findings, rules/hunts, rules/mending, rules/rebuilding
+
 import settings
 import server/attachments
 import server/saved_state { Tx }
@@ -95,15 +97,6 @@ pub fn State.bytes_used(self) -> Size {
   tested claim result == @builds.all().values().sum(build => build.size())
 
   @builds.sum_by(it => it.bytes, whole_archive)
-}
-
-// Whether the builds fit in the capacity, after a change from `before`.
-fn State.is_within(self, capacity: Capacity, before: State) -> Bool {
-  claim if @builds.sum_change(before.builds, it => it.size()) is some(growth) {
-    result == (before.bytes_used() + growth <= capacity.bytes)
-  }
-
-  i128(before.bytes_used()) + @builds.total_change(before.builds, it => it.size()) <= capacity.bytes
 }
 
 // A verdict counts only while its build is usable, so this can change though the hunt doesn't.
@@ -344,349 +337,23 @@ pub fn State.claimed_until(self, key: (Platform, Change), now: Moment) -> Moment
 pub State is saved_state.Stored {
   keeps_files = true
 
+  // Each subject's rules have a file in rules/. All are proved for every route, and are also
+  // checked as each change is saved.
   fn rules(before: State, after: State, edit tx: Tx) {
-    // A new table won't compile until it's listed here.
-    State { builds, hunts, findings, editions, broken_files, marks, claims } = after
+    // A new table won't compile until it's listed here, as a reminder to give it rules.
+    State { builds: _, hunts: _, findings: _, editions: _, broken_files: _, marks: _, claims: _ } =
+      after
 
-    by_maintainer = builds.all_changes(before.builds, (_, _, _) => access.is_maintainer(tx))
-    kept_by_maintainer = tx.keeps_rule("only maintainers add or remove builds", by_maintainer)
-    proved require kept_by_maintainer
+    keep_build_rules(before, after, edit tx)
+    keep_hunt_rules(before, after, edit tx)
+    keep_finding_rules(before, after, edit tx)
+    keep_mending_rules(before, after, edit tx)
+    keep_rebuilding_rules(before, after, edit tx)
 
-    same_bytes = builds.all_changes(before.builds, (_, was, now) => {
-      was is not some(earlier) or now is not some(build) or build.is_same_as(earlier)
-    })
-
-    kept_same_bytes = tx.keeps_rule("a stored build's bytes never change", same_bytes)
-    proved require kept_same_bytes
-
-    hunted_stay = keeps_hunted_builds(before, after)
-    kept_hunted_stay =
-      tx.keeps_rule("a build in an open hunt's range is never removed", hunted_stay)
-    proved require kept_hunted_stay
-
-    // What's removed along with an upload was thinned. Otherwise, a maintainer asked for it.
-    adds_none = builds.all_changes(before.builds, (_, was, now) => was is not none or now is none)
-    spared_stay = adds_none
-      or builds.all_changes(
-        before.builds,
-        (key, _, now) => now is not none or may_thin(before, after, key),
-      )
-    kept_spared_stay = tx.keeps_rule(
-      "thinning keeps a platform's oldest and newest builds, and mended ones",
-      spared_stay,
-    )
-    proved require kept_spared_stay
-
-    // A change that adds no build is let off, since the capacity may have been lowered.
-    fits = adds_none or after.is_within(capacity(), before)
-    kept_fits = tx.keeps_rule("a new build leaves the archive within its capacity", fits)
-    proved require kept_fits
-
-    closed_is_final = hunts.all_old_rows(before.hunts, hunt => hunt.is_open)
-    kept_closed_is_final = tx.keeps_rule("a closed hunt never changes", closed_is_final)
-    proved require kept_closed_is_final
-
-    by_engineer = hunts.all_changes(before.hunts, (_, was, now) => may_change_hunt(tx, was, now))
-    kept_by_engineer = tx.keeps_rule(
-      "only its engineer changes a hunt, though a maintainer may close it",
-      by_engineer,
-    )
-    proved require kept_by_engineer
-
-    // A new copy has tried nothing itself, so this rule stands in for those on what a hunt tries.
-    are_faithful = hunts.all_changes(before.hunts, (id, was, now) => {
-      now is not some(hunt) or not is_new_copy(was, hunt) or is_faithful(before, after, id, hunt)
-    })
-
-    kept_are_faithful = tx.keeps_rule("a copy begins just as its original stands", are_faithful)
-    proved require kept_are_faithful
-
-    // Making a copy is a change to it too.
-    stay_apart = hunts.all_changes(before.hunts, (id, _, now) => {
-      now is not some(hunt)
-        or hunt.copied_from is not some(from)
-        or hunts.all_changes(before.hunts, (other, _, _) => other == id or other != from)
-    })
-
-    kept_stay_apart = tx.keeps_rule("a hunt and its copy never change together", stay_apart)
-    proved require kept_stay_apart
-
-    only_usable = hunts.all_changes(before.hunts, (_, was, now) => {
-      now is not some(hunt) or is_new_copy(was, hunt) or judges_only_usable(after, was, hunt)
-    })
-
-    kept_only_usable = tx.keeps_rule("an unusable build is never called good or bad", only_usable)
-    proved require kept_only_usable
-
-    counted_stay = hunts.all_changes(before.hunts, (_, was, now) => {
-      was is not some(earlier)
-        or now is not some(hunt)
-        or drops_only_set_aside(before, earlier, hunt)
-    })
-
-    kept_counted_stay = tx.keeps_rule("a new verdict drops only set-aside ones", counted_stay)
-    proved require kept_counted_stay
-
-    own_findings = findings.all_changes(before.findings, (_, was, now) => {
-      (was is not some(finding) or finding.engineer == tx.user_id or access.is_maintainer(tx))
-        and (now is not some(added) or added.engineer == tx.user_id)
-    })
-
-    tx.guard_rule("only its engineer or a maintainer takes back a finding", own_findings)
-
-    are_shared = hunts.all_changes(before.hunts, (id, was, now) => {
-      now is not some(hunt) or is_new_copy(was, hunt) or has_new_findings(after, id, was, hunt)
-    })
-
-    kept_are_shared = tx.keeps_rule("an unusable report makes its build unusable", are_shared)
-    proved require kept_are_shared
-
-    // This can be broken by saving a finding, or by changing its hunt.
-    are_backed = findings.all_changes(before.findings, (key, _, now) => {
-      now is none or after.is_reported(key)
-    })
-      and hunts.all_changes(before.hunts, (id, was, now) => {
-        was is not some(hunt) or has_no_stale_findings(after, id, hunt, now)
-      })
-
-    tx.guard_rule("a finding stands only while its report does", are_backed)
-
-    // A clearing does nothing else, so removing a build or closing a hunt can't pass for one.
-    may_clear = access.is_maintainer(tx)
-      and builds.all_changes(before.builds, (_, _, _) => false)
-      and hunts.all_changes(before.hunts, (_, _, _) => false)
-      and marks.all_changes(before.marks, (_, _, _) => false)
-      and claims.all_changes(before.claims, (_, _, _) => false)
-    findings_last = findings.all_changes(before.findings, (key, _, now) => {
-      now is not none
-        or not after.is_reported(key)
-        or (may_clear and not after.is_unusable(key.0, key.1))
-    })
-
-    kept_findings_last =
-      tx.keeps_rule("a finding goes only with its report, or when it's cleared", findings_last)
-    proved require kept_findings_last
-
-    // A clearing vouches for the stored file, so there has to be one.
-    clears_stored = findings.all_changes(before.findings, (key, _, now) => {
-      now is not none or not after.is_reported(key) or builds.has((key.0, key.1))
-    })
-
-    kept_clears_stored = tx.keeps_rule("a build is cleared only while it's stored", clears_stored)
-    proved require kept_clears_stored
-
-    // This can be broken by adding a build, or by changing an edition.
-    editions_follow = builds.all_changes(before.builds, (key, was, now) => {
-      was is not none
-        or now is not some(build)
-        or not before.is_replacement(key, build)
-        or after.edition(key.0, key.1) > before.edition(key.0, key.1)
-    })
-      and editions.all_changes(before.editions, (key, _, _) => {
-        after.edition(key.0, key.1) > before.edition(key.0, key.1)
-          and not before.builds.has(key)
-          and builds.get(key) is some(build)
-          and before.is_replacement(key, build)
-      })
-
-    kept_editions_follow =
-      tx.keeps_rule("an edition ends just when its unusable build is replaced", editions_follow)
-    proved require kept_editions_follow
-
-    // This can be broken by adding a build, or by changing a list of broken files.
-    broken_follow = builds.all_changes(before.builds, (key, was, now) => {
-      was is not none
-        or now is not some(build)
-        or (not after.is_broken_file(key, build.file.sha256)
-          and before.files_replaced(key, build).all(it => after.is_broken_file(key, it)))
-    })
-      and broken_files.all_changes(before.broken_files, (key, was, now) => {
-        (was is not some(earlier) or earlier.all(it => after.is_broken_file(key, it)))
-          and now is some(hashes)
-          and not before.builds.has(key)
-          and builds.get(key) is some(build)
-          and hashes.all(
-            it => before.is_broken_file(key, it) or before.files_replaced(key, build).has(it)
-          )
-      })
-
-    kept_broken_follow = tx.keeps_rule(
-      "a file is kept out for good just if it's replaced while it's reported",
-      broken_follow,
-    )
-    proved require kept_broken_follow
-
-    none_revived = hunts.all_changes(before.hunts, (_, was, now) => {
-      now is not some(hunt) or is_new_copy(was, hunt) or tries_only_current(after, was, hunt)
-    })
-
-    kept_none_revived = tx.keeps_rule(
-      "a hunt tries only the latest edition, while it's stored and usable",
-      none_revived,
-    )
-    proved require kept_none_revived
-
-    maintainer_marks = marks.all_changes(before.marks, (_, _, _) => access.is_maintainer(tx))
-    kept_maintainer_marks = tx.keeps_rule("only maintainers mark or unmark", maintainer_marks)
-    proved require kept_maintainer_marks
-
-    // This can be broken by saving a mark, or by adding a build.
-    only_missing = marks.all_changes(
-      before.marks,
-      (key, _, now) => now is none or not builds.has(key),
-    ) and builds.all_changes(before.builds, (key, was, _) => was is not none or not marks.has(key))
-
-    kept_only_missing = tx.keeps_rule("a stored build is never marked unbuildable", only_missing)
-    proved require kept_only_missing
-
-    maintainer_claims = claims.all_changes(before.claims, (_, _, _) => access.is_maintainer(tx))
-    kept_maintainer_claims = tx.keeps_rule("only maintainers claim", maintainer_claims)
-    proved require kept_maintainer_claims
-
-    // A change has one row, so this is what keeps two of its claims from running at once.
-    claims_last = claims.all_changes(before.claims, (key, was, now) => {
-      was is not some(until)
-        or until <= tx.now
-        or (now is none and (builds.has(key) or marks.has(key)))
-    })
-
-    kept_claims_last =
-      tx.keeps_rule("a claim runs until its time is up, or it's stored or marked", claims_last)
-    proved require kept_claims_last
-
-    // This can be broken by saving a claim or a mark, or by adding a build.
-    only_unsettled = claims.all_changes(before.claims, (key, _, now) => {
-      now is none or not (builds.has(key) or marks.has(key))
-    })
-      and marks.all_changes(before.marks, (key, _, now) => now is none or not claims.has(key))
-      and builds.all_changes(before.builds, (key, was, _) => was is not none or not claims.has(key))
-
-    kept_only_unsettled = tx.keeps_rule("a stored or marked change has no claim", only_unsettled)
-    proved require kept_only_unsettled
-
+    // The rules on findings rest on this. And without a `proved require` of its own, this function
+    // would have to prove those above for any change, instead of leaving them to each route.
     if not tx.skips_proof {
       proved require if before.is_valid() { after.is_valid() }
-      proved require if before.is_valid() { own_findings and are_backed }
     }
   }
-}
-
-// Each finding has an unusable report behind it, by the same engineer and on the same platform.
-spec fn State.is_valid(self) -> Bool {
-  every platform: Platform, change: Change, id: Text {
-    if @findings.row((platform, change, id)) is some(finding) {
-      @hunts.row(id) is some(hunt)
-        and hunt.engineer == finding.engineer
-        and hunt.platform == platform
-        and hunt.reports.get(change) == :unusable
-    }
-  }
-}
-
-pub proof fn new_state_is_valid() { claim State {}.is_valid() }
-
-// Whether the hunt in a finding's key reports that build unusable.
-fn State.is_reported(self, key: (Platform, Change, Text)) -> Bool {
-  (platform, change, id) = key
-  @hunts.get(id) is some(hunt) and hunt.calls_unusable(platform, change)
-}
-
-fn is_new_copy(was: Hunt?, hunt: Hunt) -> Bool { was is none and hunt.copied_from is not none }
-
-// Whether a new copy has its original's verdicts and findings, on the same files.
-fn is_faithful(before: State, after: State, id: Str, hunt: Hunt) -> Bool {
-  from = hunt.copied_from else return false
-  original = before.hunts.get(from) else return false
-  hunt.platform == original.platform
-    and hunt.opened_with == original.opened_with
-    and hunt.reports == original.reports
-    and hunt.editions == original.editions
-    and hunt.reports.all((change, verdict) => {
-      key = (hunt.platform, change, id)
-      verdict is not :unusable
-        or if before.findings.get((hunt.platform, change, from)) is some(found) {
-          after.findings.get(key) is some(copied)
-            and copied == Finding { ..found, engineer: copied.engineer }
-        } else {
-          after.findings.has(key) == before.findings.has(key)
-        }
-    })
-}
-
-// The reports that the hunt already had aren't tested, since a maintainer may have cleared them.
-fn has_new_findings(state: State, id: Str, was: Hunt?, hunt: Hunt) -> Bool {
-  hunt.reports.all((change, verdict) => {
-    verdict is not :unusable
-      or (was is some(earlier) and earlier.calls_unusable(hunt.platform, change))
-      or state.findings.has((hunt.platform, change, id))
-  })
-}
-
-fn has_no_stale_findings(state: State, id: Str, was: Hunt, now: Hunt?) -> Bool {
-  was.reports.all((change, verdict) => {
-    verdict is not :unusable
-      or (now is some(hunt) and hunt.calls_unusable(was.platform, change))
-      or not state.findings.has((was.platform, change, id))
-  })
-}
-
-fn keeps_hunted_builds(before: State, after: State) -> Bool {
-  // Most changes remove nothing, and needn't read the hunts.
-  if after.builds.all_changes(before.builds, (_, _, now) => now is not none) { return true }
-
-  protection = before.protection()
-  after.builds.all_changes(before.builds, ((platform, change), _, now) => {
-    now is not none or not protection.covers(platform, change)
-  })
-}
-
-// A table is slow to search once many of its rows are edited, so `after` is asked only of a build
-// that was its platform's oldest or newest.
-fn may_thin(before: State, after: State, key: (Platform, Change)) -> Bool {
-  not before.is_mended(key)
-    and (before.is_between_builds(key.0, key.1) or after.is_between_builds(key.0, key.1))
-}
-
-// Verdicts that the hunt already had aren't tested, since they're set aside while they can't count.
-fn judges_only_usable(state: State, was: Hunt?, hunt: Hunt) -> Bool {
-  ends = [hunt.opened_with.good, hunt.opened_with.bad]
-  if was is none and ends.any(change => state.tried_unusable(hunt, change)) { return false }
-
-  hunt.reports.all((change, verdict) => {
-    verdict is :unusable
-      or (was is some(earlier) and earlier.reports.get(change) == verdict)
-      or not state.tried_unusable(hunt, change)
-  })
-}
-
-// A new hunt's ends needn't be stored, and an unusable report may be on an unusable build.
-fn tries_only_current(state: State, was: Hunt?, hunt: Hunt) -> Bool {
-  hunt.editions.all((change, edition) => {
-    (was is some(earlier) and earlier.edition_tried(change) == edition)
-      or (edition == state.edition(hunt.platform, change)
-        and (not state.is_unusable(hunt.platform, change)
-          or hunt.calls_unusable(hunt.platform, change))
-        and (was is none
-          or (hunt.reports.has(change)
-            and hunt.opened_with.surrounds(change)
-            and state.builds.has((hunt.platform, change)))))
-  })
-}
-
-// A change that gives no new verdict may take any back.
-fn drops_only_set_aside(state: State, was: Hunt, hunt: Hunt) -> Bool {
-  hunt.reports.all((change, verdict) => was.reports.get(change) == verdict)
-    or was.reports.all((change, verdict) => {
-      hunt.reports.has(change) or (verdict is not :unusable and state.tried_unusable(was, change))
-    })
-}
-
-fn may_change_hunt(tx: Tx, was: Hunt?, now: Hunt?) -> Bool {
-  new_hunt = now else return false
-  old_hunt = was else return access.owns(tx, new_hunt)
-  if access.owns(tx, old_hunt) and access.owns(tx, new_hunt) { return true }
-
-  var closed = copy old_hunt
-  closed.close()
-  access.is_maintainer(tx) and new_hunt == closed
 }
