@@ -9,8 +9,8 @@ import ./thinning { Holding }
 
 type BuildKey = (Platform, Change)
 
-// Stores a new build, and returns the keys of those that were removed to make room for it. If its
-// file is broken or there can't be room, it fails, and the store discards the whole change.
+// Stores a new build, and returns the keys of those that were removed to make room for it. If
+// there can't be room, it fails, and the store discards the whole change.
 pub fn add(
   edit state: State,
   key: BuildKey,
@@ -56,18 +56,12 @@ pub fn add(
       == (old build).size() - bytes_of(old state, result)
   }
 
-  claim fails
-    == ((old state).is_broken_file(key, (old build).file.sha256)
-      or removable_bytes(old state, key) < needed)
+  claim fails == (removable_bytes(old state, key) < needed)
 
   claim if succeeds {
     every step, removed in result {
       may_go(old state, key, removed) and is_next(old state, key, result[..step], removed)
     }
-  }
-
-  if state.is_broken_file(key, build.file.sha256) {
-    fail error.conflict("this file was found unusable, and was replaced", code: "broken_file")
   }
 
   excess = state.bytes_used() + build.size() - capacity.bytes
@@ -163,7 +157,7 @@ spec fn size_of(state: State, key: BuildKey) -> Int {
 
 spec fn bytes_of(state: State, keys: [BuildKey]) -> Int { keys.sum(key => size_of(state, key)) }
 
-spec fn removable_bytes(state: State, upload: BuildKey) -> Int {
+pub spec fn removable_bytes(state: State, upload: BuildKey) -> Int {
   state.builds.entries()
     .sum(entry => if may_go(state, upload, entry.0) { entry.1.size() } else { 0 })
 }

@@ -11,7 +11,6 @@ import ./hunt_views { could_narrow }
 import ./names { Change, PageSize, Platform }
 import ./queue
 import ./state { capacity, database, Build, Capacity, State }
-import ./verdicts
 
 const max_build_bytes = 16 << 30
 
@@ -159,8 +158,15 @@ fn store_new(
     }
   }
 
+  // It's refused just if its file is broken, or removing all that may go wouldn't make room.
+  claim fails
+    == ((old state).is_broken_file(key, build.file.sha256)
+      or archive.removable_bytes(old state, key)
+        < (old state).bytes_used() + build.size() - room.bytes)
+
+  state.refuse_broken_file(key, build)
   removed = archive.add(edit state, key, build, room)
-  verdicts.note_upload(edit state, key, build)
+  state.retire_reported_files(key, build)
   queue.note_upload(edit state, key)
   removed
 }

@@ -33,9 +33,10 @@ fn open(caller: SignedIn<Text>, request: Request, new: NewHunt) -> Response {
   database.write(request, caller, (state, tx) => {
     check_quota(state, tx.user_id)
     check_archive_covers(state, new.platform, range)
+    verdicts.check_usable(state, new.platform, range.good)
+    verdicts.check_usable(state, new.platform, range.bad)
     var hunt = Hunt(tx.user_id, new.platform, new.title, range)
-    verdicts.rely_on(state, edit hunt, range.good)
-    verdicts.rely_on(state, edit hunt, range.bad)
+    state.tie_ends_to_editions(edit hunt)
     id = tx.new_id()
     state.hunts.insert(id, hunt)
     Created(hunt_views.view(state, id, hunt)).respond()

@@ -3,8 +3,7 @@
 // The limit keeps a change's number exact in every JSON reader.
 pub type Change = Int where 0 <= it <= 999_999_999_999_999
 
-// A change's builds begin at edition 0, and a new edition begins whenever another file takes the
-// place of one that's reported unusable.
+// A change's build begins at edition 0, and state/mending.stet says when the next begins.
 pub type Edition = Int where it >= 0
 
 // Why a change won't build.

@@ -3,12 +3,13 @@
 part state/lookups, state/mending, state/ranges
 part rules/builds, rules/findings, rules/hunts, rules/mending, rules/rebuilding
 
+import error
 import settings
 import server/attachments
 import server/saved_state { Tx }
 import server/store
 import ./access
-import ./hunt { Hunt, Range }
+import ./hunt { Hunt, Range, Verdict }
 import ./names { Change, Edition, Platform, Reason }
 
 pub data Build { file: attachments.File, uploaded_at: Moment }
@@ -52,17 +53,9 @@ pub HuntIndexes is store.Indexes<Text, Hunt> {
   }
 }
 
-// An engineer found a build unusable.
-pub data Finding {
-  engineer: Text,
-  // That of the file that was stored when the report came, if that's known.
-  sha256: Text? = none,
-  // What the report had been of, if it was repeated while no file was stored.
-  earlier_sha256: Text? = none,
-}
-
-// The hash of the file that's reported, if that's known.
-pub fn Finding.file(self) -> Text? { @sha256 else @earlier_sha256 }
+// An engineer found a build unusable. The hashes say which file that was, if it's known, and
+// state/mending.stet explains why there are two.
+pub data Finding { engineer: Text, sha256: Text? = none, earlier_sha256: Text? = none }
 
 // This has the same order as the table's own keys, whose order a proof can't follow.
 pub data FindingIndexes { build: store.Index<(Platform, Change)> }

@@ -4,7 +4,7 @@ import server/saved_state { Tx }
 import ./access
 import ./hunt { Hunt, Refusal, Verdict, can_both_hold, max_reports }
 import ./names { Change, Platform }
-import ./state { Build, Finding, State }
+import ./state { State }
 
 // Gives or corrects a hunt's verdict on a change, and returns the hunt as it's now stored. If it
 // fails, the store discards the whole change.
@@ -30,7 +30,7 @@ pub fn record(edit state: State, tx: Tx, id: Str, change: Change, verdict: Verdi
       and state.builds.row((result.platform, change)) is none
       and (old state).findings.row((result.platform, change, id)) is some(was) {
     state.findings.row((result.platform, change, id)) is some(finding)
-      and finding.file() == was.file()
+      and finding.last_known_file() == was.last_known_file()
   }
 
   // A good or bad verdict on a usable build counts, even if it repeats one on an earlier edition.
@@ -97,50 +97,57 @@ pub fn record(edit state: State, tx: Tx, id: Str, change: Change, verdict: Verdi
   stored = error.found(state.hunts.get(id))
   access.permit_report(tx, stored)
   earlier = copy stored.reports.get(change)
-  platform = copy stored.platform
   var hunt = copy stored
   hunt.report(change, verdict, other => state.tried_unusable(stored, other)) catch refusal {
     fail explain(refusal)
   }
 
-  // A verdict can be corrected even if its build has been thinned since.
-  is_stored = state.builds.has((platform, change))
-  if earlier is none and not is_stored { fail no_build() }
+  // This comes before the checks, so that a hunt's own finding can't stop it correcting that
+  // report.
+  update_finding(edit state, (hunt.platform, change, id), tx.user_id, verdict)
 
-  if verdict is :unusable {
-    sha256 = copy state.builds.get((platform, change))?.file.sha256
-    key = (platform, change, id)
-    earlier_sha256 = if sha256 is none { state.findings.get(key)?.file() } else { none }
-    state.findings.put(key, Finding { engineer: tx.user_id, sha256, earlier_sha256 })
-
-    // It's of the stored file, but nothing can stand in for one that the hunt was opened with.
-    if is_stored and hunt.opened_with.surrounds(change) {
-      hunt.set_edition_tried(change, state.edition(platform, change))
-    }
-  } else if earlier != verdict {
-    state.findings.remove((platform, change, id))
-    rely_on(state, edit hunt, change)
-  } else if not state.is_unusable(platform, change) {
-    rely_on(state, edit hunt, change)  // The engineer may have tried a later edition.
+  // Any other verdict can be repeated or corrected after its build has gone.
+  if earlier is none or state.would_count_again(hunt, change, verdict) {
+    check_stored(state, hunt.platform, change)
   }
 
-  // But one on a replaced file counts again only if there's a build to try.
-  if not is_stored and hunt.edition_tried(change) != stored.edition_tried(change) {
-    fail no_build()
-  }
+  // A verdict that's set aside can still be repeated.
+  if verdict is not :unusable and earlier != verdict { check_usable(state, hunt.platform, change) }
 
+  state.tie_verdict_to_edition(edit hunt, change, verdict)
   state.hunts.put(id, hunt)
   hunt
-}
-
-fn no_build() -> error.Error {
-  error.conflict("this change has no build for the hunt's platform", code: "no_build")
 }
 
 spec fn has_room_for(hunt: Hunt, change: Change) -> Bool {
   hunt.is_open
     and hunt.opened_with.good < change < hunt.opened_with.bad
     and hunt.reports.size < max_reports
+}
+
+fn update_finding(
+  edit state: State,
+  key: (Platform, Change, Text),
+  engineer: Str,
+  verdict: Verdict,
+) {
+  if verdict is :unusable {
+    state.findings.put(key, state.new_finding(key, engineer))
+  } else {
+    state.findings.remove(key)
+  }
+}
+
+fn check_stored(state: State, platform: Platform, change: Change) {
+  if not state.builds.has((platform, change)) {
+    fail error.conflict("this change has no build for the hunt's platform", code: "no_build")
+  }
+}
+
+pub fn check_usable(state: State, platform: Platform, change: Change) {
+  if state.is_unusable(platform, change) {
+    fail error.conflict("the build of change {change} was found unusable", code: "unusable_build")
+  }
 }
 
 // Takes back a hunt's verdict on a change, and returns the hunt as it's now stored.
@@ -163,32 +170,6 @@ pub fn withdraw(edit state: State, tx: Tx, id: Str, change: Change) -> Hunt {
   hunt
 }
 
-// If a new build takes the place of an unusable one, what was said of that never counts again, and
-// its file is never stored again.
-pub fn note_upload(edit state: State, key: (Platform, Change), build: Build) {
-  if state.is_replacement(key, build) { state.editions.put(key, state.edition(key.0, key.1) + 1) }
-  replaced = state.files_replaced(key, build)
-  if not replaced.is_empty() { list_as_broken(edit state, key, replaced) }
-}
-
-fn list_as_broken(edit state: State, key: (Platform, Change), files: [Text]) {
-  claim state.broken_files.differs_only_at((old state).broken_files, key)
-  claim state.broken_files.row(key) is some(hashes) and every sha256: Text {
-    hashes.has(sha256) == ((old state).is_broken_file(key, sha256) or files.has(sha256))
-  }
-
-  var hashes = state.broken_files.get(key) else []
-  for at, file in files {
-    invariant every sha256: Text {
-      hashes.has(sha256) == (state.is_broken_file(key, sha256) or files[..at].has(sha256))
-    }
-
-    hashes.push_unique(file)
-  }
-
-  state.broken_files.put(key, hashes)
-}
-
 // For a build that was reported by mistake, or has since been replaced. Each hunt keeps its own
 // report.
 pub fn clear(edit state: State, platform: Platform, change: Change) {
@@ -206,15 +187,6 @@ pub fn clear(edit state: State, platform: Platform, change: Change) {
   }
 
   _ = state.findings.remove_range(:under((platform, change)))
-}
-
-// Ties the hunt's word on a change to the latest edition of its build, which has to be usable.
-pub fn rely_on(state: State, edit hunt: Hunt, change: Change) {
-  if state.is_unusable(hunt.platform, change) {
-    fail error.conflict("the build of change {change} was found unusable", code: "unusable_build")
-  }
-
-  hunt.set_edition_tried(change, state.edition(hunt.platform, change))
 }
 
 pub fn explain(refusal: Refusal) -> error.Error {

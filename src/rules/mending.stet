@@ -1,4 +1,4 @@
-// The store's rules on editions and broken files.
+// The store's rules on editions and broken files, which state/mending.stet explains.
 part of state
 
 fn keep_mending_rules(before: State, after: State, edit tx: Tx) {
