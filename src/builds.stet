@@ -7,7 +7,6 @@ import server/rules
 import server/verbs { Verbs }
 import ./access
 import ./archive
-import ./hunt_views { could_narrow }
 import ./names { Change, PageSize, Platform }
 import ./queue
 import ./state { capacity, database, Build, Capacity, State }
@@ -154,7 +153,7 @@ fn store_new(
     if succeeds and queue.awaited_by(old state, key.0, id) == key.1 {
       state.hunts.row(id) is some(hunt)
         and hunt.is_open
-        and could_narrow(state, hunt, change) == (change == key.1)
+        and state.could_narrow(hunt, change) == (change == key.1)
     }
   }
 

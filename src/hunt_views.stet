@@ -57,16 +57,16 @@ pub fn view(state: State, id: Str, hunt: Hunt) -> HuntView {
 
   // An open hunt has a suggestion whenever a build could narrow it, and it's such a build.
   claim (result.suggestion is not none)
-    == (hunt.is_open and any change: Change { could_narrow(state, hunt, change) })
+    == (hunt.is_open and any change: Change { state.could_narrow(hunt, change) })
   claim if result.suggestion is some(next) {
-    could_narrow(state, hunt, next.change)
+    state.could_narrow(hunt, next.change)
       and next.download == "/builds/{hunt.platform}/{next.change}"
   }
 
   // If the hunt has tried nothing inside its range, no other would leave fewer suspects at worst.
   claim every other: Change {
     if result.suggestion is some(next)
-        and could_narrow(state, hunt, other)
+        and state.could_narrow(hunt, other)
         and every tried, _ in hunt.reports { not result.summary.value.remaining.surrounds(tried) } {
       most_left(result.summary.value.remaining, next.change)
         <= most_left(result.summary.value.remaining, other)
@@ -103,14 +103,6 @@ pub fn view(state: State, id: Str, hunt: Hunt) -> HuntView {
     rebuild: hunt.wants_rebuilds,
     waiting_for: waiting.awaited(state, hunt),
   }
-}
-
-// Whether the change has a usable build that the hunt hasn't tried, with suspects on both sides.
-pub spec fn could_narrow(state: State, hunt: Hunt, change: Change) -> Bool {
-  state.has_usable_build(hunt.platform, change)
-    and not hunt.reports.has(change)
-    and state.could_blame(hunt, change)
-    and state.could_blame(hunt, change + 1)
 }
 
 // Whether the build that the hunt tried is unusable, though it has called it good or bad, or was

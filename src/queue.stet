@@ -1,7 +1,6 @@
 // What CI is asked to build, and what it says back.
 import error
 import json { Json }
-import ./hunt_views { could_narrow }
 import ./names { Change, Platform, Reason }
 import ./state { State }
 import ./waiting
@@ -40,7 +39,7 @@ pub fn list(state: State, platform: Platform, now: Moment) -> List<Rebuild> {
         and hunt.wants_rebuilds
         and waiting.is_buildable(state, hunt, wanted)
         and awaited_by(state, platform, id) returns _ {
-      (any change: Change { could_narrow(state, hunt, change) })
+      (any change: Change { state.could_narrow(hunt, change) })
         or any entry in result { entry.hunts.has(id) }
     }
   }

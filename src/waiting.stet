@@ -1,6 +1,5 @@
 // Which change a hunt waits for CI to build.
 import ./hunt { Hunt, Range }
-import ./hunt_views { could_narrow }
 import ./names { Change, Platform }
 import ./state { State }
 import ./suggestion { most_left }
@@ -11,7 +10,7 @@ pub fn awaited(state: State, hunt: Hunt) -> Change? {
   claim (result is not none)
     == (hunt.is_open
       and hunt.wants_rebuilds
-      and (every change: Change { not could_narrow(state, hunt, change) })
+      and (every change: Change { not state.could_narrow(hunt, change) })
       and any change: Change { is_buildable(state, hunt, change) })
   claim if result is some(change) { is_buildable(state, hunt, change) }
 
@@ -28,7 +27,7 @@ pub fn awaited(state: State, hunt: Hunt) -> Change? {
   }
 
   range = try stuck_range(state, hunt)
-  blocked = obstacles(state, hunt, range, unusable_inside(state, hunt.platform, range))
+  blocked = obstacles(state, hunt, range, state.unusable_inside(hunt.platform, range))
   prove every change: Change {
     is_buildable(state, hunt, change) == (range.surrounds(change) and not blocked.has(change))
   }
@@ -62,7 +61,7 @@ pub fn awaited_by_each(state: State, platform: Platform, ids: [Text]) -> List<Ch
 
   ranges = ids.map(id => stuck_range(state, try state.hunts.get(id)))
   span = span_of(ranges) else return List.filled(ids.size, none)
-  unusable = unusable_inside(state, platform, span)
+  unusable = state.unusable_inside(platform, span)
   var found = List<Change?>()
   for at, id in ids {
     invariant found.size == at
@@ -78,8 +77,8 @@ pub fn awaited_by_each(state: State, platform: Platform, ids: [Text]) -> List<Ch
     hunt = state.hunts.get(id) else panic("it's stored")
     inside = unusable.filter(change => range.surrounds(change))
     prove inside.strictly_sorted((a, b) => a < b)
-    prove if unusable_inside(state, platform, range) returns own { identical(inside, own) } by {
-      same_members_sorted(inside, unusable_inside(state, platform, range), (a, b) => a < b)
+    prove if state.unusable_inside(platform, range) returns own { identical(inside, own) } by {
+      same_members_sorted(inside, state.unusable_inside(platform, range), (a, b) => a < b)
     }
 
     change = farthest(range, obstacles(state, hunt, range, inside))
@@ -117,7 +116,7 @@ fn span_of(ranges: [Range?]) -> Range? {
 fn stuck_range(state: State, hunt: Hunt) -> Range? {
   if not hunt.is_open or not hunt.wants_rebuilds { return none }
   range = state.remaining(hunt)
-  if has_build_to_try(state, hunt, range) { none } else { range }
+  if state.has_build_to_try(hunt, range) { none } else { range }
 }
 
 pub spec fn is_buildable(state: State, hunt: Hunt, change: Change) -> Bool {
@@ -142,23 +141,6 @@ spec fn wins_tie(range: Range, change: Change, other: Change) -> Bool {
     or (most_left(range, change) == most_left(range, other) and change <= other)
 }
 
-// CI's list asks this of many hunts, so it stops at the first build, and doesn't look for the best.
-fn has_build_to_try(state: State, hunt: Hunt, range: Range) -> Bool {
-  claim result == any change: Change {
-    range.surrounds(change)
-      and not hunt.reports.has(change)
-      and state.has_usable_build(hunt.platform, change)
-  }
-
-  platform = hunt.platform
-  for row in state.builds.all().after((platform, range.good)).before((platform, range.bad)) {
-    (_, change) = row.key()
-    if not hunt.reports.has(change) and not state.is_unusable(platform, change) { return true }
-  }
-
-  false
-}
-
 // The changes inside the range that aren't buildable, for a hunt that has no build to try. Any
 // stored build there is either reported or unusable, so the builds needn't be read.
 fn obstacles(state: State, hunt: Hunt, range: Range, unusable: List<Change>) -> List<Change> {
@@ -176,92 +158,7 @@ fn obstacles(state: State, hunt: Hunt, range: Range, unusable: List<Change>) -> 
 
   hunt.reports.keys().filter(change => range.surrounds(change))
     + unusable
-    + marked_inside(state, hunt.platform, range)
-}
-
-// A change has a finding for each copy of a hunt that reported it, so this reads only its first.
-fn unusable_inside(state: State, platform: Platform, range: Range) -> List<Change> {
-  claim every change: Change {
-    result.has(change) == (range.surrounds(change) and state.has_finding(platform, change))
-  }
-
-  claim result.strictly_sorted((a, b) => a < b)
-
-  var found = List<Change>(), last = range.good
-  loop {
-    invariant range.good <= last < range.bad and found.strictly_sorted((a, b) => a < b)
-    invariant every change: Change {
-      found.has(change) == (range.good < change <= last and state.has_finding(platform, change))
-    }
-
-    last = next_unusable(state, platform, Range { good: last, bad: range.bad }) else return found
-    found.push(last)
-  }
-}
-
-// Returns the oldest unusable change inside the range.
-fn next_unusable(state: State, platform: Platform, range: Range) -> Change? {
-  claim if result is some(first) {
-    range.surrounds(first) and state.has_finding(platform, first)
-  }
-
-  claim every change: Change {
-    if range.surrounds(change) and state.has_finding(platform, change) {
-      result is some(first) and first <= change
-    }
-  }
-
-  var first = try any_unusable(state, platform, range)
-
-  // That's the oldest, but a proof doesn't know the order of a loop over an index, so look again.
-  while first > range.good + 1
-      and any_unusable(state, platform, Range { good: range.good, bad: first }) is some(older) {
-    first = older
-  }
-
-  first
-}
-
-fn any_unusable(state: State, platform: Platform, range: Range) -> Change? {
-  claim if result is some(found) {
-    range.surrounds(found) and state.has_finding(platform, found)
-  }
-
-  claim every change: Change {
-    if range.surrounds(change) and state.has_finding(platform, change) { result is not none }
-  }
-
-  inside = state.findings
-    .all_by(it => it.build)
-    .from((platform, range.good + 1))
-    .through((platform, range.bad - 1))
-  for row in inside {
-    key = row.key()
-    prove state.findings.row(key) is not none
-    prove key.0 == platform
-    return key.1
-  }
-
-  none
-}
-
-fn marked_inside(state: State, platform: Platform, range: Range) -> List<Change> {
-  claim every change: Change {
-    result.has(change)
-      == (range.surrounds(change) and state.marks.row((platform, change)) is not none)
-  }
-
-  keys = state.marks.all().after((platform, range.good)).before((platform, range.bad)).keys()
-  prove every key in keys { state.marks.row(key) is not none }
-  prove every key in keys { key.0 == platform }
-  prove every key in keys { range.surrounds(key.1) }
-  prove every change: Change {
-    if range.surrounds(change) and state.marks.row((platform, change)) is not none {
-      keys.has((platform, change))
-    }
-  }
-
-  keys.map(key => key.1)
+    + state.marked_inside(hunt.platform, range)
 }
 
 // Returns the change inside the range that's farthest from its ends and from every obstacle. That's

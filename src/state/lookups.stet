@@ -1,4 +1,4 @@
-// Lookups on the tables. They only read the store, and decide nothing about a hunt.
+// Lookups on the tables. They only read the store.
 part of state
 
 pub fn State.bytes_used(self) -> Size {
@@ -81,6 +81,92 @@ pub fn State.usable_builds(self, platform: Platform, first: Change, last: Change
   changes = keys.map(key => key.1)
   prove every change: Change { changes.has(change) == keys.has((platform, change)) }
   changes.filter(change => not @is_unusable(platform, change))
+}
+
+// Whether the range surrounds a usable build that the hunt hasn't tried. CI's list asks this of
+// many hunts, so it stops at the first such build.
+pub fn State.has_build_to_try(self, hunt: Hunt, range: Range) -> Bool {
+  claim result == any change: Change {
+    range.surrounds(change)
+      and not hunt.reports.has(change)
+      and @has_usable_build(hunt.platform, change)
+  }
+
+  platform = hunt.platform
+  for row in @builds.all().after((platform, range.good)).before((platform, range.bad)) {
+    (_, change) = row.key()
+    if not hunt.reports.has(change) and not @is_unusable(platform, change) { return true }
+  }
+
+  false
+}
+
+// The unusable changes inside the range, whether or not they have builds. A change has a finding
+// for each copy of a hunt that reported it, so this reads only its first, and then skips to the
+// next.
+pub fn State.unusable_inside(self, platform: Platform, range: Range) -> List<Change> {
+  claim every change: Change {
+    result.has(change) == (range.surrounds(change) and @has_finding(platform, change))
+  }
+
+  claim result.strictly_sorted((a, b) => a < b)
+
+  var found = List<Change>(), last = range.good
+  loop {
+    invariant range.good <= last < range.bad and found.strictly_sorted((a, b) => a < b)
+    invariant every change: Change {
+      found.has(change) == (range.good < change <= last and @has_finding(platform, change))
+    }
+
+    var next = @any_unusable(platform, Range { good: last, bad: range.bad }) else return found
+
+    // That's the oldest, but a proof doesn't know the order of a loop over an index, so look again.
+    while next > last + 1
+        and @any_unusable(platform, Range { good: last, bad: next }) is some(older) {
+      next = older
+    }
+
+    found.push(next)
+    last = next
+  }
+}
+
+fn State.any_unusable(self, platform: Platform, range: Range) -> Change? {
+  claim if result is some(found) { range.surrounds(found) and @has_finding(platform, found) }
+  claim every change: Change {
+    if range.surrounds(change) and @has_finding(platform, change) { result is not none }
+  }
+
+  inside = @findings
+    .all_by(it => it.build)
+    .from((platform, range.good + 1))
+    .through((platform, range.bad - 1))
+  for row in inside {
+    key = row.key()
+    prove @findings.row(key) is not none
+    prove key.0 == platform
+    return key.1
+  }
+
+  none
+}
+
+pub fn State.marked_inside(self, platform: Platform, range: Range) -> List<Change> {
+  claim every change: Change {
+    result.has(change) == (range.surrounds(change) and @marks.row((platform, change)) is not none)
+  }
+
+  keys = @marks.all().after((platform, range.good)).before((platform, range.bad)).keys()
+  prove every key in keys { @marks.row(key) is not none }
+  prove every key in keys { key.0 == platform }
+  prove every key in keys { range.surrounds(key.1) }
+  prove every change: Change {
+    if range.surrounds(change) and @marks.row((platform, change)) is not none {
+      keys.has((platform, change))
+    }
+  }
+
+  keys.map(key => key.1)
 }
 
 // Returns none unless a claim on the change is running.

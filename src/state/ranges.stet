@@ -38,6 +38,14 @@ pub spec fn State.could_blame(self, hunt: Hunt, culprit: Int) -> Bool {
     }
 }
 
+// Whether the change has a usable build that the hunt hasn't tried, with suspects on both sides.
+pub spec fn State.could_narrow(self, hunt: Hunt, change: Change) -> Bool {
+  @has_usable_build(hunt.platform, change)
+    and not hunt.reports.has(change)
+    and @could_blame(hunt, change)
+    and @could_blame(hunt, change + 1)
+}
+
 // The ends of a hunt's range whose builds are unusable. It can only have been opened with those.
 pub fn State.unusable_ends(self, hunt: Hunt, range: Range) -> List<Change> {
   [range.good, range.bad].filter(change => @tried_unusable(hunt, change))
