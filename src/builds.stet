@@ -10,6 +10,7 @@ import ./archive
 import ./names { Change, PageSize, Platform }
 import ./queue
 import ./state { capacity, database, Build, Capacity, State }
+import ./waiting
 
 const max_build_bytes = 16 << 30
 
@@ -150,7 +151,7 @@ fn store_new(
   // It becomes the one build that could narrow each hunt that was waiting for it, and so is
   // suggested.
   claim every id: Text, change: Change {
-    if succeeds and queue.awaited_by(old state, key.0, id) == key.1 {
+    if succeeds and waiting.awaited_by(old state, key.0, id) == key.1 {
       state.hunts.row(id) is some(hunt)
         and hunt.is_open
         and state.could_narrow(hunt, change) == (change == key.1)

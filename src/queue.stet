@@ -3,7 +3,7 @@ import error
 import json { Json }
 import ./names { Change, Platform, Reason }
 import ./state { State }
-import ./waiting
+import ./waiting { awaited_by, waits_for }
 
 // A change that hunts are waiting for. They're oldest first.
 pub data Rebuild { change: Change, hunts: List<Text>, claimed_until: Moment? }
@@ -38,7 +38,7 @@ pub fn list(state: State, platform: Platform, now: Moment) -> List<Rebuild> {
         and hunt.is_open
         and hunt.wants_rebuilds
         and waiting.is_buildable(state, hunt, wanted)
-        and awaited_by(state, platform, id) returns _ {
+        and waiting.awaited(state, hunt) returns _ {
       (any change: Change { state.could_narrow(hunt, change) })
         or any entry in result { entry.hunts.has(id) }
     }
@@ -52,12 +52,6 @@ pub fn list(state: State, platform: Platform, now: Moment) -> List<Rebuild> {
   })
 
   rebuilds.sorted_by(it => it.change)
-}
-
-spec fn waits_for(state: State, platform: Platform, id: Str, change: Change) -> Bool {
-  state.hunts.row(id) is some(hunt)
-    and hunt.platform == platform
-    and waiting.is_awaited(state, hunt, change)
 }
 
 spec fn is_lacking(state: State, platform: Platform, change: Change) -> Bool {
@@ -104,19 +98,6 @@ fn hunts_by_change(state: State, platform: Platform) -> Map<Change, List<Text>> 
   }
 
   found
-}
-
-// Returns the change of that platform's that the hunt waits for.
-pub fn awaited_by(state: State, platform: Platform, id: Str) -> Change? {
-  claim result
-    == if state.hunts.row(id) is some(hunt) and hunt.platform == platform {
-      waiting.awaited(state, hunt)
-    } else {
-      none
-    }
-
-  hunt = try state.hunts.get(id)
-  if hunt.platform == platform { waiting.awaited(state, hunt) } else { none }
 }
 
 // Claims the unclaimed change that the most hunts wait for, and on a tie the newer.

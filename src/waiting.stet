@@ -1,4 +1,7 @@
-// Which change a hunt waits for CI to build.
+// Which change a hunt waits for CI to build. `awaited` defines that for one hunt, and
+// waiting/many_hunts.stet gets the same answers quickly for many.
+part waiting/many_hunts
+
 import ./hunt { Hunt, Range }
 import ./names { Change, Platform }
 import ./state { State }
@@ -47,78 +50,6 @@ pub fn awaited(state: State, hunt: Hunt) -> Change? {
   farthest(range, blocked)
 }
 
-// Returns what each of these hunts on the platform waits for. Their ranges may overlap, as copies'
-// do, so it reads the unusable builds once for them all.
-pub fn awaited_by_each(state: State, platform: Platform, ids: [Text]) -> List<Change?> {
-  proved require every id in ids {
-    state.hunts.row(id) is some(hunt) and hunt.platform == platform
-  }
-
-  claim result.size == ids.size
-  claim every at, id in ids {
-    if state.hunts.row(id) is some(hunt) { is_awaited(state, hunt, result[at]) }
-  }
-
-  ranges = ids.map(id => stuck_range(state, try state.hunts.get(id)))
-  span = span_of(ranges) else return List.filled(ids.size, none)
-  unusable = state.unusable_inside(platform, span)
-  var found = List<Change?>()
-  for at, id in ids {
-    invariant found.size == at
-    invariant every i in 0..at {
-      if state.hunts.row(ids[i]) is some(hunt) { is_awaited(state, hunt, found[i]) }
-    }
-
-    range = ranges[at] else {
-      found.push(none)
-      continue
-    }
-
-    hunt = state.hunts.get(id) else panic("it's stored")
-    inside = unusable.filter(change => range.surrounds(change))
-    prove inside.strictly_sorted((a, b) => a < b)
-    prove if state.unusable_inside(platform, range) returns own { identical(inside, own) } by {
-      same_members_sorted(inside, state.unusable_inside(platform, range), (a, b) => a < b)
-    }
-
-    change = farthest(range, obstacles(state, hunt, range, inside))
-    prove is_awaited(state, hunt, change)
-    found.push(change)
-  }
-
-  found
-}
-
-// Whether this is what the hunt is shown to wait for, and is buildable for it.
-pub spec fn is_awaited(state: State, hunt: Hunt, wanted: Change?) -> Bool {
-  (wanted is not some(change) or is_buildable(state, hunt, change))
-    and if awaited(state, hunt) returns shown { wanted == shown }
-}
-
-// The narrowest range that holds all of these, if there are any.
-fn span_of(ranges: [Range?]) -> Range? {
-  claim every item in ranges {
-    item is not some(range)
-      or (result is some(span) and span.good <= range.good and range.bad <= span.bad)
-  }
-
-  var span: Range? = none
-  for item in ranges {
-    range = item else continue
-    so_far = span else range
-    span = Range { good: min(so_far.good, range.good), bad: max(so_far.bad, range.bad) }
-  }
-
-  span
-}
-
-// Returns the remaining range of a hunt that asks CI, if it has no build to try.
-fn stuck_range(state: State, hunt: Hunt) -> Range? {
-  if not hunt.is_open or not hunt.wants_rebuilds { return none }
-  range = state.remaining(hunt)
-  if state.has_build_to_try(hunt, range) { none } else { range }
-}
-
 pub spec fn is_buildable(state: State, hunt: Hunt, change: Change) -> Bool {
   state.could_blame(hunt, change)
     and state.could_blame(hunt, change + 1)
@@ -139,6 +70,34 @@ spec fn has_room(state: State, hunt: Hunt, change: Change, distance: Int) -> Boo
 spec fn wins_tie(range: Range, change: Change, other: Change) -> Bool {
   most_left(range, change) < most_left(range, other)
     or (most_left(range, change) == most_left(range, other) and change <= other)
+}
+
+// Claims elsewhere have two ways to name what `awaited` gives for the hunt with this id, if that's
+// on the platform. `awaited_by` calls it, and so suits a claim's condition, as in "if it waits for
+// this change, it's listed".
+pub spec fn awaited_by(state: State, platform: Platform, id: Str) -> Change? {
+  if state.hunts.row(id) is some(hunt) and hunt.platform == platform {
+    awaited(state, hunt)
+  } else {
+    none
+  }
+}
+
+// `waits_for` suits a conclusion, as in "if it's listed, it waits for this change". CI's list never
+// calls `awaited`, so a proof can't know that the call would return. This asks for the same answer
+// if it does, and for a buildable change either way.
+pub spec fn waits_for(state: State, platform: Platform, id: Str, wanted: Change?) -> Bool {
+  state.hunts.row(id) is some(hunt)
+    and hunt.platform == platform
+    and (wanted is not some(change) or is_buildable(state, hunt, change))
+    and if awaited(state, hunt) returns shown { wanted == shown }
+}
+
+// Returns the remaining range of a hunt that asks CI, if it has no build to try.
+fn stuck_range(state: State, hunt: Hunt) -> Range? {
+  if not hunt.is_open or not hunt.wants_rebuilds { return none }
+  range = state.remaining(hunt)
+  if state.has_build_to_try(hunt, range) { none } else { range }
 }
 
 // The changes inside the range that aren't buildable, for a hunt that has no build to try. Any
