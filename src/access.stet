@@ -34,7 +34,8 @@ pub fn permit_upload(tx: Tx) {
 
 pub fn owns(tx: Tx, hunt: Hunt) -> Bool { hunt.engineer == tx.user_id }
 
-pub fn permit_report(tx: Tx, hunt: Hunt) {
+// Only its engineer gives a hunt's verdicts, takes them back, or turns rebuilding on or off.
+pub fn permit_hunt_edit(tx: Tx, hunt: Hunt) {
   if not owns(tx, hunt) {
     fail error.forbidden("this isn't your hunt", code: "not_yours")
   }
@@ -42,5 +43,5 @@ pub fn permit_report(tx: Tx, hunt: Hunt) {
 
 // A forgotten hunt keeps its builds from being thinned, so a maintainer may close anyone's.
 pub fn permit_close(tx: Tx, hunt: Hunt) {
-  if not is_maintainer(tx) { permit_report(tx, hunt) }
+  if not is_maintainer(tx) { permit_hunt_edit(tx, hunt) }
 }

@@ -167,7 +167,7 @@ fn store_new(
   state.refuse_broken_file(key, build)
   removed = archive.add(edit state, key, build, room)
   state.retire_reported_files(key, build)
-  queue.note_upload(edit state, key)
+  queue.end_mark_and_claim(edit state, key)
   removed
 }
 

@@ -1,4 +1,5 @@
 // One hunt for a regression: its verdicts, and the changes that they leave under suspicion.
+import error
 import json { Json }
 import server/store
 import ./names { Change, Edition, Platform }
@@ -55,6 +56,7 @@ pub type Hunt {
   claim @narrowest.good == @opened_with.good or @reports.get(@narrowest.good) == :good
   claim @narrowest.bad == @opened_with.bad or @reports.get(@narrowest.bad) == :bad
 
+// Saved hunts have `narrowest` under its first name, from before verdicts could be set aside.
 pub Hunt is store.Row { narrowest as "remaining" }
 
 // Returns the range that the verdicts leave, once those on unusable builds are set aside.
@@ -96,7 +98,23 @@ pub fn Hunt.calls_unusable(self, platform: Platform, change: Change) -> Bool {
   @platform == platform and @reports.get(change) == :unusable
 }
 
+// Why a hunt won't take a verdict, give one back, or turn rebuilding on or off.
 pub type Refusal = closed | outside_range | contradiction | too_many_reports
+
+pub fn Refusal.to_error(self) -> error.Error {
+  match self {
+    :closed => error.conflict("the hunt is closed", code: "hunt_closed")
+    :outside_range => error.conflict(
+      "the change isn't between the two that the hunt was opened with",
+      code: "outside_range",
+    )
+    :contradiction => error.conflict(
+      "a good change would come after a bad one, so take a verdict back first",
+      code: "contradiction",
+    )
+    :too_many_reports => error.conflict("the hunt has too many reports", code: "too_many_reports")
+  }
+}
 
 pub fn Hunt.new(engineer: Str, platform: Platform, title: Title, range: Range) -> Hunt {
   Hunt {

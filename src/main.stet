@@ -1,33 +1,31 @@
 // An archive of compiler builds, for finding the change that began a bug.
 //
-// What must never happen, and what stops it. `State.rules` is proved for every route, and is also
-// checked as each change is saved.
-// - Someone other than a maintainer adds or removes a build, or a build's bytes change.
-//   `State.rules` refuses that.
-// - An upload succeeds, but its build can't be downloaded. The claims on `archive.add` and
-//   `archive.repair` say that its file is kept, and repair.tests harms the files on the disk.
-// - A build in an open hunt's range is removed, or an upload goes over the capacity. `State.rules`
-//   refuses that too.
-// - Thinning takes a platform's oldest or newest build, or a mended one that's waiting to be
-//   cleared. `State.rules` refuses that too.
-// - Someone changes the reports of another's hunt, or of a closed one, or a new verdict drops one
-//   that counts. `State.rules` refuses that too.
-// - Making a copy changes the original, or a verdict in one of the two changes the other, or a copy
-//   rests on a file that its original didn't try. `State.rules` refuses that too.
-// - A build that was reported unusable is called good or bad, or becomes usable again unasked, or
-//   is cleared with no file to vouch for. `State.rules` refuses that too.
-// - A verdict on an unusable build counts again because another file has taken its place, or is
-//   repeated when there's no build to try. `State.rules` refuses that too.
-// - A file that was replaced while it was reported is stored again. `State.rules` refuses that too.
-// - An answer rests on an unusable build, or leaves out a change that could be responsible, or an
-//   unusable build is suggested. The claims on `answer.suspects` and `hunt_views.view` rule that
-//   out.
-// - Thinning goes on once there's room, or passes over a build that would be missed less. The
-//   claims on `archive.add` rule that out.
-// - CI is asked for a build that wouldn't help, or isn't asked for one that would. The claims on
-//   `builds.store_new`, `waiting.awaited` and `queue.list` rule that out.
-// - Copies of a hunt stop it being shown, or stop CI's list. test/many_copies.py times those.
-// - Two workers hold a claim on one change at once. `State.rules` refuses that.
+// This is what holds each of the numbered rules in NOTES.md. The store's rules are proved for every
+// route, and are also checked as each change is saved.
+//
+// Builds
+// - Who may change them, which must stay, and the capacity (1 to 4): rules/builds.stet.
+// - That an upload can be downloaded (1): the claims on `archive.add` and `archive.repair` say that
+//   its file is kept, and repair.tests harms the files on the disk.
+// - Which are thinned, and how many (3): the claims on `archive.add` and `builds.store_new`.
+//
+// Hunts
+// - What an answer lists (5): the claims on `answer.suspects`.
+// - Who may change a hunt, what a copy begins with, and what a verdict may drop (6 and 7):
+//   rules/hunts.stet.
+// - That copies don't hold up a hunt or CI (8): test/many_copies.py times them.
+//
+// Unusable builds (9)
+// - When a build becomes unusable, and when that ends: rules/findings.stet.
+// - That nobody calls one good or bad: rules/hunts.stet.
+// - That a replaced file never counts again or comes back: rules/mending.stet.
+// - That no answer rests on one, and none is suggested: the claims on `answer.suspects` and
+//   `hunt_views.view`.
+//
+// Rebuilding
+// - What CI is asked for (10 and 11): the claims on `waiting.awaited`, `queue.list` and
+//   `builds.store_new`.
+// - That a change has one claim at a time (12): rules/rebuilding.stet.
 
 import cores
 import settings

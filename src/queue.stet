@@ -156,7 +156,7 @@ pub fn mark(edit state: State, key: (Platform, Change), reason: Reason) {
 }
 
 // A change that has been built is no longer unbuildable or claimed, even if that build goes again.
-pub fn note_upload(edit state: State, key: (Platform, Change)) {
+pub fn end_mark_and_claim(edit state: State, key: (Platform, Change)) {
   state.marks.remove(key)
   state.claims.remove(key)
 }

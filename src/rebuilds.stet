@@ -8,7 +8,6 @@ import ./hunt_views
 import ./names { Change, PageSize, Platform, Reason }
 import ./queue { Rebuild }
 import ./state { database }
-import ./verdicts
 
 // The list works out the range of every hunt that asks, as a deletion does for every open one.
 const queue_limits = http.Options { cpu: 60s }
@@ -36,8 +35,8 @@ fn turn_off(caller: SignedIn<Text>, request: Request, id: Str) -> Response {
 fn set_rebuilding(caller: SignedIn<Text>, request: Request, id: Str, is_on: Bool) -> Response {
   database.write(request, caller, (state, tx) => {
     var hunt = error.found(state.hunts.get(id))
-    access.permit_report(tx, hunt)
-    hunt.set_rebuilding(is_on) catch refusal { fail verdicts.explain(refusal) }
+    access.permit_hunt_edit(tx, hunt)
+    hunt.set_rebuilding(is_on) catch refusal { fail refusal.to_error() }
     state.hunts.put(id, hunt)
     http.json_of(200, hunt_views.view(state, id, hunt))
   })

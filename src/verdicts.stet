@@ -2,7 +2,7 @@
 import error
 import server/saved_state { Tx }
 import ./access
-import ./hunt { Hunt, Refusal, Verdict, can_both_hold, max_reports }
+import ./hunt { Hunt, Verdict, can_both_hold, max_reports }
 import ./names { Change, Platform }
 import ./state { State }
 
@@ -95,11 +95,11 @@ pub fn record(edit state: State, tx: Tx, id: Str, change: Change, verdict: Verdi
   }
 
   stored = error.found(state.hunts.get(id))
-  access.permit_report(tx, stored)
+  access.permit_hunt_edit(tx, stored)
   earlier = copy stored.reports.get(change)
   var hunt = copy stored
   hunt.report(change, verdict, other => state.tried_unusable(stored, other)) catch refusal {
-    fail explain(refusal)
+    fail refusal.to_error()
   }
 
   // This comes before the checks, so that a hunt's own finding can't stop it correcting that
@@ -163,8 +163,8 @@ pub fn withdraw(edit state: State, tx: Tx, id: Str, change: Change) -> Hunt {
   claim state.hunts.differs_only_at((old state).hunts, id)
 
   var hunt = error.found(state.hunts.get(id))
-  access.permit_report(tx, hunt)
-  hunt.withdraw(change) catch refusal { fail explain(refusal) }
+  access.permit_hunt_edit(tx, hunt)
+  hunt.withdraw(change) catch refusal { fail refusal.to_error() }
   state.findings.remove((hunt.platform, change, id))
   state.hunts.put(id, hunt)
   hunt
@@ -187,19 +187,4 @@ pub fn clear(edit state: State, platform: Platform, change: Change) {
   }
 
   _ = state.findings.remove_range(:under((platform, change)))
-}
-
-pub fn explain(refusal: Refusal) -> error.Error {
-  match refusal {
-    :closed => error.conflict("the hunt is closed", code: "hunt_closed")
-    :outside_range => error.conflict(
-      "the change isn't between the two that the hunt was opened with",
-      code: "outside_range",
-    )
-    :contradiction => error.conflict(
-      "a good change would come after a bad one, so take a verdict back first",
-      code: "contradiction",
-    )
-    :too_many_reports => error.conflict("the hunt has too many reports", code: "too_many_reports")
-  }
 }
