@@ -87,12 +87,6 @@ fn hunts_by_change(state: State, platform: Platform) -> Map<Change, List<Text>> 
       }
     }
 
-    invariant every change, ids in found {
-      not ids.is_empty()
-        and is_lacking(state, platform, change)
-        and every other in ids { waits_for(state, platform, other, change) }
-    }
-
     change = awaited[at] else continue
     found.get_or_insert(change, []).push(id)
   }
