@@ -102,16 +102,15 @@ pub fn record(edit state: State, tx: Tx, id: Str, change: Change, verdict: Verdi
     fail refusal.to_error()
   }
 
-  // This comes before the checks, so that a hunt's own finding can't stop it correcting that
-  // report.
+  // This comes before the checks, or a hunt's own finding would stop it correcting that report.
   update_finding(edit state, (hunt.platform, change, id), tx.user_id, verdict)
 
-  // Any other verdict can be repeated or corrected after its build has gone.
+  // A first verdict needs a build to try, and so does one that stands in for a replaced file's.
   if earlier is none or state.would_count_again(hunt, change, verdict) {
     check_stored(state, hunt.platform, change)
   }
 
-  // A verdict that's set aside can still be repeated.
+  // Nobody newly calls an unusable build good or bad, though a set-aside verdict may be repeated.
   if verdict is not :unusable and earlier != verdict { check_usable(state, hunt.platform, change) }
 
   state.tie_verdict_to_edition(edit hunt, change, verdict)
